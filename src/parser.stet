@@ -1,0 +1,116 @@
+// Reads a rules file. README.md describes the language. A name is declared before it's used.
+import csv
+import ./rules { Field, Rules, Source, first_declared_field }
+import ./tokens { Position, RuleError, Statement, Token }
+import ./values { Kind }
+
+fn find_field(rules: Rules, name: Token) -> Size {
+  rules.fields.find_where(field => field.name == name.text)
+    else fail name.error("no field named {name.text} is declared above")
+}
+
+fn find_declared_field(rules: Rules, name: Token) -> Size {
+  field = find_field(rules, name)
+  if field < first_declared_field {
+    fail name.error("{name.text} is built in, and can't be changed")
+  }
+
+  field
+}
+
+fn parse_field_option(edit statement: Statement, edit field: Field, edit has_kind: Bool) {
+  if statement.eat("ignore") {
+    field.placeholders.push(statement.string("a value").text)
+  } else if statement.eat("split") {
+    separator = statement.string("a separator")
+    if separator.text.is_empty() { fail separator.error("a separator can't be empty") }
+    if field.separator is not none { fail separator.error("this field already has a separator") }
+    field.separator = separator.text
+  } else {
+    wanted = "text, exact, code, host, number, date, split or ignore"
+    word = statement.word(wanted)
+    field.kind = Kind.from_name(word.text) else fail word.error("expected {wanted}")
+    if has_kind { fail word.error("this field already has a kind") }
+    has_kind = true
+  }
+}
+
+// field mac: code, split ";", ignore "unknown"
+fn parse_field(edit statement: Statement, rules: Rules) -> Field {
+  name = statement.word("a name for the field")
+  if name.text == "id" or rules.fields.any(field => field.name == name.text) {
+    fail name.error("the name {name.text} is already in use")
+  }
+
+  var field = Field { name: name.text }, has_kind = false
+  var has_more = statement.eat(":")
+  while has_more {
+    parse_field_option(edit statement, edit field, edit has_kind)
+    has_more = statement.eat(",")
+  }
+
+  field
+}
+
+fn parse_separator(edit statement: Statement) -> csv.Separator {
+  token = statement.string("a separator")
+  if token.text.bytes is [byte] and csv.Separator.of(byte) is some(separator) { return separator }
+  fail token.error("a separator has to be one ASCII character, and not a quote")
+}
+
+// serial from "Serial No"
+fn parse_column(edit statement: Statement, edit source: Source, rules: Rules) {
+  name = statement.word("id or a field")
+  statement.skip("from")
+  column = statement.string("the name of a column").text
+  repeated = name.error("{name.text} already has a column")
+  if name.text == "id" {
+    if source.id_column is not none { fail repeated }
+    source.id_column = column
+  } else {
+    field = find_declared_field(rules, name)
+    if source.columns.has(field) { fail repeated }
+    source.columns[field] = column
+  }
+}
+
+// source north in "export.csv" split ";": id from "Tag", serial from "Serial No"
+fn parse_source(edit statement: Statement, rules: Rules) -> Source {
+  name = statement.word("a name for the source")
+  if rules.sources.any(source => source.name == name.text) {
+    fail name.error("the name {name.text} is already in use")
+  }
+
+  var source = Source { name: name.text, file: "{name.text}.csv" }
+  if statement.eat("in") { source.file = statement.string("the name of a file").text }
+  if statement.eat("split") { source.separator = parse_separator(edit statement) }
+  var has_more = statement.eat(":")
+  while has_more {
+    parse_column(edit statement, edit source, rules)
+    has_more = statement.eat(",")
+  }
+
+  source
+}
+
+fn parse_statement(edit statement: Statement, edit rules: Rules) {
+  if statement.eat("field") {
+    rules.fields.push(parse_field(edit statement, rules))
+  } else if statement.eat("source") {
+    rules.sources.push(parse_source(edit statement, rules))
+  } else {
+    fail statement.expected("field or source")
+  }
+
+  statement.finish()
+}
+
+pub fn parse(text: Str) -> Rules {
+  var rules = Rules.new(), statements = tokens.split_statements(text)
+  for edit statement in statements { parse_statement(edit statement, edit rules) }
+  if rules.sources.is_empty() {
+    fail RuleError { at: Position { line: 1, column: 1 }, message: "the rules declare no source" }
+  }
+
+  rules
+}

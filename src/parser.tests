@@ -1,0 +1,53 @@
+const declarations = "field serial: code\nfield seen: date\nsource north\n"
+
+// Returns the mistake in a statement that follows the declarations, with its column.
+fn problem(statement: Str) -> Text {
+  _ = parse(declarations + statement) catch e { return "{e.at.column}: {e.message}" }
+  "no problem"
+}
+
+test "a field has a kind, a separator and placeholders" {
+  rules = parse("field owner\nfield mac: code, split \";\", ignore \"n/a\", ignore \"?\"\nsource a")
+  expect rules.fields[first_declared_field..] == [
+    Field { name: "owner", kind: :text },
+    Field { name: "mac", kind: :code, separator: ";", placeholders: ["n/a", "?"] },
+  ]
+}
+
+test "a source has a file, a separator and columns" {
+  rules =
+    parse(declarations + `source south in "s.tsv" split "\t": id from "Tag", serial from "SN"`)
+  expect rules.sources == [
+    Source { name: "north", file: "north.csv" },
+    Source {
+      name: "south",
+      file: "s.tsv",
+      separator: '\t',
+      id_column: "Tag",
+      columns: Map.of_pairs([(first_declared_field, "SN")]),
+    },
+  ]
+}
+
+test "mistakes in fields" {
+  expect problem("field serial") == "7: the name serial is already in use"
+  expect problem("field id") == "7: the name id is already in use"
+  expect problem("field source") == "7: the name source is already in use"
+  expect problem("field a: word")
+    == "10: expected text, exact, code, host, number, date, split or ignore"
+  expect problem("field a: code, date") == "16: this field already has a kind"
+  expect problem(`field a: split ""`) == "16: a separator can't be empty"
+  expect problem(`field a: split ";", split ","`) == "27: this field already has a separator"
+  expect problem("field a code") == `9: expected the end of the statement, but found "code"`
+}
+
+test "mistakes in sources" {
+  expect problem("source north") == "8: the name north is already in use"
+  expect problem(`source a: owner from "x"`) == "11: no field named owner is declared above"
+  expect problem(`source a: source from "x"`) == "11: source is built in, and can't be changed"
+  expect problem(`source a: id from "x", id from "y"`) == "24: id already has a column"
+  expect problem(`source a: seen from "x", seen from "y"`) == "26: seen already has a column"
+  expect problem(`source a split ";;"`)
+    == "16: a separator has to be one ASCII character, and not a quote"
+  expect parse("field a") fails RuleError { message: "the rules declare no source", .. }
+}

@@ -1,0 +1,145 @@
+// Reads a source's CSV file into records.
+import csv
+import unicode
+import ./rules { Field, Rules, Source, first_declared_field, source_field }
+import ./values { Value }
+
+pub data Record {
+  name: Text,  // SOURCE:ID, or SOURCE:LINE if the source has no ids
+  source: Size,
+  line: Int,
+  cells: List<List<Value>>,  // the values of each field, with none for a gap
+}
+
+// How a file's columns lined up with the fields. The report shows this, because a misspelled column
+// would otherwise quietly turn off the vetoes on its field.
+pub data Coverage {
+  record_count: Size,
+  has_ids: Bool,
+  missing_fields: List<Text>,
+  unused_columns: List<Text>,
+}
+
+pub data DataError { line: Int, message: Text }
+
+type Layout { id: Size?, fields: List<Size?> }
+
+// Makes the column "Last Seen" and the field last_seen the same name.
+fn column_key(name: Str) -> Text { values.text_key(name.replace("_", " ").replace("-", " ")) }
+
+fn find_column(header: [Text], name: Str) -> Size? {
+  key = column_key(name)
+  if header.count(column => column_key(column) == key) > 1 {
+    fail DataError { line: 1, message: "more than one column is named \"{name}\"" }
+  }
+
+  header.find_where(column => column_key(column) == key)
+}
+
+fn require_column(header: [Text], name: Str) -> Size {
+  find_column(header, name)
+    else fail DataError { line: 1, message: "no column is named \"{name}\"" }
+}
+
+fn find_layout(header: [Text], source: Source, fields: [Field]) -> Layout {
+  var columns = List<Size?>.filled(fields.size, none)
+  for field, name in source.columns { columns[field] = require_column(header, name) }
+
+  // Any other field takes the column of its own name, unless the rules gave that to another field.
+  assigned = copy columns
+  for field in first_declared_field..fields.size {
+    if columns[field] is not none { continue }
+    column = find_column(header, fields[field].name)
+    if not assigned.has(column) { columns[field] = column }
+  }
+
+  if columns.all(column => column is none) {
+    fail DataError { line: 1, message: "none of the columns is a declared field" }
+  }
+
+  id = if source.id_column is some(name) {
+    require_column(header, name)
+  } else {
+    find_column(header, "id")
+  }
+
+  Layout { id, fields: columns }
+}
+
+fn Layout.coverage(self, header: [Text], fields: [Field], record_count: Size) -> Coverage {
+  var missing_fields = List<Text>(), unused_columns = List<Text>()
+  for field in first_declared_field..fields.size {
+    if @fields[field] is none { missing_fields.push(fields[field].name) }
+  }
+
+  for column, name in header {
+    if @id != column and not @fields.has(column) { unused_columns.push(name) }
+  }
+
+  Coverage { record_count, has_ids: @id is not none, missing_fields, unused_columns }
+}
+
+fn is_placeholder(field: Field, text: Str) -> Bool {
+  field.placeholders.any(placeholder => values.spells(field.kind, text, placeholder))
+}
+
+fn read_cell(field: Field, cell: Str) -> List<Value> {
+  var found = List<Value>()
+
+  // The whole cell is tested first, in case a placeholder contains the separator.
+  if field.separator is not none and is_placeholder(field, cell) { return found }
+  parts: List<Str> = if field.separator is some(separator) {
+    cell.split_text(separator)
+  } else {
+    [cell]
+  }
+
+  for part in parts {
+    if is_placeholder(field, part) { continue }
+    if values.read_value(field.kind, part) is some(value) { found.push(value) }
+  }
+
+  found
+}
+
+fn read_record(rules: Rules, source: Size, layout: Layout, row: [Text], line: Int) -> Record {
+  source_name = rules.sources[source].name
+  id: Text = if layout.id is some(column) { unicode.trim(row[column]) } else { "{line}" }
+  if id.is_empty() { fail DataError { line, message: "this record has no id" } }
+
+  var cells = List.filled(rules.fields.size, List<Value>())
+  cells[source_field].push(Value { text: source_name, key: source_name })
+  for index, field in rules.fields {
+    column = layout.fields[index] else continue
+    cells[index] = read_cell(field, row[column]) catch e {
+      fail DataError { line, message: "{field.name}: {e}" }
+    }
+  }
+
+  Record { name: "{source_name}:{id}", source, line, cells }
+}
+
+fn add_rows(edit records: List<Record>, rules: Rules, source: Size, text: Str) -> Coverage {
+  var reader = csv.named_reader(text, rules.sources[source].separator)
+  layout = find_layout(reader.names, rules.sources[source], rules.fields)
+  var lines_by_name = Map<Text, Int>()
+  while reader.next() {
+    if reader.row.all(cell => cell.is_blank()) { continue }
+    record = read_record(rules, source, layout, reader.row, reader.line)
+    if lines_by_name.get(record.name) is some(earlier) {
+      fail DataError { line: record.line, message: "line {earlier} has the same id, {record.name}" }
+    }
+
+    lines_by_name[record.name] = record.line
+    records.push(record)
+  }
+
+  layout.coverage(reader.names, rules.fields, lines_by_name.size)
+}
+
+// Adds a record for each row of a source's file.
+pub fn add_source(edit records: List<Record>, rules: Rules, source: Size, text: Str) -> Coverage {
+  add_rows(edit records, rules, source, text) catch csv.ParseError(e) {
+    fail DataError { line: e.line, message: "{e.kind.message()}" }
+  }
+}

@@ -1,0 +1,66 @@
+import ./parser
+
+const fields = """
+  field serial: code, ignore "N/A"
+  field mac: code, split "/", ignore "n/a"
+  field last_seen: date, ignore "never", ignore "1970-01-01"
+
+  """
+
+fn load(source: Str, text: Str) -> (List<Record>, Coverage) {
+  var records = List<Record>()
+  coverage = add_source(edit records, parser.parse(fields + source), 0, text)
+  (records, coverage)
+}
+
+// Returns each record as its name and its values, field by field.
+fn describe(source: Str, text: Str) -> List<Text> {
+  load(source, text).0.map(record => {
+    cells =
+      record.cells[first_declared_field..].map(cell => cell.map(value => value.text).join("+"))
+    "{record.name} {cells.join("|")}"
+  })
+}
+
+fn problem(source: Str, text: Str) -> Text {
+  _ = load(source, text) catch DataError(e) { return "{e.line}: {e.message}" }
+  "no problem"
+}
+
+test "columns are found by name, and a record without an id is named by its line" {
+  expect describe("source a", "\u{feff}Last Seen,SERIAL\r\n2026-01-02,x1\r\n\r\n,\r\n,\"x,2\"\r\n")
+    == ["a:2 x1||2026-01-02", "a:5 x,2||"]
+  expect describe("source a", "ID,serial\n 7 ,x1") == ["a:7 x1||"]
+  expect describe("source a", "serial\n").is_empty()
+}
+
+test "the rules can name the columns and the separator" {
+  expect describe(`source a split ";": id from "tag", serial from "mac"`, "tag;mac\nT1;x1")
+    == ["a:T1 x1||"]
+}
+
+test "a list is split, and placeholders are gaps" {
+  text = "serial,mac,last_seen\nn.a.,m1 / m2//NA,NEVER\nx,N/A,1970-01-01T00:00:00Z"
+  expect describe("source a", text) == ["a:2 |m1+m2|", "a:3 x||"]
+}
+
+test "fields and columns that didn't line up are noted" {
+  expect load("source a", "id,serial,MAC address\n1,x,y").1 == Coverage {
+    record_count: 1,
+    has_ids: true,
+    missing_fields: ["mac", "last_seen"],
+    unused_columns: ["MAC address"],
+  }
+}
+
+test "a file that can't be trusted is refused, with the line" {
+  expect problem("source a", "id,serial\n1,x\n1,y") == "3: line 2 has the same id, a:1"
+  expect problem("source a", "id,serial\n ,x") == "2: this record has no id"
+  expect problem("source a", "last_seen\nsoon").starts_with(`2: last_seen: "soon" isn't a date`)
+  expect problem("source a", "serial\n\"x") == "2: a quote isn't closed"
+  expect problem("source a", "serial,mac\nx").starts_with("2: ")
+  expect problem("source a", "serial,Serial\n") == `1: more than one column is named "serial"`
+  expect problem(`source a: mac from "NIC"`, "serial\n") == `1: no column is named "NIC"`
+  expect problem("source a", each("", "serial;mac\n"))
+    == "1: none of the columns is a declared field"
+}

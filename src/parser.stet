@@ -1,8 +1,8 @@
 // Reads a rules file. README.md describes the language. A name is declared before it's used.
 import csv
-import ./rules { Field, Rules, Source, first_declared_field }
+import ./rules { Field, Rule, Rules, Source, Test, first_declared_field, source_field }
 import ./tokens { Position, RuleError, Statement, Token }
-import ./values { Kind }
+import ./values { Kind, Value }
 
 fn find_field(rules: Rules, name: Token) -> Size {
   rules.fields.find_where(field => field.name == name.text)
@@ -16,6 +16,11 @@ fn find_declared_field(rules: Rules, name: Token) -> Size {
   }
 
   field
+}
+
+fn find_source(rules: Rules, name: Token) -> Size {
+  rules.sources.find_where(source => source.name == name.text)
+    else fail name.error("no source named {name.text} is declared above")
 }
 
 fn parse_field_option(edit statement: Statement, edit field: Field, edit has_kind: Bool) {
@@ -93,13 +98,67 @@ fn parse_source(edit statement: Statement, rules: Rules) -> Source {
   source
 }
 
+// Reads `is "laptop"`. It refuses a value that no record could have, which would disable the rule.
+fn parse_literal(edit statement: Statement, rules: Rules, field: Size) -> Value {
+  statement.skip("is")
+  token = statement.string("a value")
+  if field == source_field { _ = find_source(rules, token) }
+  declared = rules.fields[field]
+  value = values.read_value(declared.kind, token.text) catch e { fail token.error("{e}") }
+  if value is some(found) and not declared.is_placeholder(token.text) { return found }
+  fail token.error("this counts as a gap in {declared.name}, so no record has it")
+}
+
+fn parse_test(edit statement: Statement, rules: Rules, is_veto: Bool) -> Test {
+  wanted = if is_veto { "same, different, both or either" } else { "same, both or either" }
+  word = statement.word(wanted)
+  if word.text == "different" and not is_veto {
+    fail word.error("only a veto can test for a difference")
+  }
+
+  if word.text is not "same" | "different" | "both" | "either" {
+    fail word.error("expected {wanted}")
+  }
+
+  field = find_field(rules, statement.word("a field"))
+  match word.text {
+    "same" => Test { field, check: :same }
+    "different" => Test { field, check: :different }
+    "both" => Test { field, check: :both(parse_literal(edit statement, rules, field)) }
+    else => Test { field, check: :either(parse_literal(edit statement, rules, field)) }
+  }
+}
+
+// match "name and owner": same hostname and same owner
+fn parse_rule(edit statement: Statement, rules: Rules, is_veto: Bool) -> Rule {
+  name = statement.string("a name for the rule")
+  others = if is_veto { rules.vetoes } else { rules.matches }
+  if others.any(other => other.name == name.text) { fail name.error("this name is already in use") }
+  statement.skip(":")
+  var tests = List<Test>()
+  loop {
+    tests.push(parse_test(edit statement, rules, is_veto))
+    if not statement.eat("and") { break }
+  }
+
+  if not is_veto and not tests.any(test => test.check is :same) {
+    fail name.error("a match needs at least one \"same\" test")
+  }
+
+  Rule { name: name.text, tests }
+}
+
 fn parse_statement(edit statement: Statement, edit rules: Rules) {
   if statement.eat("field") {
     rules.fields.push(parse_field(edit statement, rules))
   } else if statement.eat("source") {
     rules.sources.push(parse_source(edit statement, rules))
+  } else if statement.eat("match") {
+    rules.matches.push(parse_rule(edit statement, rules, is_veto: false))
+  } else if statement.eat("veto") {
+    rules.vetoes.push(parse_rule(edit statement, rules, is_veto: true))
   } else {
-    fail statement.expected("field or source")
+    fail statement.expected("field, source, match or veto")
   }
 
   statement.finish()

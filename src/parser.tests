@@ -51,3 +51,47 @@ test "mistakes in sources" {
     == "16: a separator has to be one ASCII character, and not a quote"
   expect parse("field a") fails RuleError { message: "the rules declare no source", .. }
 }
+
+test "matches and vetoes are lists of tests" {
+  rules = parse(
+    declarations + """
+      match "a": same serial
+        and both source is "north"
+      veto "b": different seen and either serial is "X-1"
+      """
+  )
+
+  north = Value { text: "north", key: "north" }
+  expect rules.matches == [
+    Rule {
+      name: "a",
+      tests: [
+        Test { field: first_declared_field, check: :same },
+        Test { field: source_field, check: :both(north) },
+      ],
+    },
+  ]
+  expect rules.vetoes.map(veto => veto.tests.map(test => test.check))
+    == [[:different, :either(Value { text: "X-1", key: "x1" })]]
+}
+
+test "mistakes in matches and vetoes" {
+  expect problem(`match a: same serial`)
+    == `7: expected a name for the rule in quotes, but found "a"`
+  expect problem(`match "a": same owner`) == "17: no field named owner is declared above"
+  expect problem(`match "a": different serial`) == "12: only a veto can test for a difference"
+  expect problem(`match "a": both serial is "x"`) == `7: a match needs at least one "same" test`
+  expect problem(`veto "a": equal serial`) == "11: expected same, different, both or either"
+  expect problem(`veto "a": same serial and`) == "26: expected same, different, both or either"
+  expect problem("veto \"a\": same seen\nveto \"a\": same seen") == "6: this name is already in use"
+}
+
+test "a test that could never pass is refused" {
+  expect problem(`veto "a": both source is "North"`)
+    == "26: no source named North is declared above"
+  expect problem(`veto "a": both seen is "soon"`).starts_with(`24: "soon" isn't a date`)
+  expect problem(`veto "a": both serial is "-"`)
+    == "26: this counts as a gap in serial, so no record has it"
+  expect problem("field os: ignore \"none\"\nveto \"a\": both os is \"None\"")
+    == "22: this counts as a gap in os, so no record has it"
+}

@@ -79,15 +79,11 @@ fn Layout.coverage(self, header: [Text], fields: [Field], record_count: Size) ->
   Coverage { record_count, has_ids: @id is not none, missing_fields, unused_columns }
 }
 
-fn is_placeholder(field: Field, text: Str) -> Bool {
-  field.placeholders.any(placeholder => values.spells(field.kind, text, placeholder))
-}
-
 fn read_cell(field: Field, cell: Str) -> List<Value> {
   var found = List<Value>()
 
   // The whole cell is tested first, in case a placeholder contains the separator.
-  if field.separator is not none and is_placeholder(field, cell) { return found }
+  if field.separator is not none and field.is_placeholder(cell) { return found }
   parts: List<Str> = if field.separator is some(separator) {
     cell.split_text(separator)
   } else {
@@ -95,7 +91,7 @@ fn read_cell(field: Field, cell: Str) -> List<Value> {
   }
 
   for part in parts {
-    if is_placeholder(field, part) { continue }
+    if field.is_placeholder(part) { continue }
     if values.read_value(field.kind, part) is some(value) { found.push(value) }
   }
 

@@ -1,12 +1,16 @@
 // What a rules file says. Fields and sources are referred to by their positions in `Rules`.
 import csv
-import ./values { Kind }
+import ./values { Kind, Value }
 
 pub data Field {
   name: Text,
   kind: Kind = :text,
   separator: Text? = none,        // splits a cell that lists several values
   placeholders: List<Text> = [],  // values such as "N/A", which count as gaps
+}
+
+pub fn Field.is_placeholder(self, text: Str) -> Bool {
+  @placeholders.any(placeholder => values.spells(@kind, text, placeholder))
 }
 
 pub data Source {
@@ -17,10 +21,23 @@ pub data Source {
   columns: Map<Int, Text> = Map(),  // for each field whose column has another name
 }
 
+// What a test asks of two records' values. A gap is neither the same as a value nor different.
+pub type Check = same | different | both(Value) | either(Value)
+pub data Test { field: Size, check: Check }
+
+// A match or a veto, which applies when all of its tests pass. A match has at least one `same` test
+// and no `different` test, so entries that match still do after they've grown.
+pub data Rule { name: Text, tests: List<Test> }
+
 // Every record has this field, which holds the name of its source, so that rules can test it.
 pub const source_field = 0
 pub const first_declared_field = 1
 
-pub data Rules { fields: List<Field>, sources: List<Source> = [] }
+pub data Rules {
+  fields: List<Field>,
+  sources: List<Source> = [],
+  matches: List<Rule> = [],  // the strongest first
+  vetoes: List<Rule> = [],
+}
 
 pub fn Rules.new() -> Rules { Rules { fields: [Field { name: "source", kind: :exact }] } }

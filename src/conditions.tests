@@ -1,0 +1,41 @@
+import ./helpers
+
+const declarations = "field a: split \";\"\nfield b\nsource s\n"
+
+// Returns whether a veto covers two records with these values of the field a.
+fn covers(tests: Str, left: Str, right: Str) -> Bool {
+  (parsed, all) = helpers.load("{declarations}veto \"v\": {tests}", ["id,a\n1,{left}\n2,{right}"])
+  veto = find_veto(parsed.vetoes, all[0], all[1])
+  expect veto == find_veto(parsed.vetoes, all[1], all[0])
+  veto is not none
+}
+
+test "values are the same if they overlap, and different if they don't" {
+  expect covers("same a", "x;y", "Y;z") and not covers("different a", "x;y", "Y;z")
+  expect covers("different a", "x;y", "z") and not covers("same a", "x;y", "z")
+}
+
+test "a gap is neither the same nor different" {
+  expect not covers(each("same a", "different a"), "", each("", "x"))
+}
+
+test "both and either look for a value" {
+  expect covers(`both a is "x"`, "x", "y;X") and not covers(`both a is "x"`, "x", "y")
+  expect covers(`either a is "x"`, "x", "") and not covers(`either a is "x"`, "y", "")
+  expect covers(`same source and either a is "x" and either a is "y"`, "y", "x")
+}
+
+test "a match pools an entry's records, but a veto needs one pair to pass every test" {
+  (parsed, all) = helpers.load(
+    "{declarations}match \"m\": same a and same b\nveto \"v\": same a and same b",
+    ["a,b\nx,\n,y\nx,y\nx,y"],
+  )
+
+  rule = parsed.matches[0]
+  expect not is_match(rule, all, [0], [2]) and is_match(rule, all, [0, 1], [2])
+  expect evidence(rule, all, [0, 1], [2])
+    == [Pair { left: 0, right: 2 }, Pair { left: 1, right: 2 }]
+  expect find_clash(parsed.vetoes, all, [0, 1], [2]) is none
+  expect find_clash(parsed.vetoes, all, [0, 3], [1, 2])
+    == Clash { veto: 0, pair: Pair { left: 3, right: 2 } }
+}

@@ -1,0 +1,106 @@
+// Which records are together. Only this module can move a record, and it never loses one or puts
+// two that a veto covers together, whatever the search for matches asks of it.
+import ./conditions { Clash, is_vetoed }
+import ./records { Record }
+import ./rules { Rule }
+
+spec fn times_in(entry: [Size], record: Int) -> Int { entry.count(each => each == record) }
+
+// Every one of `count` records is in exactly one of the entries, and they hold nothing else.
+pub spec fn holds_each_once(entries: [List<Size>], count: Int) -> Bool {
+  (every record in 0..count { entries.sum(entry => times_in(entry, record)) == 1 })
+    and every entry in entries {
+      every record in entry { record < count }
+    }
+}
+
+// No veto covers any two of these records.
+pub spec fn obeys(vetoes: [Rule], all: [Record], entry: [Size]) -> Bool {
+  every left in entry {
+    every right in entry {
+      left < all.size
+        and right < all.size
+        and (left == right or not is_vetoed(vetoes, all[left], all[right]))
+    }
+  }
+}
+
+// Each record starts in an entry with its own number. An entry that has joined another is empty.
+pub type Partition {
+  pub readonly all: [Record],
+  pub readonly vetoes: [Rule],
+  pub readonly members: List<List<Size>>,
+  pub readonly entry_of: List<Size>,  // for looking up a record in `members`
+}
+  claim holds_each_once(@members, @all.size)
+  claim every entry in @members { obeys(@vetoes, @all, entry) }
+
+pub fn Partition.new(all: [Record], vetoes: [Rule]) -> Partition {
+  claim identical(result.all, all) and identical(result.vetoes, vetoes)
+
+  var members = List<List<Size>>(), entry_of = List<Size>()
+  for record in 0..all.size {
+    invariant members.size == record
+    invariant every at in 0..record { members[at] == [at] }
+    invariant every other in 0..all.size {
+      members.sum(entry => times_in(entry, other)) == if other < record { 1 } else { 0 }
+    }
+
+    members.push([record])
+    entry_of.push(record)
+  }
+
+  Partition { all, vetoes, members, entry_of }
+}
+
+// Returns a veto that keeps two entries apart.
+pub fn Partition.clash(self, left: Size, right: Size) -> Clash? {
+  conditions.find_clash(@vetoes, @all, @members[left], @members[right])
+}
+
+// Merges these entries into the first of them. If a veto covers two of their records, it changes
+// nothing and returns that veto.
+pub fn Partition.join(edit self, entries: [Size]) -> Clash? {
+  require entries.size > 0, entries.all(entry => entry < @members.size)
+  require every at in 1..entries.size { entries[at - 1] < entries[at] }
+  claim if result is not none { identical(self, old self) }
+
+  spec before = @members
+  var joined = List<Size>()
+  for at, entry in entries {
+    invariant obeys(@vetoes, @all, joined)
+    invariant every record in 0..@all.size {
+      times_in(joined, record) == entries[..at].sum(done => times_in(before[done], record))
+    }
+
+    if conditions.find_clash(@vetoes, @all, joined, @members[entry]) is some(clash) { return clash }
+    joined.extend(@members[entry])
+  }
+
+  for at, entry in entries {
+    invariant @members.size == before.size
+    invariant every other in 0..before.size {
+      @members[other] == if entries[..at].has(other) { [] } else { before[other] }
+    }
+
+    invariant every record in 0..@all.size {
+      @members.sum(each => times_in(each, record))
+          + entries[..at].sum(done => times_in(before[done], record))
+        == 1
+    }
+
+    @members[entry] = []
+  }
+
+  for record in joined { @entry_of[record] = entries[0] }
+  @members[entries[0]] = joined.sorted()
+  none
+}
+
+// Returns the records of each entry.
+pub fn Partition.entries(self) -> List<List<Size>> {
+  claim holds_each_once(result, @all.size)
+  claim every entry in result { entry.size > 0 and obeys(@vetoes, @all, entry) }
+
+  @members.filter(entry => entry.size > 0)
+}

@@ -1,0 +1,77 @@
+// Merges entries until nothing more joins.
+//
+// Each round applies one match: the strongest that can merge something. It takes each group of
+// entries that the match connects, leaving out the pairs that a veto covers, and merges all of the
+// group or none of it. That's why the order of the records makes no difference.
+import ./conditions { Pair }
+import ./partition { Partition, holds_each_once, obeys }
+import ./records { Record }
+import ./rules { Rules }
+import ./search { Link, Search }
+
+// An entry as it was at the time: its first record, and how many it had.
+pub data Side { record: Size, size: Size }
+
+// Two entries that match, and the records that passed each of the rule's tests.
+pub data Match { rule: Size, left: Side, right: Side, evidence: List<Pair> }
+
+pub data Merge { round: Int, found: Match }
+pub data Outcome { entries: List<List<Size>>, history: List<Merge> }
+
+fn side(state: Partition, entry: Size) -> Side {
+  Side { record: state.members[entry][0], size: state.members[entry].size }
+}
+
+fn describe(state: Partition, rules: Rules, rule: Size, link: Link) -> Match {
+  Match {
+    rule,
+    left: side(state, link.left),
+    right: side(state, link.right),
+    evidence: conditions.evidence(
+      rules.matches[rule],
+      state.all,
+      state.members[link.left],
+      state.members[link.right],
+    ),
+  }
+}
+
+fn is_allowed(state: Partition, link: Link) -> Bool { state.clash(link.left, link.right) is none }
+
+// Applies one rule around the records in `starts`, and returns the matches that it merged.
+fn apply_rule(
+  edit state: Partition,
+  edit finder: Search,
+  rules: Rules,
+  rule: Size,
+  starts: [Size],
+) -> List<Match> {
+  var merged = List<Match>()
+  for group in finder.groups(state, rules.matches[rule], starts, link => is_allowed(state, link)) {
+    matches = group.links.map(link => describe(state, rules, rule, link))
+    if state.join(group.entries) is none { merged.append(matches) }
+  }
+
+  merged
+}
+
+pub fn merge(rules: Rules, all: [Record]) -> Outcome {
+  claim holds_each_once(result.entries, all.size)
+  claim every entry in result.entries { entry.size > 0 and obeys(rules.vetoes, all, entry) }
+
+  var state = Partition.new(all, rules.vetoes), finder = Search.new(state, rules.matches)
+  var history = List<Merge>(), round = 0
+
+  // For each rule, a record of each entry that has changed since the rule was last applied.
+  var changed = List.filled(rules.matches.size, List<Size>.filled_by(all.size, record => record))
+  while changed.find_where(starts => not starts.is_empty()) is some(rule) {
+    merged = apply_rule(edit state, edit finder, rules, rule, replace(edit changed[rule], []))
+    if not merged.is_empty() { round += 1 }
+    for found in merged {
+      for edit starts in changed { starts.push(found.left.record) }
+      history.push(Merge { round, found })
+    }
+  }
+
+  Outcome { entries: state.entries(), history }
+}

@@ -3,7 +3,7 @@
 // Each round applies one match: the strongest that can merge something. It takes each group of
 // entries that the match connects, leaving out the pairs that a veto covers, and merges all of the
 // group or none of it. That's why the order of the records makes no difference.
-import ./conditions { Pair }
+import ./conditions { Clash, Pair }
 import ./partition { Partition, holds_each_once, obeys }
 import ./records { Record }
 import ./rules { Rules }
@@ -16,7 +16,19 @@ pub data Side { record: Size, size: Size }
 pub data Match { rule: Size, left: Side, right: Side, evidence: List<Pair> }
 
 pub data Merge { round: Int, found: Match }
-pub data Outcome { entries: List<List<Size>>, history: List<Merge> }
+
+// Two final entries that match, but that a veto keeps apart.
+pub data Blocked { found: Match, clash: Clash }
+
+// Matches that are each allowed, but that together would join two records that a veto covers.
+pub data Ambiguity { matches: List<Match>, clash: Clash }
+
+pub data Outcome {
+  entries: List<List<Size>>,
+  history: List<Merge>,
+  blocked: List<Blocked>,
+  ambiguities: List<Ambiguity>,
+}
 
 fn side(state: Partition, entry: Size) -> Side {
   Side { record: state.members[entry][0], size: state.members[entry].size }
@@ -55,6 +67,56 @@ fn apply_rule(
   merged
 }
 
+fn every_record(state: Partition) -> List<Size> { List.filled_by(state.all.size, record => record) }
+
+// Among n entries that all match and are all vetoed, this lists n - 1 pairs and not every pair. A
+// pair is only listed under the strongest rule that it matches.
+fn find_blocked(state: Partition, edit finder: Search, rules: Rules) -> List<Blocked> {
+  var blocked = List<Blocked>()
+  for number, rule in rules.matches {
+    groups = finder.groups(state, rule, every_record(state), link => {
+      left = state.members[link.left]
+      right = state.members[link.right]
+      not is_allowed(state, link)
+        and not rules.matches[..number].any(
+          stronger => conditions.is_match(stronger, state.all, left, right)
+        )
+    })
+
+    for link in groups.flat_map(group => group.links) {
+      clash = state.clash(link.left, link.right) else panic("only vetoed links were accepted")
+      blocked.push(Blocked { found: describe(state, rules, number, link), clash })
+    }
+  }
+
+  blocked
+}
+
+fn clash_within(state: Partition, entries: [Size]) -> Clash? {
+  for at, right in entries {
+    for left in entries[..at] {
+      if state.clash(left, right) is some(clash) { return clash }
+    }
+  }
+
+  none
+}
+
+fn find_ambiguities(state: Partition, edit finder: Search, rules: Rules) -> List<Ambiguity> {
+  var ambiguities = List<Ambiguity>(), listed = Set<List<Size>>()
+  for number, rule in rules.matches {
+    for group in finder.groups(state, rule, every_record(state), link => is_allowed(state, link)) {
+      clash =
+        clash_within(state, group.entries) else panic("a group without a veto has been merged")
+      if not listed.add(group.entries) { continue }
+      matches = group.links.map(link => describe(state, rules, number, link))
+      ambiguities.push(Ambiguity { matches, clash })
+    }
+  }
+
+  ambiguities
+}
+
 pub fn merge(rules: Rules, all: [Record]) -> Outcome {
   claim holds_each_once(result.entries, all.size)
   claim every entry in result.entries { entry.size > 0 and obeys(rules.vetoes, all, entry) }
@@ -63,7 +125,7 @@ pub fn merge(rules: Rules, all: [Record]) -> Outcome {
   var history = List<Merge>(), round = 0
 
   // For each rule, a record of each entry that has changed since the rule was last applied.
-  var changed = List.filled(rules.matches.size, List<Size>.filled_by(all.size, record => record))
+  var changed = List.filled(rules.matches.size, every_record(state))
   while changed.find_where(starts => not starts.is_empty()) is some(rule) {
     merged = apply_rule(edit state, edit finder, rules, rule, replace(edit changed[rule], []))
     if not merged.is_empty() { round += 1 }
@@ -73,5 +135,10 @@ pub fn merge(rules: Rules, all: [Record]) -> Outcome {
     }
   }
 
-  Outcome { entries: state.entries(), history }
+  Outcome {
+    entries: state.entries(),
+    history,
+    blocked: find_blocked(state, edit finder, rules),
+    ambiguities: find_ambiguities(state, edit finder, rules),
+  }
 }

@@ -52,4 +52,28 @@ test "a group is tried again once the entry that held it up is ruled out" {
   expect merge(parsed, all).entries == [[0, 1], [2, 3]]
 }
 
-test "nothing to merge" { expect outcome([]) == Outcome { entries: [], history: [] } }
+test "nothing to merge" {
+  expect outcome([]) == Outcome { entries: [], history: [], blocked: [], ambiguities: [] }
+}
+
+test "a match that a veto blocks is listed once, with the records that the veto covers" {
+  merged = outcome(["1,,web,ann", "1,m,,", "2,m,web,ann"])
+  expect merged.entries == [[0, 1], [2]] and merged.ambiguities.is_empty()
+  expect merged.blocked.map(
+    blocked => (blocked.found.rule, blocked.found.evidence, blocked.clash.pair)
+  ) == [(1, [Pair { left: 1, right: 2 }], Pair { left: 0, right: 2 })]
+}
+
+test "an ambiguous group is listed once, with the veto that stops it" {
+  merged = outcome(["1,a,web,ann", ",a;b,web,ann", "2,b,web,ann"])
+  expect merged.ambiguities.size == 1
+  ambiguity = merged.ambiguities[0]
+  expect ambiguity.matches.map(found => (found.rule, found.left.record, found.right.record))
+    == [(1, 0, 1), (1, 1, 2)]
+  expect ambiguity.clash.pair == Pair { left: 0, right: 2 }
+}
+
+test "the list of conflicts grows with the records, and not with the pairs" {
+  rows = List<Text>.filled_by(50, serial => "{serial},m,,")
+  expect outcome(rows.map(row => row[..])).blocked.size == 49
+}

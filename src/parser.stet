@@ -1,6 +1,6 @@
 // Reads a rules file. README.md describes the language. A name is declared before it's used.
 import csv
-import ./rules { Field, Rule, Rules, Source, Test, first_declared_field, source_field }
+import ./rules { Field, Preference, Rule, Rules, Source, Test, first_declared_field, source_field }
 import ./tokens { Position, RuleError, Statement, Token }
 import ./values { Kind, Value }
 
@@ -31,6 +31,7 @@ fn parse_field_option(edit statement: Statement, edit field: Field, edit has_kin
     if separator.text.is_empty() { fail separator.error("a separator can't be empty") }
     if field.separator is not none { fail separator.error("this field already has a separator") }
     field.separator = separator.text
+    field.keeps_all = true
   } else {
     wanted = "text, exact, code, host, number, date, split or ignore"
     word = statement.word(wanted)
@@ -148,7 +149,57 @@ fn parse_rule(edit statement: Statement, rules: Rules, is_veto: Bool) -> Rule {
   Rule { name: name.text, tests }
 }
 
-fn parse_statement(edit statement: Statement, edit rules: Rules) {
+fn parse_ranked_field(edit statement: Statement, rules: Rules, kind: Kind) -> Size {
+  name = statement.word("a {kind.name} field")
+  field = find_field(rules, name)
+  if rules.fields[field].kind != kind or rules.fields[field].separator is not none {
+    fail name.error("{name.text} isn't a single {kind.name}")
+  }
+
+  field
+}
+
+fn parse_preference(edit statement: Statement, rules: Rules) -> Preference {
+  wanted = "from, latest, earliest, highest, lowest, longest, commonest or all"
+  word = statement.word(wanted)
+  match word.text {
+    "from" => :from(find_source(rules, statement.word("a source")))
+    "latest" => :highest(parse_ranked_field(edit statement, rules, :date))
+    "earliest" => :lowest(parse_ranked_field(edit statement, rules, :date))
+    "highest" => :highest(parse_ranked_field(edit statement, rules, :number))
+    "lowest" => :lowest(parse_ranked_field(edit statement, rules, :number))
+    "longest" => :longest
+    "commonest" => :commonest
+    else => fail word.error("expected {wanted}")
+  }
+}
+
+// keep os, memory: latest last_seen, from north
+fn parse_keep(edit statement: Statement, edit rules: Rules, edit kept_fields: Set<Int>) {
+  var fields = List<Size>(), preferences = List<Preference>(), keeps_all = false
+  loop {
+    name = statement.word("a field")
+    field = find_declared_field(rules, name)
+    if not kept_fields.add(field) { fail name.error("{name.text} already has a keep rule") }
+    fields.push(field)
+    if not statement.eat(",") { break }
+  }
+
+  statement.skip(":")
+  loop {
+    keeps_all = statement.eat("all")
+    if keeps_all { break }
+    preferences.push(parse_preference(edit statement, rules))
+    if not statement.eat(",") { break }
+  }
+
+  for field in fields {
+    rules.fields[field].preferences = preferences
+    if keeps_all { rules.fields[field].keeps_all = true }
+  }
+}
+
+fn parse_statement(edit statement: Statement, edit rules: Rules, edit kept_fields: Set<Int>) {
   if statement.eat("field") {
     rules.fields.push(parse_field(edit statement, rules))
   } else if statement.eat("source") {
@@ -157,16 +208,21 @@ fn parse_statement(edit statement: Statement, edit rules: Rules) {
     rules.matches.push(parse_rule(edit statement, rules, is_veto: false))
   } else if statement.eat("veto") {
     rules.vetoes.push(parse_rule(edit statement, rules, is_veto: true))
+  } else if statement.eat("keep") {
+    parse_keep(edit statement, edit rules, edit kept_fields)
   } else {
-    fail statement.expected("field, source, match or veto")
+    fail statement.expected("field, source, match, veto or keep")
   }
 
   statement.finish()
 }
 
 pub fn parse(text: Str) -> Rules {
-  var rules = Rules.new(), statements = tokens.split_statements(text)
-  for edit statement in statements { parse_statement(edit statement, edit rules) }
+  var rules = Rules.new(), statements = tokens.split_statements(text), kept_fields = Set<Int>()
+  for edit statement in statements {
+    parse_statement(edit statement, edit rules, edit kept_fields)
+  }
+
   if rules.sources.is_empty() {
     fail RuleError { at: Position { line: 1, column: 1 }, message: "the rules declare no source" }
   }

@@ -10,7 +10,7 @@ test "a field has a kind, a separator and placeholders" {
   rules = parse("field owner\nfield mac: code, split \";\", ignore \"n/a\", ignore \"?\"\nsource a")
   expect rules.fields[first_declared_field..] == [
     Field { name: "owner", kind: :text },
-    Field { name: "mac", kind: :code, separator: ";", placeholders: ["n/a", "?"] },
+    Field { name: "mac", kind: :code, separator: ";", placeholders: ["n/a", "?"], keeps_all: true },
   ]
 }
 
@@ -94,4 +94,25 @@ test "a test that could never pass is refused" {
     == "26: this counts as a gap in serial, so no record has it"
   expect problem("field os: ignore \"none\"\nveto \"a\": both os is \"None\"")
     == "22: this counts as a gap in os, so no record has it"
+}
+
+test "a keep rule gives its preferences to each of its fields" {
+  written = "from north, latest seen, earliest seen, highest n, lowest n, longest, commonest"
+  rules = parse("{declarations}field n: number\nkeep serial, n: {written}\nkeep seen: all")
+  [serial, seen, n] = rules.fields[first_declared_field..] else panic("three are declared")
+  expect serial.preferences.map(each => rules.preference_text(each)).join(", ") == written
+  expect n.preferences == serial.preferences and not n.keeps_all
+  expect seen.preferences.is_empty() and seen.keeps_all
+}
+
+test "mistakes in keep rules" {
+  expect problem("keep serial: from south") == "19: no source named south is declared above"
+  expect problem("keep serial: highest seen") == "22: seen isn't a single number"
+  expect problem("field days: date, split \";\"\nkeep serial: latest days")
+    == "21: days isn't a single date"
+  expect problem("keep seen: all\nkeep seen: longest") == "6: seen already has a keep rule"
+  expect problem("keep seen: all, longest")
+    == `15: expected the end of the statement, but found ","`
+  expect problem("keep source: all") == "6: source is built in, and can't be changed"
+  expect problem("keep seen: best").starts_with("12: expected from, latest,")
 }

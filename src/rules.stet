@@ -2,11 +2,21 @@
 import csv
 import ./values { Kind, Value }
 
+// A way to choose among the values that an entry's records give for a field.
+pub type Preference =
+  | from(source: Size)
+  | highest(field: Size)  // from the record that has the highest number or latest date in `field`
+  | lowest(field: Size)
+  | longest
+  | commonest
+
 pub data Field {
   name: Text,
   kind: Kind = :text,
-  separator: Text? = none,        // splits a cell that lists several values
-  placeholders: List<Text> = [],  // values such as "N/A", which count as gaps
+  separator: Text? = none,             // splits a cell that lists several values
+  placeholders: List<Text> = [],       // values such as "N/A", which count as gaps
+  preferences: List<Preference> = [],  // Each one breaks the ties that those before it leave.
+  keeps_all: Bool = false,             // whether the field can end up with several values
 }
 
 pub fn Field.is_placeholder(self, text: Str) -> Bool {
@@ -41,3 +51,16 @@ pub data Rules {
 }
 
 pub fn Rules.new() -> Rules { Rules { fields: [Field { name: "source", kind: :exact }] } }
+
+// Returns a preference as it's written in a rules file.
+pub fn Rules.preference_text(self, preference: Preference) -> Text {
+  match preference {
+    :from(source) => "from {@sources[source].name}"
+    :highest(field) if @fields[field].kind is :date => "latest {@fields[field].name}"
+    :highest(field) => "highest {@fields[field].name}"
+    :lowest(field) if @fields[field].kind is :date => "earliest {@fields[field].name}"
+    :lowest(field) => "lowest {@fields[field].name}"
+    :longest => "longest"
+    :commonest => "commonest"
+  }
+}

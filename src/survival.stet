@@ -1,0 +1,135 @@
+// Chooses which of the values from an entry's records survive in each field.
+import ./records { Record }
+import ./rules { Field, Preference }
+import ./values { Value }
+
+// A value, and the record that supplied it.
+pub data Candidate { record: Size, value: Value }
+
+// A value that lost, and the preference that it lost by.
+pub data Overruled { candidate: Candidate, preference: Preference }
+
+// At most one of `kept` and `disputed` has anything in it. A value that several records agree on
+// appears once.
+pub data Choice { kept: List<Candidate>, disputed: List<Candidate>, overruled: List<Overruled> }
+
+// The candidate's record belongs to the entry, and has that very value in that field.
+pub spec fn is_supplied(candidate: Candidate, all: [Record], entry: [Size], field: Int) -> Bool {
+  entry.has(candidate.record)
+    and all.get(candidate.record) is some(record)
+    and record.cells.get(field) is some(cell)
+    and cell.has(candidate.value)
+}
+
+// Some record of the entry has a value in the field.
+pub spec fn is_known(all: [Record], entry: [Size], field: Int) -> Bool {
+  any member in entry {
+    all.get(member) is some(record) and record.cells.get(field) is some(cell) and cell.size > 0
+  }
+}
+
+fn gather(all: [Record], entry: [Size], field: Size) -> List<Candidate> {
+  claim every candidate in result { is_supplied(candidate, all, entry, field) }
+  claim (result.size > 0) == is_known(all, entry, field)
+
+  var candidates = List<Candidate>()
+  for record in entry {
+    for value in all[record].cells[field] { candidates.push(Candidate { record, value }) }
+  }
+
+  candidates
+}
+
+// A record that lacks the field ranks below every record that has it.
+fn rank(record: Record, field: Size, sign: Int) -> i128 {
+  value = record.cells[field].first() else return i128.min_value()
+  i128(value.rank) * sign
+}
+
+// Scores each candidate. Higher is better.
+fn score(preference: Preference, all: [Record], candidates: [Candidate]) -> List<i128> {
+  claim result.size == candidates.size
+
+  match preference {
+    :from(source) =>
+      candidates.map(each => i128(if all[each.record].source == source { 1 } else { 0 }))
+    :highest(field) => candidates.map(each => rank(all[each.record], field, 1))
+    :lowest(field) => candidates.map(each => rank(all[each.record], field, -1))
+    :longest => candidates.map(each => i128(each.value.text.char_count()))
+    :commonest => {
+      var votes = Map<Text, Int>()
+      for each in candidates { votes.increment(each.value.key) }
+      candidates.map(each => i128(votes[each.value.key]))
+    }
+  }
+}
+
+// Returns the candidates that do best by a preference, and adds the rest to `losers`.
+fn narrow(
+  preference: Preference,
+  all: [Record],
+  candidates: [Candidate],
+  edit losers: List<Overruled>,
+) -> List<Candidate> {
+  claim every winner in result { candidates.has(winner) }
+  claim (result.size > 0) == (candidates.size > 0)
+
+  scores = score(preference, all, candidates)
+  best = scores.max() else return []
+  var winners = List<Candidate>()
+  for at, candidate in candidates {
+    invariant (winners.size > 0) == scores[..at].has(best)
+
+    if scores[at] == best {
+      winners.push(candidate)
+    } else {
+      losers.push(Overruled { candidate, preference })
+    }
+  }
+
+  winners
+}
+
+// Keeps the first candidate for each value.
+fn distinct(candidates: [Candidate]) -> List<Candidate> {
+  claim every first in result { candidates.has(first) }
+  claim (result.size > 0) == (candidates.size > 0)
+
+  var firsts = List<Candidate>(), keys = Set<Text>()
+  for candidate in candidates {
+    if keys.add(candidate.value.key) { firsts.push(candidate) }
+  }
+
+  firsts
+}
+
+// Lists each value that didn't survive once, with the last preference that it lost by.
+fn overruled_values(losers: [Overruled], survivors: [Candidate]) -> List<Overruled> {
+  var overruled = List<Overruled>(), keys = Set.of(survivors.map(each => each.value.key))
+  for loser in reverse losers {
+    if keys.add(loser.candidate.value.key) { overruled.push(loser) }
+  }
+
+  overruled.sorted_by(loser => loser.candidate.record)
+}
+
+pub fn choose(declared: Field, field: Size, all: [Record], entry: [Size]) -> Choice {
+  claim every candidate in result.kept { is_supplied(candidate, all, entry, field) }
+  claim every candidate in result.disputed { is_supplied(candidate, all, entry, field) }
+
+  // No keep rule can blank out a field that one of the records has.
+  claim (result.kept.size > 0 or result.disputed.size > 0) == is_known(all, entry, field)
+
+  var candidates = gather(all, entry, field), losers = List<Overruled>()
+  for preference in declared.preferences {
+    candidates = narrow(preference, all, candidates, edit losers)
+  }
+
+  survivors = distinct(candidates)
+  overruled = overruled_values(losers, survivors)
+  if survivors.size > 1 and not declared.keeps_all {
+    Choice { kept: [], disputed: survivors, overruled }
+  } else {
+    Choice { kept: survivors, disputed: [], overruled }
+  }
+}

@@ -1,0 +1,58 @@
+import ./helpers
+
+const declarations = "field os\nfield seen: date\nfield size: number\nsource a\nsource b\n"
+
+// Puts all of the rows of both sources in one entry, and describes the choice of its os.
+fn outcome(keep: Str, a: Str, b: Str) -> Text {
+  (parsed, all) = helpers.load(declarations + keep, ["os,seen,size\n{a}", "os,seen,size\n{b}"])
+  field = rules.first_declared_field
+  choice = choose(parsed.fields[field], field, all, List<Size>.filled_by(all.size, at => at))
+  parts = choice.kept.map(each => "{each.value.text} {all[each.record].name}")
+    + choice.disputed.map(each => "{each.value.text}?")
+    + choice.overruled.map(
+      each => "not {each.candidate.value.text} ({parsed.preference_text(each.preference)})"
+    )
+  parts.join(", ")
+}
+
+test "values that agree need no rule, and ones that don't are disputed" {
+  expect outcome("", "Linux,,", "linux,,") == "Linux a:2"
+  expect outcome("", "Linux,,", "BSD,,\nbsd,,") == "Linux?, BSD?"
+  expect outcome("", ",,1", ",,2") == ""
+}
+
+test "a trusted source wins, unless it has a gap or disagrees with itself" {
+  expect outcome("keep os: from b", "Linux,,", "BSD,,") == "BSD b:2, not Linux (from b)"
+  expect outcome("keep os: from b", "Linux,,", "LINUX,,") == "LINUX b:2"
+  expect outcome("keep os: from b", "Linux,,", ",,1") == "Linux a:2"
+  expect outcome("keep os: from b", "Linux,,", "BSD,,\nDOS,,") == "BSD?, DOS?, not Linux (from b)"
+}
+
+test "a date or a number can decide, and a record without one loses" {
+  a = "Linux,2026-01-01,9\nDOS,,"
+  b = "BSD,9999-01-01,-9223372036854775808"
+  expect outcome(each("keep os: latest seen", "keep os: lowest size"), a, b).starts_with("BSD b:2,")
+  expect outcome(each("keep os: earliest seen", "keep os: highest size"), a, b)
+    .starts_with("Linux a:2,")
+  expect outcome("keep os: highest size", "DOS,,", b).starts_with("BSD b:2,")
+}
+
+test "a newer record with a gap doesn't erase a value" {
+  expect outcome("keep os: latest seen", "Linux,2020-01-01,", ",2026-01-01,") == "Linux a:2"
+}
+
+test "a tie goes to the next preference, or else to a person" {
+  a = "Linux,2026-01-01,"
+  b = "BSD,2026-01-01,\nDOS,2025-01-01,"
+  expect outcome("keep os: latest seen", a, b) == "Linux?, BSD?, not DOS (latest seen)"
+  expect outcome("keep os: latest seen, from b", a, b)
+    == "BSD b:2, not Linux (from b), not DOS (latest seen)"
+}
+
+test "longest, commonest and all" {
+  a = "Linux,,"
+  b = "BSD,,\nbsd,,"
+  expect outcome("keep os: longest", a, b) == "Linux a:2, not bsd (longest)"
+  expect outcome("keep os: commonest", a, b) == "BSD b:2, not Linux (commonest)"
+  expect outcome("keep os: all", a, b) == "Linux a:2, BSD b:2"
+}

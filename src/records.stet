@@ -80,7 +80,7 @@ fn Layout.coverage(self, header: [Text], fields: [Field], record_count: Size) ->
 }
 
 fn read_cell(field: Field, cell: Str) -> List<Value> {
-  var found = List<Value>()
+  var found = List<Value>(), keys = Set<Text>()
 
   // The whole cell is tested first, in case a placeholder contains the separator.
   if field.separator is not none and field.is_placeholder(cell) { return found }
@@ -92,7 +92,9 @@ fn read_cell(field: Field, cell: Str) -> List<Value> {
 
   for part in parts {
     if field.is_placeholder(part) { continue }
-    if values.read_value(field.kind, part) is some(value) { found.push(value) }
+    if values.read_value(field.kind, part) is some(value) and keys.add(value.key) {
+      found.push(value)
+    }
   }
 
   found

@@ -44,6 +44,10 @@ test "a list is split, and placeholders are gaps" {
   expect describe("source a", text) == ["a:2 |m1+m2|", "a:3 x||"]
 }
 
+test "a value that a cell repeats counts once, so it gets one vote" {
+  expect describe("source a", "mac\nm-1/m2/M1") == ["a:2 |m-1+m2|"]
+}
+
 test "fields and columns that didn't line up are noted" {
   expect load("source a", "id,serial,MAC address\n1,x,y").1 == Coverage {
     record_count: 1,

@@ -11,10 +11,15 @@ pub data Overruled { candidate: Candidate, preference: Preference }
 
 // At most one of `kept` and `disputed` has anything in it. A value that several records agree on
 // appears once.
-pub data Choice { kept: List<Candidate>, disputed: List<Candidate>, overruled: List<Overruled> }
+pub data Choice {
+  field: Size,
+  kept: List<Candidate>,
+  disputed: List<Candidate>,
+  overruled: List<Overruled>,
+}
 
 // The candidate's record belongs to the entry, and has that very value in that field.
-pub spec fn is_supplied(candidate: Candidate, all: [Record], entry: [Size], field: Int) -> Bool {
+spec fn is_supplied(candidate: Candidate, all: [Record], entry: [Size], field: Int) -> Bool {
   entry.has(candidate.record)
     and all.get(candidate.record) is some(record)
     and record.cells.get(field) is some(cell)
@@ -22,10 +27,17 @@ pub spec fn is_supplied(candidate: Candidate, all: [Record], entry: [Size], fiel
 }
 
 // Some record of the entry has a value in the field.
-pub spec fn is_known(all: [Record], entry: [Size], field: Int) -> Bool {
+spec fn is_known(all: [Record], entry: [Size], field: Int) -> Bool {
   any member in entry {
     all.get(member) is some(record) and record.cells.get(field) is some(cell) and cell.size > 0
   }
+}
+
+// Every value names a record that supplied it, and a field that any record has is never blank.
+pub spec fn is_faithful(choice: Choice, all: [Record], entry: [Size]) -> Bool {
+  (every candidate in choice.kept { is_supplied(candidate, all, entry, choice.field) })
+    and (every candidate in choice.disputed { is_supplied(candidate, all, entry, choice.field) })
+    and (choice.kept.size > 0 or choice.disputed.size > 0) == is_known(all, entry, choice.field)
 }
 
 fn gather(all: [Record], entry: [Size], field: Size) -> List<Candidate> {
@@ -114,11 +126,7 @@ fn overruled_values(losers: [Overruled], survivors: [Candidate]) -> List<Overrul
 }
 
 pub fn choose(declared: Field, field: Size, all: [Record], entry: [Size]) -> Choice {
-  claim every candidate in result.kept { is_supplied(candidate, all, entry, field) }
-  claim every candidate in result.disputed { is_supplied(candidate, all, entry, field) }
-
-  // No keep rule can blank out a field that one of the records has.
-  claim (result.kept.size > 0 or result.disputed.size > 0) == is_known(all, entry, field)
+  claim result.field == field and is_faithful(result, all, entry)
 
   var candidates = gather(all, entry, field), losers = List<Overruled>()
   for preference in declared.preferences {
@@ -128,8 +136,8 @@ pub fn choose(declared: Field, field: Size, all: [Record], entry: [Size]) -> Cho
   survivors = distinct(candidates)
   overruled = overruled_values(losers, survivors)
   if survivors.size > 1 and not declared.keeps_all {
-    Choice { kept: [], disputed: survivors, overruled }
+    Choice { field, kept: [], disputed: survivors, overruled }
   } else {
-    Choice { kept: survivors, disputed: [], overruled }
+    Choice { field, kept: survivors, disputed: [], overruled }
   }
 }

@@ -7,7 +7,6 @@ import ./values { Value }
 pub data Record {
   name: Text,  // SOURCE:ID, or SOURCE:LINE if the source has no ids
   source: Size,
-  line: Int,
   cells: List<List<Value>>,  // the values of each field, with none for a gap
 }
 
@@ -114,7 +113,7 @@ fn read_record(rules: Rules, source: Size, layout: Layout, row: [Text], line: In
     }
   }
 
-  Record { name: "{source_name}:{id}", source, line, cells }
+  Record { name: "{source_name}:{id}", source, cells }
 }
 
 fn add_rows(edit records: List<Record>, rules: Rules, source: Size, text: Str) -> Coverage {
@@ -125,10 +124,10 @@ fn add_rows(edit records: List<Record>, rules: Rules, source: Size, text: Str) -
     if reader.row.all(cell => cell.is_blank()) { continue }
     record = read_record(rules, source, layout, reader.row, reader.line)
     if lines_by_name.get(record.name) is some(earlier) {
-      fail DataError { line: record.line, message: "line {earlier} has the same id, {record.name}" }
+      fail DataError { line: reader.line, message: "line {earlier} has the same id, {record.name}" }
     }
 
-    lines_by_name[record.name] = record.line
+    lines_by_name[record.name] = reader.line
     records.push(record)
   }
 

@@ -64,3 +64,14 @@ pub fn Rules.preference_text(self, preference: Preference) -> Text {
     :commonest => "commonest"
   }
 }
+
+// Returns a test as it's written in a rules file.
+pub fn Rules.test_text(self, test: Test) -> Text {
+  name = @fields[test.field].name
+  match test.check {
+    :same => "same {name}"
+    :different => "different {name}"
+    :both(value) => "both {name} is \"{value.text}\""
+    :either(value) => "either {name} is \"{value.text}\""
+  }
+}

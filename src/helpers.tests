@@ -1,5 +1,7 @@
+import ./inventory
 import ./parser
-import ./records { Record }
+import ./records { Coverage, Record }
+import ./report { Report }
 import ./rules { Rules }
 
 // Parses rules, and reads a CSV text for each of their sources.
@@ -8,4 +10,27 @@ pub fn load(rules_text: Str, texts: [Str]) -> (Rules, List<Record>) {
   var all = List<Record>()
   for source, text in texts { _ = records.add_source(edit all, parsed, source, text) }
   (parsed, all)
+}
+
+const sample_rules = """
+  field serial
+  field host
+  field os
+  source a
+  source b
+  match "serial": same serial
+  match "host": same host
+  veto "two serials": different serial
+  keep host: from b
+  """
+
+// Reports on two sources, given their rows of serial, host and os.
+pub fn report_for(a: Str, b: Str) -> Report {
+  parsed = parser.parse(sample_rules)
+  var all = List<Record>(), coverage = List<Coverage>()
+  for source, rows in [a, b] {
+    coverage.push(records.add_source(edit all, parsed, source, "serial,host,os\n{rows}"))
+  }
+
+  report.describe(parsed, all, coverage, inventory.build(parsed, all))
 }

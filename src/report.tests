@@ -1,26 +1,4 @@
-import ./parser
-
-const rules_text = """
-  field serial
-  field host
-  field os
-  source a
-  source b
-  match "serial": same serial
-  match "host": same host
-  veto "two serials": different serial
-  keep host: from b
-  """
-
-pub fn report_for(a: Str, b: Str) -> Report {
-  parsed = parser.parse(rules_text)
-  var all = List<Record>(), coverage = List<Coverage>()
-  for source, rows in [a, b] {
-    coverage.push(records.add_source(edit all, parsed, source, "serial,host,os\n{rows}"))
-  }
-
-  describe(parsed, all, coverage, inventory.build(parsed, all))
-}
+import ./helpers { report_for }
 
 test "an entry names the source of each value, and the evidence for each merge" {
   [entry] = report_for("x,old,", "X,new,").entries else panic("the serials match")

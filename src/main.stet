@@ -1,48 +1,102 @@
-// program [FILE]
+// reconcile RULES CSV...
 //
-// Reads the named file, or standard input if there's none, passes the bytes to the rules module,
-// and writes the result to standard output.
+// Reads the rules and each source's file, and prints the combined inventory.
 import cli
 import io
+import json
 import system
+import ./inventory
+import ./parser
+import ./records { Coverage, Record }
+import ./report { Report }
+import ./rules { Rules, Source }
+import ./text_output
 
-// Reads a file, and writes the result.
-data Options { file: cli.File? }
+type Format = text | json
+type Files = List<cli.File> where it.size > 0
 
-Options is cli.Cli { file as "FILE" }
-
-// The ways that a run can fail. Each one holds the message for the user.
-type Failure = read_failed(Text) | write_failed(Text)
-
-// This keeps the whole input in memory. If it may be large, use the reader's `each_line` instead.
-fn read_input(file: cli.File?) -> List<u8> {
-  reader = if file is some(named) { io.reader(named.path()) } else { io.stdin() }
-  reader.read_all()
+// Merges the records that describe the same thing. Exits with 1 if a conflict needs a person, and
+// with 2 if the rules or the files can't be used.
+data Options {
+  rules: cli.File,         // the fields, sources, matches, vetoes and keep rules
+  files: Files,            // one file for each source, in any order
+  format: Format = :text,  // how to print the result
 }
 
-// If you add commands that change saved data, have them all save through one function, and check
-// your rules about that data there (`stet doc PROVE-MORE.change`).
-fn run(options: Options) {
-  input = read_input(options.file) catch e { fail Failure.read_failed("{e}") }
-  output = input
-  io.with_stdout(printer => printer(output)) catch e {
-    fail Failure.write_failed("the output is incomplete: {e.text()}")
+Options is cli.Cli { rules as "RULES", files as "CSV", format as "--format" }
+
+// Why a run can't go on, as a message for the user.
+data Failure { message: Text }
+
+fn read_file(file: cli.File) -> Text {
+  io.read_text(file.path()) catch e { fail Failure { message: "{e.unquoted()}" } }
+}
+
+fn read_rules(file: cli.File) -> Rules {
+  text = read_file(file)
+  parser.parse(text) catch e {
+    fail Failure { message: "{file.text()}:{e.at.line}:{e.at.column}: {e.message}" }
+  }
+}
+
+fn is_file_of(source: Source, file: cli.File) -> Bool {
+  "/{file.text()}".ends_with("/{source.file}")
+}
+
+// Files are paired with sources by name. If it went by position, swapping two arguments would
+// quietly swap which one is trusted.
+fn check_pairing(sources: [Source], files: [cli.File]) {
+  for source in sources {
+    count = files.count(file => is_file_of(source, file))
+    if count != 1 {
+      fail Failure {
+        message: "source {source.name} needs one file named {source.file}, but got {count}",
+      }
+    }
+  }
+
+  for file in files {
+    count = sources.count(source => is_file_of(source, file))
+    if count != 1 {
+      fail Failure { message: "{file.text()} has to be the file of one source, but fits {count}" }
+    }
+  }
+}
+
+fn reconcile(rules_file: cli.File, files: [cli.File]) -> Report {
+  parsed = read_rules(rules_file)
+  check_pairing(parsed.sources, files)
+
+  var all = List<Record>(), coverage = List<Coverage>()
+  for number, source in parsed.sources {
+    file = files.first_where(file => is_file_of(source, file)) else panic("the pairing was checked")
+    text = read_file(file)
+    coverage.push(records.add_source(edit all, parsed, number, text) catch e {
+      fail Failure { message: "{file.text()}:{e.line}: {e.message}" }
+    })
+  }
+
+  report.describe(parsed, all, coverage, inventory.build(parsed, all))
+}
+
+fn render(whole: Report, format: Format) -> Text {
+  match format {
+    :text => text_output.write(whole)
+    :json => json.encode(whole) + "\n"
   }
 }
 
 // Prints the message on standard error, with any control characters escaped, and returns the code.
 fn report_error(exit_code: u8, message: Str) -> u8 {
-  io.report(exit_code, "program: {system.unquoted_line(message)}")
+  io.report(exit_code, "reconcile: {system.unquoted_line(message)}")
 }
 
 fn main() -> u8 {
-  options = cli.read<Options>("program") catch e { return cli.report(e) }
-  run(options) catch failure {
-    return match failure {
-      :read_failed(message) => report_error(2, message)
-      :write_failed(message) => report_error(3, message)
-    }
+  options = cli.read<Options>("reconcile") catch e { return cli.report(e) }
+  whole = reconcile(options.rules, options.files) catch e { return report_error(2, e.message) }
+  io.with_stdout(add => add(render(whole, options.format))) catch e {
+    return report_error(3, "the output is incomplete: {e.text()}")
   }
 
-  0
+  if whole.conflicts.is_empty() { 0 } else { 1 }
 }

@@ -1,77 +1,97 @@
-// These tests run the real main on a simulated machine. Add your spec's examples here.
+// These tests run the real main on a simulated machine.
 import tasks
-import server/scenarios { CommandResult, check_concurrent, run_command, start_command }
+import server/scenarios { CommandResult, run_command, start_command, write_file }
 
-// Runs a test's commands on a machine that starts with these files.
-fn with_tool(scene: fn()) {
-  scenarios.run(main, autostart: false, files: [("in", "a\nb\n")], scene)
+const example_rules: [u8] = embed "../example/machines.rules"
+const north: [u8] = embed "../example/north.csv"
+const south: [u8] = embed "../example/south.csv"
+const expected: [u8] = embed "../example/report.txt"
+
+fn with_example(scene: fn()) {
+  scenarios.run(
+    main,
+    autostart: false,
+    files: [("rules", example_rules), ("north.csv", north), ("in/south.csv", south)],
+    scene,
+  )
 }
 
-// Commands that may run at the same time on the same files. List every command that writes, and one
-// that reads. The test pauses one command at each of its file operations in turn, and runs the
-// other meanwhile. If two runs never share a file, delete this table and its test.
-table Concurrent | arguments: Str {
-  read           | "in"
+fn refusal(message: Str) -> CommandResult {
+  CommandResult { exit_code: 2, stderr: "reconcile: {message}\n" }
 }
 
-test "two commands at once act as if one ran after the other" (
-  first: Concurrent,
-  second: Concurrent,
-) with scenarios {
-  // `busy` lists the messages with which a command refuses to run beside another on purpose.
-  with_tool(() => check_concurrent(first.arguments, second.arguments, busy: ["it's busy"]))
-}
-
-// A test like this one suits a command that writes files. It tries a kill, a power loss and a
-// failing disk at each of the command's file operations, and then runs the command again. `reads`
-// are commands that print the state. Without them, it compares the files.
-//
-//   test "whatever fails, the state is the old one or the new one" with scenarios {
-//     with_tool(() => check_all_or_nothing("append in c", reads: ["show c"]))
-//   }
-
-// The generated input uses only a few words, so that the same word often appears more than once.
-table Word | text: Str {
-  a        | "a"
-  b        | "b"
-  blank    | ""
-}
-
-// Replace this with a model of your spec: work out the answer in a slow and obvious way, and
-// compare the whole output.
-test "matches a simple model" (words: List<Word>, ends_with_newline: Bool) with scenarios {
-  var input = words.map(word => word.text).join("\n")
-  if ends_with_newline { input += "\n" }
-  expected = input  // Compute this from `words`, as the spec describes.
-  with_tool(() => {
-    expect run_command("", input: input) == CommandResult { stdout: expected }
+test "the example, with its files in either order" with scenarios {
+  with_example(() => {
+    for arguments in ["rules north.csv in/south.csv", "rules in/south.csv north.csv"] {
+      expect run_command(arguments) == CommandResult { exit_code: 1, stdout: expected.utf8_lossy() }
+    }
   })
 }
 
-// Changes one byte of a valid input, or truncates the input there. A loop that stops making
-// progress runs into the limits and fails this test.
-test "damaged input doesn't hang the program" (position: u16, new_byte: u8?) {
-  var input = copy "a\nb\n".bytes  // Use an input that has every part of your format in it.
-  index = Int(position) % input.size
-  if new_byte is some(byte) { input[index] = byte } else { input.truncate(index) }
-  _ = tasks.isolated(limits: tasks.Limits { cpu: :total(1s), memory: 1 << 28 }, () => input.size)
-}
-
-// Write one line for each case. Keep long output in a file:
-// `const expected: [u8] = embed "../test/a.out"`.
-test "the spec's examples, and each exit code" with scenarios {
-  with_tool(() => {
-    expect run_command("in") == CommandResult { stdout: "a\nb\n" }
-    expect run_command("x")
-      == CommandResult { exit_code: 2, stderr: "program: \"x\": no such file or folder\n" }
-    expect run_command("--help").stdout.contains("usage")
+test "the example as JSON" with scenarios {
+  with_example(() => {
+    result = run_command("rules north.csv in/south.csv --format json")
+    expect result.exit_code == 1
+    expect json.decode<Report>(result.stdout).entries[0].records
+      == ["north:N-1", "south:101", "south:102"]
   })
 }
 
-// To choose another code, print with `io.write_stdout`.
+test "a run without conflicts exits with 0" with scenarios {
+  with_example(() => {
+    write_file("simple", "field os\nsource a in \"in/list.txt\"")
+    write_file("in/list.txt", "os\n")
+    expect run_command("simple in/list.txt") == CommandResult {
+      stdout: "Sources\n  a: 0 records\n\n0 records became 0 entries. 0 conflicts need a person.\n",
+    }
+  })
+}
+
+test "each source needs exactly one file, and each file one source" with scenarios {
+  with_example(() => {
+    expect run_command("rules north.csv far-south.csv")
+      == refusal("source south needs one file named south.csv, but got 0")
+    expect run_command("rules north.csv in/north.csv in/south.csv")
+      == refusal("source north needs one file named north.csv, but got 2")
+    expect run_command("rules north.csv in/south.csv east.csv")
+      == refusal("east.csv has to be the file of one source, but fits 0")
+    expect run_command("rules").exit_code == 2
+  })
+}
+
+test "a mistake in a file is reported with its place, and nothing is printed" with scenarios {
+  with_example(() => {
+    expect run_command("rules north.csv south.csv") == refusal("south.csv: no such file or folder")
+    write_file("south.csv", "id,fqdn,user\n1,a,b\n1,c,d")
+    expect run_command("rules north.csv south.csv")
+      == refusal("south.csv:3: line 2 has the same id, south:1")
+    write_file("rules", "field os\nmatch \"a\": same so")
+    expect run_command("rules north.csv")
+      == refusal("rules:2:17: no field named so is declared above")
+  })
+}
+
+// Changes one byte of the example, or cuts a file short there.
+test "damaged input doesn't crash or hang the program" (file: u8, position: u16, new_byte: u8?) {
+  var files = [copy example_rules, copy north, copy south]
+  edit damaged = files[Int(file) % 3]
+  index = Int(position) % damaged.size
+  if new_byte is some(byte) { damaged[index] = byte } else { damaged.truncate(index) }
+  _ = tasks.isolated(limits: tasks.Limits { cpu: :total(1s), memory: 1 << 28 }, () => {
+    parsed = parser.parse(files[0].utf8_lossy()) catch _ { return 0 }
+    var all = List<Record>(), coverage = List<Coverage>()
+    for source in 0..parsed.sources.size {
+      text = files[source + 1].utf8_lossy()
+      coverage.push(records.add_source(edit all, parsed, source, text) catch _ { return 0 })
+    }
+
+    render(report.describe(parsed, all, coverage, inventory.build(parsed, all)), :text).size
+  })
+}
+
 test "a reader that goes away ends the tool with 141" with scenarios {
-  with_tool(() => {
-    process = start_command("in")
+  with_example(() => {
+    process = start_command("rules north.csv in/south.csv")
     process.close_output()
     expect process.wait_for_exit(1m) == 141
   })

@@ -5,12 +5,14 @@ import cli
 import io
 import json
 import system
+import ./decisions
 import ./inventory
 import ./parser
 import ./records { Coverage, Record }
 import ./report { Report }
 import ./rules { Rules, Source }
 import ./text_output
+import ./tokens { RuleError }
 
 type Format = text | json
 type Files = List<cli.File> where it.size > 0
@@ -32,11 +34,8 @@ fn read_file(file: cli.File) -> Text {
   io.read_text(file.path()) catch e { fail Failure { message: "{e.unquoted()}" } }
 }
 
-fn read_rules(file: cli.File) -> Rules {
-  text = read_file(file)
-  parser.parse(text) catch e {
-    fail Failure { message: "{file.text()}:{e.at.line}:{e.at.column}: {e.message}" }
-  }
+fn mistake_in(file: cli.File, error: RuleError) -> Failure {
+  Failure { message: "{file.text()}:{error.at.line}:{error.at.column}: {error.message}" }
 }
 
 fn is_file_of(source: Source, file: cli.File) -> Bool {
@@ -64,7 +63,8 @@ fn check_pairing(sources: [Source], files: [cli.File]) {
 }
 
 fn reconcile(rules_file: cli.File, files: [cli.File]) -> Report {
-  parsed = read_rules(rules_file)
+  rules_text = read_file(rules_file)
+  parsed = parser.parse(rules_text) catch e { fail mistake_in(rules_file, e) }
   check_pairing(parsed.sources, files)
 
   var all = List<Record>(), coverage = List<Coverage>()
@@ -76,6 +76,7 @@ fn reconcile(rules_file: cli.File, files: [cli.File]) -> Report {
     })
   }
 
+  decisions.mark(edit all, parsed, coverage) catch e { fail mistake_in(rules_file, e) }
   report.describe(parsed, all, coverage, inventory.build(parsed, all))
 }
 

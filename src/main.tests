@@ -37,6 +37,16 @@ test "the example as JSON" with scenarios {
   })
 }
 
+test "decisions settle the example's matches" with scenarios {
+  with_example(() => {
+    answers =
+      "together north:N-3, south:104\napart north:N-3, north:N-4\napart north:N-5, south:106"
+    write_file("rules", concat([example_rules, answers]))
+    expect run_command("rules north.csv in/south.csv").stdout
+      .ends_with("11 records became 6 entries. 1 conflict needs a person.\n")
+  })
+}
+
 test "a run without conflicts exits with 0" with scenarios {
   with_example(() => {
     write_file("simple", "field os\nsource a in \"in/list.txt\"")

@@ -6,7 +6,7 @@
 import ./conditions { Clash, Pair }
 import ./partition { Partition, holds_each_once, obeys }
 import ./records { Record }
-import ./rules { Rules }
+import ./rules { Rules, apart_veto, together_match }
 import ./search { Link, Search }
 
 // An entry as it was at the time: its first record, and how many it had.
@@ -69,20 +69,30 @@ fn apply_rule(
 
 fn every_record(state: Partition) -> List<Size> { List.filled_by(state.all.size, record => record) }
 
-// Among n entries that all match and are all vetoed, this lists n - 1 pairs and not every pair. A
-// pair is only listed under the strongest rule that it matches.
+// Returns whether two entries that match by a rule should be listed as blocked under that rule.
+fn needs_a_person(state: Partition, rules: Rules, rule: Size, link: Link) -> Bool {
+  if is_allowed(state, link) { return false }
+  left = state.members[link.left]
+  right = state.members[link.right]
+  if rules.matches[..rule].any(stronger => conditions.is_match(stronger, state.all, left, right)) {
+    return false  // It's listed under that one.
+  }
+
+  // Setting entries apart answers the question, unless someone also put them together.
+  not conditions.is_match(apart_veto, state.all, left, right)
+    or rules.matches[rule] == together_match
+}
+
+// Among n entries that all match and are all vetoed, this lists n - 1 pairs and not every pair.
 fn find_blocked(state: Partition, edit finder: Search, rules: Rules) -> List<Blocked> {
   var blocked = List<Blocked>()
   for number, rule in rules.matches {
-    groups = finder.groups(state, rule, every_record(state), link => {
-      left = state.members[link.left]
-      right = state.members[link.right]
-      not is_allowed(state, link)
-        and not rules.matches[..number].any(
-          stronger => conditions.is_match(stronger, state.all, left, right)
-        )
-    })
-
+    groups = finder.groups(
+      state,
+      rule,
+      every_record(state),
+      link => needs_a_person(state, rules, number, link),
+    )
     for link in groups.flat_map(group => group.links) {
       clash = state.clash(link.left, link.right) else panic("only vetoed links were accepted")
       blocked.push(Blocked { found: describe(state, rules, number, link), clash })

@@ -1,6 +1,9 @@
 // Reads a rules file. README.md describes the language. A name is declared before it's used.
 import csv
-import ./rules { Field, Preference, Rule, Rules, Source, Test, first_declared_field, source_field }
+import ./rules {
+  Decision, Field, Preference, Reference, Rule, Rules, Source, Test, apart_field, apart_veto,
+  first_declared_field, source_field, together_field, together_match,
+}
 import ./tokens { Position, RuleError, Statement, Token }
 import ./values { Kind, Value }
 
@@ -199,6 +202,32 @@ fn parse_keep(edit statement: Statement, edit rules: Rules, edit kept_fields: Se
   }
 }
 
+// north:N-3, or north:"N 3"
+fn parse_reference(edit statement: Statement, rules: Rules) -> Reference {
+  name = statement.word("a record, as SOURCE:ID")
+  source = find_source(rules, name)
+  statement.skip(":")
+  id = statement.next([:word, :string], "the record's id")
+  Reference { source, name: "{name.text}:{id.text}", at: name.start }
+}
+
+// together north:N-3, south:104
+fn parse_decision(edit statement: Statement, rules: Rules, field: Size) -> Decision {
+  var records: List<Reference> = [parse_reference(edit statement, rules)]
+  statement.skip(",")
+  loop {
+    next = parse_reference(edit statement, rules)
+    if records.any(earlier => earlier.name == next.name) {
+      fail RuleError { at: next.at, message: "{next.name} is listed twice" }
+    }
+
+    records.push(next)
+    if not statement.eat(",") { break }
+  }
+
+  Decision { field, line: records[0].at.line, records }
+}
+
 fn parse_statement(edit statement: Statement, edit rules: Rules, edit kept_fields: Set<Int>) {
   if statement.eat("field") {
     rules.fields.push(parse_field(edit statement, rules))
@@ -210,8 +239,12 @@ fn parse_statement(edit statement: Statement, edit rules: Rules, edit kept_field
     rules.vetoes.push(parse_rule(edit statement, rules, is_veto: true))
   } else if statement.eat("keep") {
     parse_keep(edit statement, edit rules, edit kept_fields)
+  } else if statement.eat("together") {
+    rules.decisions.push(parse_decision(edit statement, rules, together_field))
+  } else if statement.eat("apart") {
+    rules.decisions.push(parse_decision(edit statement, rules, apart_field))
   } else {
-    fail statement.expected("field, source, match, veto or keep")
+    fail statement.expected("field, source, match, veto, keep, together or apart")
   }
 
   statement.finish()
@@ -225,6 +258,14 @@ pub fn parse(text: Str) -> Rules {
 
   if rules.sources.is_empty() {
     fail RuleError { at: Position { line: 1, column: 1 }, message: "the rules declare no source" }
+  }
+
+  if rules.decisions.any(decision => decision.field == together_field) {
+    rules.matches.insert(0, together_match)
+  }
+
+  if rules.decisions.any(decision => decision.field == apart_field) {
+    rules.vetoes.push(apart_veto)
   }
 
   rules

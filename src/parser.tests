@@ -116,3 +116,10 @@ test "mistakes in keep rules" {
   expect problem("keep source: all") == "6: source is built in, and can't be changed"
   expect problem("keep seen: best").starts_with("12: expected from, latest,")
 }
+
+test "mistakes in decisions" {
+  expect problem("together north:1") == `17: expected ","`
+  expect problem("apart north:1, south:2") == "16: no source named south is declared above"
+  expect problem(`apart north:1, north:"1"`) == "16: north:1 is listed twice"
+  expect problem("merge north:1").starts_with("1: expected field, source, match, veto, keep,")
+}

@@ -1,5 +1,6 @@
 // What a rules file says. Fields and sources are referred to by their positions in `Rules`.
 import csv
+import ./tokens { Position }
 import ./values { Kind, Value }
 
 // A way to choose among the values that an entry's records give for a field.
@@ -41,16 +42,39 @@ pub data Rule { name: Text, tests: List<Test> }
 
 // Every record has this field, which holds the name of its source, so that rules can test it.
 pub const source_field = 0
-pub const first_declared_field = 1
+
+// A decision gives its records a value of its own in one of these fields. It then takes effect
+// through an ordinary match or veto on that field, and so shows up in the evidence.
+pub const together_field = 1
+pub const apart_field = 2
+
+pub const first_declared_field = 3
+
+pub const together_match = Rule {
+  name: "together",
+  tests: [Test { field: together_field, check: :same }],
+}
+
+pub const apart_veto = Rule { name: "apart", tests: [Test { field: apart_field, check: :same }] }
+
+// A record, as a rules file names it.
+pub data Reference { source: Size, name: Text, at: Position }
+
+// A person's answer to a conflict: these records are one thing, or are all different things.
+pub data Decision { field: Size, line: Int, records: List<Reference> }
 
 pub data Rules {
   fields: List<Field>,
   sources: List<Source> = [],
   matches: List<Rule> = [],  // the strongest first
   vetoes: List<Rule> = [],
+  decisions: List<Decision> = [],
 }
 
-pub fn Rules.new() -> Rules { Rules { fields: [Field { name: "source", kind: :exact }] } }
+pub fn Rules.new() -> Rules {
+  decision = Field { name: "manual decision" }  // No rule can name this, since it has a space.
+  Rules { fields: [Field { name: "source", kind: :exact }, decision, decision] }
+}
 
 // Returns a preference as it's written in a rules file.
 pub fn Rules.preference_text(self, preference: Preference) -> Text {

@@ -1,0 +1,54 @@
+import ./merging { Outcome }
+import ./parser
+
+const declarations = """
+  field serial
+  field host
+  source s
+  match "host": same host
+  veto "two serials": different serial
+
+  """
+
+// The record b could go with a or with c, and "d 1" matches nothing.
+const machines = "id,serial,host\na,1,web\nb,,web\nc,2,web\nd 1,,db"
+
+fn outcome(decided: Str, text: Str = machines) -> Outcome {
+  parsed = parser.parse(declarations + decided)
+  var all = List<Record>()
+  coverage = records.add_source(edit all, parsed, 0, text)
+  mark(edit all, parsed, [coverage])
+  merging.merge(parsed, all)
+}
+
+test "either kind of decision settles an ambiguity" {
+  expect outcome("").ambiguities.size == 1
+  settled = outcome(each("together s:b, s:c", "apart s:a, s:b"))
+  expect settled.entries == [[0], [1, 2], [3]] and settled.ambiguities.is_empty()
+}
+
+test "a blocked match is listed until its entries are set apart" {
+  expect outcome("together s:b, s:c").blocked.size == 1
+  expect outcome("together s:b, s:c\napart s:a, s:b").blocked.is_empty()
+}
+
+test "together joins records that don't match" {
+  expect outcome(`together s:a, s:"d 1"`).entries == [[0, 3], [1], [2]]
+}
+
+test "apart holds through a chain" {
+  expect outcome("apart s:a, s:c", "id,host\na,x\nb,x\nc,x").entries == [[0], [1], [2]]
+}
+
+test "together never overrules a veto or an apart, and the contradiction is listed" {
+  refused = outcome(each("together s:a, s:c", "together s:a, s:\"d 1\"\napart s:a, s:\"d 1\""))
+  expect refused.entries.size == 4 and refused.blocked[0].found.rule == 0
+}
+
+test "a decision has to name a record by its id" {
+  expect outcome("apart s:a, s:z") fails RuleError { message: "there's no record s:z", .. }
+  expect outcome("apart s:2, s:3", "host\nx\nx") fails RuleError {
+    message: "s needs an id column to be named here",
+    ..,
+  }
+}

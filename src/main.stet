@@ -5,6 +5,7 @@ import cli
 import io
 import json
 import system
+import ./csv_output
 import ./decisions
 import ./inventory
 import ./parser
@@ -14,7 +15,7 @@ import ./rules { Rules, Source }
 import ./text_output
 import ./tokens { RuleError }
 
-type Format = text | json
+type Format = text | json | csv
 type Files = List<cli.File> where it.size > 0
 
 // Merges the records that describe the same thing. Exits with 1 if a conflict needs a person, and
@@ -83,6 +84,7 @@ fn reconcile(rules_file: cli.File, files: [cli.File]) -> Report {
 fn render(whole: Report, format: Format) -> Text {
   match format {
     :text => text_output.write(whole)
+    :csv => csv_output.write(whole)
     :json => json.encode(whole) + "\n"
   }
 }
@@ -99,5 +101,7 @@ fn main() -> u8 {
     return report_error(3, "the output is incomplete: {e.text()}")
   }
 
-  if whole.conflicts.is_empty() { 0 } else { 1 }
+  if whole.conflicts.is_empty() { return 0 }
+  if options.format is :csv { io.print_error(text_output.summary(whole)) }  // The table hides them.
+  1
 }

@@ -37,6 +37,14 @@ test "the example as JSON" with scenarios {
   })
 }
 
+test "the example as CSV still says that there are conflicts" with scenarios {
+  with_example(() => {
+    result = run_command("rules north.csv in/south.csv --format csv")
+    expect result.exit_code == 1 and result.stdout.lines().size == 8
+    expect result.stderr == "11 records became 7 entries. 4 conflicts need a person.\n"
+  })
+}
+
 test "decisions settle the example's matches" with scenarios {
   with_example(() => {
     answers =

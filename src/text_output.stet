@@ -100,7 +100,7 @@ fn Page.conflict(edit self, number: Int, conflict: Conflict) {
   }
 }
 
-fn summary(whole: Report) -> Text {
+pub fn summary(whole: Report) -> Text {
   records = whole.sources.sum(source => source.records).with_noun("record", "records")
   entries = whole.entries.size.with_noun("entry", "entries")
   conflicts = whole.conflicts.size.with_noun("conflict needs", "conflicts need")

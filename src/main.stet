@@ -101,7 +101,7 @@ fn main() -> u8 {
     return report_error(3, "the output is incomplete: {e.text()}")
   }
 
-  if whole.conflicts.is_empty() { return 0 }
-  if options.format is :csv { io.print_error(text_output.summary(whole)) }  // The table hides them.
-  1
+  // A table has no place for conflicts or missing columns, which mustn't go unnoticed.
+  if options.format is :csv { io.print_error(text_output.overview(whole)) }
+  if whole.conflicts.is_empty() { 0 } else { 1 }
 }

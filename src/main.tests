@@ -37,11 +37,17 @@ test "the example as JSON" with scenarios {
   })
 }
 
-test "the example as CSV still says that there are conflicts" with scenarios {
+test "the example as CSV still mentions its columns and conflicts" with scenarios {
   with_example(() => {
     result = run_command("rules north.csv in/south.csv --format csv")
     expect result.exit_code == 1 and result.stdout.lines().size == 8
-    expect result.stderr == "11 records became 7 entries. 4 conflicts need a person.\n"
+    expect result.stderr == """
+      Sources
+        north: 5 records; didn't use "Notes"
+        south: 6 records
+      11 records became 7 entries. 4 conflicts need a person.
+
+      """
   })
 }
 

@@ -100,17 +100,28 @@ fn Page.conflict(edit self, number: Int, conflict: Conflict) {
   }
 }
 
-pub fn summary(whole: Report) -> Text {
+fn summary(whole: Report) -> Text {
   records = whole.sources.sum(source => source.records).with_noun("record", "records")
   entries = whole.entries.size.with_noun("entry", "entries")
   conflicts = whole.conflicts.size.with_noun("conflict needs", "conflicts need")
   "{records} became {entries}. {conflicts} a person."
 }
 
+fn Page.sources(edit self, sources: [Source]) {
+  @line(0, "Sources")
+  for source in sources { @line(1, source_text(source)) }
+}
+
+// Returns just the start and the end of the report, without a final line break.
+pub fn overview(whole: Report) -> Text {
+  var page = Page {}
+  page.sources(whole.sources)
+  page.text + summary(whole)
+}
+
 pub fn write(whole: Report) -> Text {
   var page = Page {}
-  page.line(0, "Sources")
-  for source in whole.sources { page.line(1, source_text(source)) }
+  page.sources(whole.sources)
   for entry in whole.entries { page.entry(entry) }
   for at, conflict in whole.conflicts { page.conflict(at + 1, conflict) }
   page.heading(summary(whole))

@@ -61,6 +61,27 @@ test "decisions settle the example's matches" with scenarios {
   })
 }
 
+test "the report shows missing columns, and evidence in which one record has a gap" with scenarios {
+  with_example(() => {
+    write_file(
+      "simple",
+      """
+        field os
+        field kind
+        field site
+        source a
+        match "m": same os and both source is "a" and either kind is "vm"
+        """,
+    )
+    write_file("a.csv", "os,kind\nBSD,vm\nBSD,")
+    result = run_command("simple a.csv")
+    lines = result.stdout.lines().map(line => line.trim())
+    expect lines.has("a: 2 records; no column for site")
+    expect lines.has(`both source is "a": a:2 has "a" and a:3 has "a"`)
+    expect lines.has(`either kind is "vm": a:2 has "vm" and a:3 has none`)
+  })
+}
+
 test "a run without conflicts exits with 0" with scenarios {
   with_example(() => {
     write_file("simple", "field os\nsource a in \"in/list.txt\"")
@@ -89,6 +110,8 @@ test "a mistake in a file is reported with its place, and nothing is printed" wi
     write_file("south.csv", "id,fqdn,user\n1,a,b\n1,c,d")
     expect run_command("rules north.csv south.csv")
       == refusal("south.csv:3: line 2 has the same id, south:1")
+    write_file("rules", "field os\nsource north: id from \"Asset Tag\"\napart north:N-1, north:N-9")
+    expect run_command("rules north.csv") == refusal("rules:3:18: there's no record north:N-9")
     write_file("rules", "field os\nmatch \"a\": same so")
     expect run_command("rules north.csv")
       == refusal("rules:2:17: no field named so is declared above")

@@ -9,6 +9,9 @@
   and its candidates are listed for a person.
 - **Does a merged entry match on its chosen values, or on all that its records have?** On all of
   them, so a value that loses to a more trusted one still counts as evidence.
+- **Does a veto look at records or at merged entries?** At records, as the spec says: one pair has
+  to pass all of its tests. So `different serial and same vendor` doesn't cover a record that has no
+  vendor, even once it has merged with one that does.
 - **May a person overrule a veto?** No, since the spec says "never". They have to change the veto or
   correct the record.
 
@@ -21,3 +24,19 @@
 5. Nothing is merged without evidence: an entry's history accounts for all of its records.
 6. Nothing is guessed. Reordering rows or files never changes which records end up together, and a
    disagreement that the trust rules don't settle goes to a person.
+
+## Other rules
+- A row whose cells are all blank isn't a record.
+- A repeated or blank id, or a malformed number or date, stops the run. Skipping it could turn off a
+  veto.
+- A column that the rules assign to one field isn't also used for the field of its own name.
+- A `code` with no letters or digits is a gap. A value that a cell lists twice counts once.
+- A date with no time is midnight UTC.
+- Entries are numbered by their first record, with sources in the order that they're declared.
+- Where the surviving records spell one value differently, the first of them supplies it. Reordering
+  rows can change that, and which of several true pieces of evidence is shown.
+- Among n entries that all match and are all vetoed, n - 1 pairs are listed. Settling those can
+  bring up others. A pair is listed under the strongest match only.
+- `together` acts as the strongest match. If it contradicts a veto or an `apart`, it's a conflict.
+- In CSV output, a value that a spreadsheet would run as a formula gets a `'` in front. JSON has the
+  exact text.

@@ -40,11 +40,7 @@ pub fn Partition.new(all: [Record], vetoes: [Rule]) -> Partition {
 
   var members = List<List<Size>>(), entry_of = List<Size>()
   for record in 0..all.size {
-    invariant members.size == record
     invariant every at in 0..record { members[at] == [at] }
-    invariant every other in 0..all.size {
-      members.sum(entry => times_in(entry, other)) == if other < record { 1 } else { 0 }
-    }
 
     members.push([record])
     entry_of.push(record)

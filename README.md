@@ -129,5 +129,5 @@ match are listed. Reading the rules and the files, comparing spellings, decision
 and printing are only tested by examples.
 
 300,000 records take about 2 seconds and 800 MB. The time grows with the square of the number of
-records that share one matched value or one entry. 10,000 such records take up to 4 seconds, so
+records that share one matched value or one entry. 10,000 such records took 1 to 4 seconds, so
 `ignore` a placeholder that's more common than that.

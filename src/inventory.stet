@@ -15,11 +15,21 @@ pub data Inventory {
   ambiguities: List<Ambiguity>,
 }
 
+// Each declared field has a choice, and each choice is faithful to the records.
+spec fn has_faithful_fields(
+  choices: [Choice],
+  rules: Rules,
+  all: [Record],
+  members: [Size],
+) -> Bool {
+  (every choice in choices { is_faithful(choice, all, members) })
+    and every field in first_declared_field..rules.fields.size {
+      choices.get(field - first_declared_field)?.field == field
+    }
+}
+
 fn choose_values(rules: Rules, all: [Record], members: [Size]) -> List<Choice> {
-  claim every choice in result { is_faithful(choice, all, members) }
-  claim every field in first_declared_field..rules.fields.size {
-    result.get(field - first_declared_field)?.field == field
-  }
+  claim has_faithful_fields(result, rules, all, members)
 
   var choices = List<Choice>()
   for field in first_declared_field..rules.fields.size {
@@ -33,7 +43,7 @@ pub fn build(rules: Rules, all: [Record]) -> Inventory {
   claim holds_each_once(result.entries.map(entry => entry.records), all.size)
   claim every entry in result.entries { obeys(rules.vetoes, all, entry.records) }
   claim every entry in result.entries {
-    every choice in entry.choices { is_faithful(choice, all, entry.records) }
+    has_faithful_fields(entry.choices, rules, all, entry.records)
   }
 
   outcome = merging.merge(rules, all)

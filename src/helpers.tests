@@ -1,14 +1,19 @@
+import ./decisions
 import ./inventory
 import ./parser
 import ./records { Coverage, Record }
 import ./report { Report }
 import ./rules { Rules }
 
-// Parses rules, and reads a CSV text for each of their sources.
+// Parses rules, reads a CSV text for each of their sources, and marks their decisions.
 pub fn load(rules_text: Str, texts: [Str]) -> (Rules, List<Record>) {
   parsed = parser.parse(rules_text)
-  var all = List<Record>()
-  for source, text in texts { _ = records.add_source(edit all, parsed, source, text) }
+  var all = List<Record>(), coverage = List<Coverage>()
+  for source, text in texts {
+    coverage.push(records.add_source(edit all, parsed, source, text))
+  }
+
+  decisions.mark(edit all, parsed, coverage)
   (parsed, all)
 }
 

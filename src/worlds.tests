@@ -1,0 +1,199 @@
+// Generates rules and records, and writes them as the files that a user would. It's written from
+// README.md, and shares no code with the program.
+import random
+
+pub type Kind = text | exact | code | host | number | date
+
+// The last two pass if one decision of that kind names a record on each side.
+pub type Word = same | different | both | either | together | apart
+pub data Test { word: Word, field: Int = 0, value: Int = 0 }
+pub data Rule { name: Text, tests: List<Test> }
+pub data Decision { word: Word, rows: List<Size> }
+
+pub data Field { name: Text, kind: Kind, is_list: Bool = false }
+pub data Source { name: Text, separator: Text, has_ids: Bool, columns: List<Size> }
+
+// Two values are the same if they have the same meaning.
+pub data Value { meaning: Int, text: Text }
+pub data Row { source: Size, cells: List<List<Value>> }
+
+pub data World {
+  fields: List<Field>,  // The first is the built-in `source`.
+  sources: List<Source>,
+  rows: List<Row>,  // in the order of their sources
+  matches: List<Rule>,
+  vetoes: List<Rule>,
+  decisions: List<Decision>,
+}
+
+// Returns some ways to write one value. A higher meaning is a higher number or a later date.
+fn spellings(kind: Kind, meaning: Int) -> List<Text> {
+  n = 3 * meaning * meaning
+  day = "2026-03-{(meaning + 1).zero_pad(2)}"
+  match kind {
+    :text if meaning % 2 == 0 => ["Zoë {n}", "ZOË  {n}", "zoë {n}"]
+    :text => ["Zoe {n}", "ZOE  {n}"]
+    :exact => [if meaning % 2 == 0 { "x{meaning / 2}" } else { "X{meaning / 2}" }]
+    :code => ["AB-{n}", "ab{n}", "a,b \"{n}\""]
+    :host => ["h{n}", "H{n}.north.example", "h{n}.south"]
+    :number => ["{n - 5}", (n - 5).zero_pad(4)]
+    :date => [day, "{day}T01:00:00+01:00"]
+  }
+}
+
+fn pick<T: Copy>(edit rng: random.Rng, options: [T]) -> T { options[rng.below(options.size)] }
+
+pub fn shuffled_range(edit rng: random.Rng, start: Size, end: Size) -> List<Size> {
+  var numbers = List<Size>.filled_by(end - start, at => start + at)
+  rng.shuffle(edit numbers)
+  numbers
+}
+
+fn random_fields(edit rng: random.Rng) -> List<Field> {
+  var fields: List<Field> = [Field { name: "source", kind: :exact }]
+  for number in 1..=5 {
+    fields.push(Field { name: "f{number}", kind: pick(edit rng, Kind.all), is_list: number < 5 })
+  }
+
+  fields + [Field { name: "size", kind: :number }, Field { name: "seen", kind: :date }]
+}
+
+fn random_cell(edit rng: random.Rng, field: Field, value_count: Int) -> List<Value> {
+  size = if field.is_list { pick(edit rng, [0, 0, 0, 1, 1, 1, 2]) } else { min(rng.below(3), 1) }
+  List.filled_by(size, _ => {
+    meaning = rng.below(value_count)
+    Value { meaning, text: pick(edit rng, spellings(field.kind, meaning)) }
+  })
+}
+
+fn random_tests(
+  edit rng: random.Rng,
+  source_count: Int,
+  first: Word,
+  others: [Word],
+) -> List<Test> {
+  List.filled_by(pick(edit rng, [1, 1, 1, 2, 2, 2, 3]), at => {
+    word = if at == 0 { first } else { pick(edit rng, others) }
+    field = if rng.below(2) == 0 { 1 + rng.below(4) } else { rng.below(8) }
+    Test { word, field, value: rng.below(if field == 0 { source_count } else { 2 }) }
+  })
+}
+
+fn random_decisions(edit rng: random.Rng, sources: [Source], rows: [Row]) -> List<Decision> {
+  var decisions = List<Decision>()
+  for _ in 0..pick(edit rng, [0, 0, 0, 1, 2, 3, 5]) {
+    named = shuffled_range(edit rng, 0, rows.size).filter(row => sources[rows[row].source].has_ids)
+    if named.size < 2 { break }
+    word = pick(edit rng, [Word.together, :apart])
+    decisions.push(Decision { word, rows: named.first_items(pick(edit rng, [2, 2, 3, 5])) })
+  }
+
+  decisions
+}
+
+// The values come from a small range, so that matches, chains and vetoes are all common.
+pub fn random_world(edit rng: random.Rng) -> World {
+  fields = random_fields(edit rng)
+  sources = ["west", "east", "north", "lab"].first_items(1 + rng.below(4)).map(name => Source {
+    name,
+    separator: pick(edit rng, [",", "|"]),
+    has_ids: rng.below(4) > 0,
+    columns: shuffled_range(edit rng, 1, fields.size),
+  })
+
+  value_count = 2 + rng.below(8)
+  rows = List
+    .filled_by(rng.below(16), _ => {
+      source = rng.below(sources.size)
+      var cells: List<List<Value>> = [[Value { meaning: source, text: sources[source].name }]]
+      for field in fields[1..] { cells.push(random_cell(edit rng, field, value_count)) }
+      Row { source, cells }
+    })
+    .sorted_by(row => row.source)
+
+  matches = List.filled_by(1 + rng.below(4), number => Rule {
+    name: "m{number}",
+    tests: random_tests(edit rng, sources.size, :same, [:same, :same, :both, :either]),
+  })
+
+  words = [Word.same, :different, :both, :either]
+  vetoes = List.filled_by(pick(edit rng, [0, 0, 1, 1, 2, 2, 4]), number => {
+    first = if rng.below(3) > 0 { Word.different } else { pick(edit rng, words) }
+    Rule { name: "v{number}", tests: random_tests(edit rng, sources.size, first, words) }
+  })
+
+  decisions = random_decisions(edit rng, sources, rows)
+  World { fields, sources, rows, matches, vetoes, decisions }
+}
+
+// Runs a check on several worlds for each seed, since each is quick.
+pub fn for_worlds(seed: u64, check: fn(World, edit random.Rng)) {
+  var rng = random.new(seed)
+  for _ in 0..10 { check(random_world(edit rng), edit rng) }
+}
+
+// Every source uses the same ids, and not in their alphabetical order.
+fn World.id(self, row: Size) -> Text {
+  source = @rows[row].source
+  line = 2 + @rows[..row].count(earlier => earlier.source == source)
+  if @sources[source].has_ids { "r{line * 7 % 17}" } else { "{line}" }
+}
+
+pub fn World.name(self, row: Size) -> Text { "{@sources[@rows[row].source].name}:{@id(row)}" }
+
+pub fn World.test_text(self, test: Test) -> Text {
+  field = @fields[test.field]
+  if test.word is :same | :different { return "{test.word.name} {field.name}" }
+  value = if test.field == 0 {
+    @sources[test.value].name
+  } else {
+    spellings(field.kind, test.value)[0]
+  }
+
+  "{test.word.name} {field.name} is \"{value}\""
+}
+
+fn World.rule_text(self, rule: Rule) -> Text {
+  "\"{rule.name}\": {rule.tests.map(test => @test_text(test)).join("\n  and ")}"
+}
+
+pub fn World.rules_text(self) -> Text {
+  var lines = List<Text>()
+  for field in @fields[1..] {
+    split = if field.is_list { `, split ";"` } else { "" }
+    lines.push("field {field.name}: {field.kind.name}, ignore \"N/A\", ignore \"none\"{split}")
+  }
+
+  for source in @sources {
+    lines.push("source {source.name} split \"{source.separator}\": f1 from \"{source.name} one\"")
+  }
+
+  for rule in @matches { lines.push("match {@rule_text(rule)}") }
+  for rule in @vetoes { lines.push("veto {@rule_text(rule)}") }
+  for decision in @decisions {
+    lines.push("{decision.word.name} {decision.rows.map(row => @name(row)).join(", ")}")
+  }
+
+  lines.join("\n")
+}
+
+pub fn World.file_text(self, number: Size) -> Text {
+  source = @sources[number]
+  var text = if source.has_ids { "id" } else { "notes" }
+  for field in source.columns {
+    text.add(source.separator + if field == 1 { "{source.name} one" } else { @fields[field].name })
+  }
+
+  for at, row in @rows {
+    if row.source != number { continue }
+    text.add("\n{@id(at)}")
+    for field in source.columns {
+      gaps = ["", " ", "N/A", if @fields[field].kind is :exact { "none" } else { "NONE" }]
+      gap = gaps[(at + field) % 4]
+      values = row.cells[field].map(value => value.text.replace(`"`, `""`))
+      text.add("{source.separator}\"{if values.is_empty() { gap } else { values.join(" ; ") }}\"")
+    }
+  }
+
+  text
+}

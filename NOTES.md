@@ -12,6 +12,8 @@
 - **Does a veto look at records or at merged entries?** At records, as the spec says: one pair has
   to pass all of its tests. So `different serial and same vendor` doesn't cover a record that has no
   vendor, even once it has merged with one that does.
+- **Whose votes does `commonest` count?** Those of the records that the earlier preferences left
+  tied. So in `from north, commonest`, south's records can't break a tie between two of north's.
 - **May a person overrule a veto?** No, since the spec says "never". They have to change the veto or
   correct the record.
 

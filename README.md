@@ -96,7 +96,7 @@ Each preference breaks the ties that the earlier ones leave, and a gap never bea
 | `latest FIELD`, `earliest FIELD` | from the record with that date. One that has no date comes last |
 | `highest FIELD`, `lowest FIELD` | the same, for a number |
 | `longest` | with the most characters |
-| `commonest` | that the most records give |
+| `commonest` | that the most records give, of those that are still tied |
 
 If different values remain, the field is disputed and gets none of them. To keep them all, end with
 `all`, as in `keep hostname: all`. A field with `split` always does that.

@@ -1,6 +1,8 @@
 // These tests run the real main on a simulated machine.
 import tasks
 import server/scenarios { CommandResult, run_command, start_command, write_file }
+import ./audit
+import ./worlds { for_worlds, shuffled_range }
 
 const example_rules: [u8] = embed "../example/machines.rules"
 const north: [u8] = embed "../example/north.csv"
@@ -141,5 +143,25 @@ test "a reader that goes away ends the tool with 141" with scenarios {
     process = start_command("rules north.csv in/south.csv")
     process.close_output()
     expect process.wait_for_exit(1m) == 141
+  })
+}
+
+test "the command's report is true of generated rules and files" (seed: u64) with scenarios {
+  scenarios.run(main, autostart: false, () => {
+    for_worlds(seed, (world, rng) => {
+      write_file("rules", world.rules_text())
+      var command = "rules"
+      for source in shuffled_range(edit rng, 0, world.sources.size) {
+        file = "{world.sources[source].name}.csv"
+        write_file(file, world.file_text(source))
+        command.add(" {file}")
+      }
+
+      result = run_command("{command} --format json")
+      expect result.stderr == ""
+      whole = json.decode<Report>(result.stdout)
+      audit.check(world, whole)
+      expect result.exit_code == min(whole.conflicts.size, 1)
+    })
   })
 }

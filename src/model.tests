@@ -4,66 +4,66 @@ import ./helpers
 import ./merging { Outcome }
 import ./worlds { Decision, Rule, Test, Word, World, for_worlds, shuffled_range }
 
-type Entry = List<Size>
+pub type Entry = List<Size>
 
-fn World.run(self) -> Outcome {
-  files = List.filled_by(@sources.size, source => @file_text(source))
-  (parsed, all) = helpers.load(@rules_text(), files.map(file => file[..]))
+fn run(world: World) -> Outcome {
+  files = List.filled_by(world.sources.size, source => world.file_text(source))
+  (parsed, all) = helpers.load(world.rules_text(), files.map(file => file[..]))
   merging.merge(parsed, all)
 }
 
-fn World.rule_for(self, word: Word) -> List<Rule> {
-  if not @decisions.any(decision => decision.word == word) { return [] }
+fn rule_for(world: World, word: Word) -> List<Rule> {
+  if not world.decisions.any(decision => decision.word == word) { return [] }
   [Rule { name: word.name, tests: [Test { word }] }]
 }
 
 // `together` acts as the strongest match, and `apart` as one more veto.
-fn World.all_matches(self) -> List<Rule> { @rule_for(:together) + @matches }
-fn World.all_vetoes(self) -> List<Rule> { @vetoes + @rule_for(:apart) }
+pub fn all_matches(world: World) -> List<Rule> { rule_for(world, :together) + world.matches }
+pub fn all_vetoes(world: World) -> List<Rule> { world.vetoes + rule_for(world, :apart) }
 
-fn World.is_decided(self, word: Word, left: [Size], right: [Size]) -> Bool {
-  @decisions.any(
+pub fn is_decided(world: World, word: Word, left: [Size], right: [Size]) -> Bool {
+  world.decisions.any(
     decision => decision.word == word
       and left.any(row => decision.rows.has(row))
       and right.any(row => decision.rows.has(row))
   )
 }
 
-fn World.meanings(self, field: Int, entry: [Size]) -> List<Int> {
-  entry.flat_map(row => @rows[row].cells[field].map(value => value.meaning))
+pub fn meanings(world: World, field: Int, entry: [Size]) -> List<Int> {
+  entry.flat_map(row => world.rows[row].cells[field].map(value => value.meaning))
 }
 
 // Tests the pooled values of two entries.
-fn World.passes(self, test: Test, left: [Size], right: [Size]) -> Bool {
-  ours = @meanings(test.field, left)
-  theirs = @meanings(test.field, right)
+pub fn passes(world: World, test: Test, left: [Size], right: [Size]) -> Bool {
+  ours = meanings(world, test.field, left)
+  theirs = meanings(world, test.field, right)
   overlap = ours.any(meaning => theirs.has(meaning))
   match test.word {
     :same => overlap
     :different => ours.size > 0 and theirs.size > 0 and not overlap
     :both => ours.has(test.value) and theirs.has(test.value)
     :either => ours.has(test.value) or theirs.has(test.value)
-    :together | :apart => @is_decided(test.word, left, right)
+    :together | :apart => is_decided(world, test.word, left, right)
   }
 }
 
-fn World.applies(self, rule: Rule, left: [Size], right: [Size]) -> Bool {
-  rule.tests.all(test => @passes(test, left, right))
+pub fn applies(world: World, rule: Rule, left: [Size], right: [Size]) -> Bool {
+  rule.tests.all(test => passes(world, test, left, right))
 }
 
-fn World.has_veto(self, entry: [Size]) -> Bool {
-  vetoes = @all_vetoes()
-  entry.any(a => entry.any(b => a != b and vetoes.any(veto => @applies(veto, [a], [b]))))
+pub fn has_veto(world: World, entry: [Size]) -> Bool {
+  vetoes = all_vetoes(world)
+  entry.any(a => entry.any(b => a != b and vetoes.any(veto => applies(world, veto, [a], [b]))))
 }
 
-fn World.is_linked(self, rule: Rule, left: Entry, right: Entry) -> Bool {
-  @applies(rule, left, right) and not @has_veto(left + right)
+fn is_linked(world: World, rule: Rule, left: Entry, right: Entry) -> Bool {
+  applies(world, rule, left, right) and not has_veto(world, left + right)
 }
 
-fn World.groups(self, rule: Rule, entries: [Entry]) -> List<List<Entry>> {
+pub fn linked_groups(world: World, rule: Rule, entries: [Entry]) -> List<List<Entry>> {
   var groups = List<List<Entry>>()
   for entry in entries {
-    near = groups.filter(group => group.any(other => @is_linked(rule, entry, other)))
+    near = groups.filter(group => group.any(other => is_linked(world, rule, entry, other)))
     groups.retain(group => not near.has(group))
     groups.push(near.flat_map(group => group) + [entry])
   }
@@ -72,11 +72,11 @@ fn World.groups(self, rule: Rule, entries: [Entry]) -> List<List<Entry>> {
 }
 
 // Returns the entries after one round, or none if no rule can merge anything.
-fn World.after_round(self, entries: [Entry]) -> List<Entry>? {
-  for rule in @all_matches() {
-    next = @groups(rule, entries).flat_map(group => {
+fn after_round(world: World, entries: [Entry]) -> List<Entry>? {
+  for rule in all_matches(world) {
+    next = linked_groups(world, rule, entries).flat_map(group => {
       joined = group.flat_map(entry => entry).sorted()
-      if @has_veto(joined) { group } else { [joined] }
+      if has_veto(world, joined) { group } else { [joined] }
     })
 
     if next.size < entries.size { return next.sorted() }
@@ -85,14 +85,14 @@ fn World.after_round(self, entries: [Entry]) -> List<Entry>? {
   none
 }
 
-fn World.expected_entries(self) -> List<Entry> {
-  var entries = List<Entry>.filled_by(@rows.size, row => [row])
-  while @after_round(entries) is some(next) { entries = next }
+pub fn expected_entries(world: World) -> List<Entry> {
+  var entries = List<Entry>.filled_by(world.rows.size, row => [row])
+  while after_round(world, entries) is some(next) { entries = next }
   entries
 }
 
 test "the entries are the model's" (seed: u64) {
-  for_worlds(seed, (world, _) => { expect world.run().entries == world.expected_entries() })
+  for_worlds(seed, (world, _) => { expect run(world).entries == expected_entries(world) })
 }
 
 test "the order of the rows makes no difference" (seed: u64) {
@@ -104,14 +104,14 @@ test "the order of the rows makes no difference" (seed: u64) {
     })
 
     shuffled = World { ..world, rows: order.map(row => world.rows[row]), decisions }
-    entries = shuffled.run().entries.map(entry => entry.map(row => order[row]).sorted())
-    expect entries.sorted() == world.run().entries
+    entries = run(shuffled).entries.map(entry => entry.map(row => order[row]).sorted())
+    expect entries.sorted() == run(world).entries
   })
 }
 
 test "replaying the history gives the entries, and all of its evidence is true" (seed: u64) {
   for_worlds(seed, (world, _) => {
-    outcome = world.run()
+    outcome = run(world)
     var entries = List<Entry>.filled_by(world.rows.size, row => [row])
     for round in outcome.history.chunks_by(step => step.round) {
       before = copy entries
@@ -119,10 +119,10 @@ test "replaying the history gives the entries, and all of its evidence is true" 
         left = before[step.found.left.record]
         right = before[step.found.right.record]
         expect (left.size, right.size) == (step.found.left.size, step.found.right.size)
-        for at, test in world.all_matches()[step.found.rule].tests {
+        for at, test in all_matches(world)[step.found.rule].tests {
           pair = step.found.evidence[at]
           expect left.has(pair.left) and right.has(pair.right)
-          expect world.passes(test, [pair.left], [pair.right])
+          expect passes(world, test, [pair.left], [pair.right])
         }
 
         expect not entries[left[0]].has(right[0])
@@ -137,7 +137,7 @@ test "replaying the history gives the entries, and all of its evidence is true" 
 
 test "entries that still match are linked by the conflicts, whose vetoes are true" (seed: u64) {
   for_worlds(seed, (world, _) => {
-    outcome = world.run()
+    outcome = run(world)
     var linked = List<Size>.filled_by(world.rows.size, row => row)
     listed = outcome.blocked.map(blocked => blocked.found)
       + outcome.ambiguities.flat_map(each => each.matches)
@@ -151,8 +151,8 @@ test "entries that still match are linked by the conflicts, whose vetoes are tru
     for left in outcome.entries {
       for right in outcome.entries {
         is_settled =
-          world.is_decided(:apart, left, right) and not world.is_decided(:together, left, right)
-        if not is_settled and world.all_matches().any(rule => world.applies(rule, left, right)) {
+          is_decided(world, :apart, left, right) and not is_decided(world, :together, left, right)
+        if not is_settled and all_matches(world).any(rule => applies(world, rule, left, right)) {
           expect linked[left[0]] == linked[right[0]]
         }
       }
@@ -160,7 +160,7 @@ test "entries that still match are linked by the conflicts, whose vetoes are tru
 
     for clash in outcome.blocked.map(blocked => blocked.clash)
         + outcome.ambiguities.map(each => each.clash) {
-      expect world.applies(world.all_vetoes()[clash.veto], [clash.pair.left], [clash.pair.right])
+      expect applies(world, all_vetoes(world)[clash.veto], [clash.pair.left], [clash.pair.right])
     }
   })
 }

@@ -10,7 +10,20 @@ pub data Test { word: Word, field: Int = 0, value: Int = 0 }
 pub data Rule { name: Text, tests: List<Test> }
 pub data Decision { word: Word, rows: List<Size> }
 
-pub data Field { name: Text, kind: Kind, is_list: Bool = false }
+pub type Preference = from(Size) | latest | earliest | highest | lowest | longest | commonest
+
+pub data Field {
+  name: Text,
+  kind: Kind,
+  is_list: Bool = false,
+  preferences: List<Preference> = [],
+  ends_with_all: Bool = false,
+}
+
+pub const size_field = 6
+pub const seen_field = 7
+const field_count = 8
+
 pub data Source { name: Text, separator: Text, has_ids: Bool, columns: List<Size> }
 
 // Two values are the same if they have the same meaning.
@@ -49,13 +62,21 @@ pub fn shuffled_range(edit rng: random.Rng, start: Size, end: Size) -> List<Size
   numbers
 }
 
-fn random_fields(edit rng: random.Rng) -> List<Field> {
+fn random_fields(edit rng: random.Rng, source_count: Int) -> List<Field> {
   var fields: List<Field> = [Field { name: "source", kind: :exact }]
   for number in 1..=5 {
     fields.push(Field { name: "f{number}", kind: pick(edit rng, Kind.all), is_list: number < 5 })
   }
 
-  fields + [Field { name: "size", kind: :number }, Field { name: "seen", kind: :date }]
+  fields.extend([Field { name: "size", kind: :number }, Field { name: "seen", kind: :date }])
+  options = List<Preference>.filled_by(source_count, source => :from(source))
+    + [Preference.latest, :earliest, :highest, :lowest, :longest, :commonest]
+  for edit field in fields[1..] {
+    field.preferences = List.filled_by(rng.below(4), _ => pick(edit rng, options))
+    field.ends_with_all = rng.below(4) == 0
+  }
+
+  fields
 }
 
 fn random_cell(edit rng: random.Rng, field: Field, value_count: Int) -> List<Value> {
@@ -74,7 +95,7 @@ fn random_tests(
 ) -> List<Test> {
   List.filled_by(pick(edit rng, [1, 1, 1, 2, 2, 2, 3]), at => {
     word = if at == 0 { first } else { pick(edit rng, others) }
-    field = if rng.below(2) == 0 { 1 + rng.below(4) } else { rng.below(8) }
+    field = if rng.below(2) == 0 { 1 + rng.below(4) } else { rng.below(field_count) }
     Test { word, field, value: rng.below(if field == 0 { source_count } else { 2 }) }
   })
 }
@@ -93,14 +114,14 @@ fn random_decisions(edit rng: random.Rng, sources: [Source], rows: [Row]) -> Lis
 
 // The values come from a small range, so that matches, chains and vetoes are all common.
 pub fn random_world(edit rng: random.Rng) -> World {
-  fields = random_fields(edit rng)
   sources = ["west", "east", "north", "lab"].first_items(1 + rng.below(4)).map(name => Source {
     name,
     separator: pick(edit rng, [",", "|"]),
     has_ids: rng.below(4) > 0,
-    columns: shuffled_range(edit rng, 1, fields.size),
+    columns: shuffled_range(edit rng, 1, field_count),
   })
 
+  fields = random_fields(edit rng, sources.size)
   value_count = 2 + rng.below(8)
   rows = List
     .filled_by(rng.below(16), _ => {
@@ -153,6 +174,18 @@ pub fn World.test_text(self, test: Test) -> Text {
   "{test.word.name} {field.name} is \"{value}\""
 }
 
+pub fn World.preference_text(self, preference: Preference) -> Text {
+  match preference {
+    :from(source) => "from {@sources[source].name}"
+    :latest => "latest seen"
+    :earliest => "earliest seen"
+    :highest => "highest size"
+    :lowest => "lowest size"
+    :longest => "longest"
+    :commonest => "commonest"
+  }
+}
+
 fn World.rule_text(self, rule: Rule) -> Text {
   "\"{rule.name}\": {rule.tests.map(test => @test_text(test)).join("\n  and ")}"
 }
@@ -172,6 +205,12 @@ pub fn World.rules_text(self) -> Text {
   for rule in @vetoes { lines.push("veto {@rule_text(rule)}") }
   for decision in @decisions {
     lines.push("{decision.word.name} {decision.rows.map(row => @name(row)).join(", ")}")
+  }
+
+  for field in @fields {
+    var parts = field.preferences.map(preference => @preference_text(preference))
+    if field.ends_with_all { parts.push("all") }
+    if not parts.is_empty() { lines.push("keep {field.name}: {parts.join(", ")}") }
   }
 
   lines.join("\n")

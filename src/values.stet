@@ -36,11 +36,14 @@ fn code_key(text: Str) -> Text {
   key
 }
 
+fn is_digits(text: Str) -> Bool { text.bytes.all(byte => byte.is_digit()) }
+
 // Drops the domain. An IP address is kept whole, or every 10.x.x.x would be the same host.
 fn host_key(text: Str) -> Text {
-  (name, _) = text.cut('.')
-  is_address = name.bytes.all(byte => byte.is_digit()) or name.has(':')
-  text_key(if is_address { text } else { name })
+  (name, domain) = text.cut('.')
+  (next, _) = (domain else "").cut('.')
+  is_address = name.has(':') or (is_digits(name) and is_digits(next))
+  text_key(if is_address or name.is_empty() { text } else { name })
 }
 
 fn read_moment(text: Str) -> Moment? {

@@ -23,6 +23,12 @@ test "a host ignores its domain, but an address is kept whole" {
   expect not are_same(:host, "::ffff:10.0.0.1", "::ffff:10.0.0.2")
 }
 
+test "a host that's named by a number isn't an address" {
+  expect are_same(:host, "40172.north.example", "40172")
+  expect not are_same(:host, "10.0.0.1/24", "10.0.0.2/24")
+  expect not are_same(:host, ".north", ".south")
+}
+
 test "numbers and dates compare by what they mean" {
   expect are_same(:number, "016", "16")
   expect rank(:number, "9") < rank(:number, "16")

@@ -121,7 +121,7 @@ fn add_rows(edit records: List<Record>, rules: Rules, source: Size, text: Str) -
   layout = find_layout(reader.names, rules.sources[source], rules.fields)
   var lines_by_name = Map<Text, Int>()
   while reader.next() {
-    if reader.row.all(cell => cell.is_blank()) { continue }
+    if reader.row.all(cell => unicode.trim(cell).is_empty()) { continue }
     record = read_record(rules, source, layout, reader.row, reader.line)
     if lines_by_name.get(record.name) is some(earlier) {
       fail DataError { line: reader.line, message: "line {earlier} has the same id, {record.name}" }

@@ -34,6 +34,10 @@ test "columns are found by name, and a record without an id is named by its line
   expect describe("source a", "serial\n").is_empty()
 }
 
+test "a row of any kind of space isn't a record" {
+  expect describe("source a", each("id,serial", "mac,serial") + "\n\u{a0}, \u{3000}").is_empty()
+}
+
 test "the rules can name the columns and the separator" {
   expect describe(`source a split ";": id from "tag", serial from "mac"`, "tag;mac\nT1;x1")
     == ["a:T1 x1||"]

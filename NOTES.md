@@ -42,3 +42,6 @@
 - `together` acts as the strongest match. If it contradicts a veto or an `apart`, it's a conflict.
 - In CSV output, a value that a spreadsheet would run as a formula gets a `'` in front. JSON has the
   exact text.
+- A CSV cell with several values or records separates them with `; `, and the "from" cell lists the
+  values' records in the same order. An item of such a list is quoted, as a CSV cell would be, if it
+  has a semicolon or starts with a quote.

@@ -10,12 +10,23 @@ fn header(fields: [Text]) -> List<Text> {
   cells
 }
 
+fn quote(text: Str) -> Text { `"` + text.replace(`"`, `""`) + `"` }
+
+// Puts several items in one cell. An item that has a semicolon is quoted, or it would read as two,
+// and the values after it would no longer line up with their records.
+fn list_cell(items: [Text]) -> Text {
+  if items is [only] { return only }
+  items
+    .map(item => if item.has(';') or item.starts_with(`"`) { quote(item) } else { item })
+    .join("; ")
+}
+
 fn row(fields: [Text], entry: Entry) -> List<Text> {
-  var cells: List<Text> = ["{entry.number}", entry.records.join("; ")]
+  var cells: List<Text> = ["{entry.number}", list_cell(entry.records)]
   for name in fields {
     kept = entry.fields.first_where(field => field.name == name)?.kept else []
-    cells.push(kept.map(each => each.value).join("; "))
-    cells.push(kept.map(each => each.record).join("; "))
+    cells.push(list_cell(kept.map(each => each.value)))
+    cells.push(list_cell(kept.map(each => each.record)))
   }
 
   disputed = entry.fields.filter(field => not field.disputed.is_empty())

@@ -13,3 +13,22 @@ test "each value is next to the record that supplied it" {
 test "a spreadsheet won't run a value as a formula" {
   expect csv.rows(write(report_for("=1+1,,", "")), ',')[1][2] == "'=1+1"
 }
+
+// Returns the cells for a field that keeps these values, each from a record of its own.
+fn cells_for(values: [Str]) -> List<Text> {
+  kept = List.filled_by(values.size, at => report.Supplied {
+    value: values[at],
+    source: "a",
+    record: "a:{at}",
+  })
+
+  field = report.Field { name: "os", kept, disputed: [], overruled: [] }
+  row(["os"], Entry { number: 1, records: [], fields: [field], history: [] })[2..4]
+}
+
+test "a value that has a semicolon doesn't move the others away from their records" {
+  expect cells_for(["A; B", "C"]) == [`"A; B"; C`, "a:0; a:1"]
+  expect cells_for(["A", "B; C"]) == [`A; "B; C"`, "a:0; a:1"]
+  expect cells_for([`"A`, `B"`]) == [`"""A"; B"`, "a:0; a:1"]
+  expect cells_for(["A; B"]) == ["A; B", "a:0"]
+}

@@ -2,6 +2,7 @@
 import tasks
 import server/scenarios { CommandResult, run_command, start_command, write_file }
 import ./audit
+import ./formats
 import ./worlds { for_worlds, shuffled_range }
 
 const example_rules: [u8] = embed "../example/machines.rules"
@@ -162,6 +163,12 @@ test "the command's report is true of generated rules and files" (seed: u64) wit
       whole = json.decode<Report>(result.stdout)
       audit.check(world, whole)
       expect result.exit_code == min(whole.conflicts.size, 1)
+
+      as_csv = run_command("{command} --format csv")
+      as_text = run_command(command)
+      formats.check_csv(whole, as_csv.stdout)
+      formats.check_text(whole, as_text.stdout)
+      expect as_csv.exit_code == result.exit_code and as_text.exit_code == result.exit_code
     })
   })
 }

@@ -3,7 +3,7 @@ import ./merging { Ambiguity, Blocked, Merge }
 import ./partition { holds_each_once, obeys }
 import ./records { Record }
 import ./rules { Rules, first_declared_field }
-import ./survival { Choice, is_faithful }
+import ./survival { Choice, follows_preferences, is_faithful }
 
 // There's a choice for each declared field.
 pub data Entry { records: List<Size>, choices: List<Choice>, history: List<Merge> }
@@ -28,8 +28,21 @@ spec fn has_faithful_fields(
     }
 }
 
+spec fn has_preferred_values(
+  choices: [Choice],
+  rules: Rules,
+  all: [Record],
+  members: [Size],
+) -> Bool {
+  every choice in choices {
+    rules.fields.get(choice.field) is some(declared)
+      and follows_preferences(choice, declared, all, members)
+  }
+}
+
 fn choose_values(rules: Rules, all: [Record], members: [Size]) -> List<Choice> {
   claim has_faithful_fields(result, rules, all, members)
+  claim has_preferred_values(result, rules, all, members)
 
   var choices = List<Choice>()
   for field in first_declared_field..rules.fields.size {
@@ -44,6 +57,10 @@ pub fn build(rules: Rules, all: [Record]) -> Inventory {
   claim every entry in result.entries { obeys(rules.vetoes, all, entry.records) }
   claim every entry in result.entries {
     has_faithful_fields(entry.choices, rules, all, entry.records)
+  }
+
+  claim every entry in result.entries {
+    has_preferred_values(entry.choices, rules, all, entry.records)
   }
 
   outcome = merging.merge(rules, all)

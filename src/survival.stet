@@ -40,9 +40,95 @@ pub spec fn is_faithful(choice: Choice, all: [Record], entry: [Size]) -> Bool {
     and (choice.kept.size > 0 or choice.disputed.size > 0) == is_known(all, entry, choice.field)
 }
 
+spec fn values_of(all: [Record], record: Int, field: Int) -> [Value] {
+  found = all.get(record) else return []
+  found.cells.get(field) else []
+}
+
+// Every value that the entry's records have in the field.
+spec fn offered(all: [Record], entry: [Size], field: Int) -> [Candidate] {
+  entry.flat_map(record => values_of(all, record, field).map(value => Candidate { record, value }))
+}
+
+spec fn votes_for(tied: [Candidate], key: Text) -> Int { tied.count(each => each.value.key == key) }
+
+// What each preference prefers, as README.md defines it.
+spec fn beats(
+  preference: Preference,
+  all: [Record],
+  tied: [Candidate],
+  winner: Candidate,
+  loser: Candidate,
+) -> Bool {
+  match preference {
+    :from(source) =>
+      all.get(winner.record)?.source == source and all.get(loser.record)?.source != source
+    :highest(field) | :lowest(field) => {
+      ours = values_of(all, winner.record, field).first() else return false
+      theirs = values_of(all, loser.record, field).first() else return true
+      if preference is :highest(_) { ours.rank > theirs.rank } else { ours.rank < theirs.rank }
+    }
+    :longest => winner.value.text.char_count() > loser.value.text.char_count()
+    :commonest => votes_for(tied, winner.value.key) > votes_for(tied, loser.value.key)
+  }
+}
+
+spec fn is_unbeaten(
+  preference: Preference,
+  all: [Record],
+  tied: [Candidate],
+  candidate: Candidate,
+) -> Bool {
+  every rival in tied { not beats(preference, all, tied, rival, candidate) }
+}
+
+// The candidates that are left once each preference has broken the ties of those before it.
+spec fn preferred(
+  preferences: [Preference],
+  all: [Record],
+  candidates: [Candidate],
+) -> [Candidate] {
+  last = preferences.last() else return candidates
+  tied = preferred(preferences[..preferences.size - 1], all, candidates)
+  tied.filter(each => is_unbeaten(last, all, tied, each))
+}
+
+// `shown` has exactly one of the candidates for each of their values.
+spec fn is_one_of_each(shown: [Candidate], candidates: [Candidate]) -> Bool {
+  (every each in shown { candidates.has(each) })
+    and (every candidate in candidates {
+      any each in shown { each.value.key == candidate.value.key }
+    })
+    and every later in 0..shown.size {
+      every earlier in 0..later { shown[earlier].value.key != shown[later].value.key }
+    }
+}
+
+// The preferred values are kept, unless there are several and the field has room for just one.
+// Then they're all disputed, and none is kept.
+pub spec fn follows_preferences(
+  choice: Choice,
+  declared: Field,
+  all: [Record],
+  entry: [Size],
+) -> Bool {
+  opaque
+
+  winners = preferred(declared.preferences, all, offered(all, entry, choice.field))
+  if choice.disputed.size == 0 {
+    is_one_of_each(choice.kept, winners) and (choice.kept.size <= 1 or declared.keeps_all)
+  } else {
+    is_one_of_each(choice.disputed, winners)
+      and choice.disputed.size > 1
+      and choice.kept.size == 0
+      and not declared.keeps_all
+  }
+}
+
 fn gather(all: [Record], entry: [Size], field: Size) -> List<Candidate> {
   claim every candidate in result { is_supplied(candidate, all, entry, field) }
   claim (result.size > 0) == is_known(all, entry, field)
+  claim result == offered(all, entry, field)
 
   var candidates = List<Candidate>()
   for record in entry {
@@ -61,6 +147,11 @@ fn rank(record: Record, field: Size, sign: Int) -> i128 {
 // Scores each candidate. Higher is better.
 fn score(preference: Preference, all: [Record], candidates: [Candidate]) -> List<i128> {
   claim result.size == candidates.size
+  claim every ours, winner in candidates {
+    every theirs, loser in candidates {
+      (result[ours] > result[theirs]) == beats(preference, all, candidates, winner, loser)
+    }
+  }
 
   match preference {
     :from(source) =>
@@ -70,7 +161,12 @@ fn score(preference: Preference, all: [Record], candidates: [Candidate]) -> List
     :longest => candidates.map(each => i128(each.value.text.char_count()))
     :commonest => {
       var votes = Map<Text, Int>()
-      for each in candidates { votes.increment(each.value.key) }
+      for at, each in candidates {
+        invariant every key: Text { (votes.get(key) else 0) == votes_for(candidates[..at], key) }
+
+        votes.increment(each.value.key)
+      }
+
       candidates.map(each => i128(votes[each.value.key]))
     }
   }
@@ -83,13 +179,20 @@ fn narrow(
   candidates: [Candidate],
   edit losers: List<Overruled>,
 ) -> List<Candidate> {
+  claim result == candidates.filter(each => is_unbeaten(preference, all, candidates, each))
   claim every winner in result { candidates.has(winner) }
   claim (result.size > 0) == (candidates.size > 0)
 
   scores = score(preference, all, candidates)
   best = scores.max() else return []
+  prove every at, each in candidates {
+    (scores[at] == best) == is_unbeaten(preference, all, candidates, each)
+  }
+
   var winners = List<Candidate>()
   for at, candidate in candidates {
+    invariant winners
+      == candidates[..at].filter(each => is_unbeaten(preference, all, candidates, each))
     invariant (winners.size > 0) == scores[..at].has(best)
 
     if scores[at] == best {
@@ -104,11 +207,16 @@ fn narrow(
 
 // Keeps the first candidate for each value.
 fn distinct(candidates: [Candidate]) -> List<Candidate> {
-  claim every first in result { candidates.has(first) }
+  claim is_one_of_each(result, candidates)
   claim (result.size > 0) == (candidates.size > 0)
 
   var firsts = List<Candidate>(), keys = Set<Text>()
-  for candidate in candidates {
+  for at, candidate in candidates {
+    invariant is_one_of_each(firsts, candidates[..at])
+    invariant every key: Text {
+      keys.has(key) == any first in firsts { first.value.key == key }
+    }
+
     if keys.add(candidate.value.key) { firsts.push(candidate) }
   }
 
@@ -127,9 +235,12 @@ fn overruled_values(losers: [Overruled], survivors: [Candidate]) -> List<Overrul
 
 pub fn choose(declared: Field, field: Size, all: [Record], entry: [Size]) -> Choice {
   claim result.field == field and is_faithful(result, all, entry)
+  claim follows_preferences(result, declared, all, entry)
 
   var candidates = gather(all, entry, field), losers = List<Overruled>()
-  for preference in declared.preferences {
+  for at, preference in declared.preferences {
+    invariant candidates == preferred(declared.preferences[..at], all, offered(all, entry, field))
+
     candidates = narrow(preference, all, candidates, edit losers)
   }
 

@@ -1,5 +1,4 @@
 import ./decisions
-import ./inventory
 import ./parser
 import ./records { Coverage, Record }
 import ./report { Report }
@@ -37,5 +36,5 @@ pub fn report_for(a: Str, b: Str) -> Report {
     coverage.push(records.add_source(edit all, parsed, source, "serial,host,os\n{rows}"))
   }
 
-  report.describe(parsed, all, coverage, inventory.build(parsed, all))
+  report.build(parsed, all, coverage)
 }

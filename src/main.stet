@@ -7,7 +7,6 @@ import json
 import system
 import ./csv_output
 import ./decisions
-import ./inventory
 import ./parser
 import ./records { Coverage, Record }
 import ./report { Report }
@@ -78,7 +77,7 @@ fn reconcile(rules_file: cli.File, files: [cli.File]) -> Report {
   }
 
   decisions.mark(edit all, parsed, coverage) catch e { fail mistake_in(rules_file, e) }
-  report.describe(parsed, all, coverage, inventory.build(parsed, all))
+  report.build(parsed, all, coverage)
 }
 
 fn render(whole: Report, format: Format) -> Text {

@@ -135,7 +135,7 @@ test "damaged input doesn't crash or hang the program" (file: u8, position: u16,
       coverage.push(records.add_source(edit all, parsed, source, text) catch _ { return 0 })
     }
 
-    render(report.describe(parsed, all, coverage, inventory.build(parsed, all)), :text).size
+    render(report.build(parsed, all, coverage), :text).size
   })
 }
 

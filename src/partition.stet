@@ -4,7 +4,7 @@ import ./conditions { Clash, is_vetoed }
 import ./records { Record }
 import ./rules { Rule }
 
-spec fn times_in(entry: [Size], record: Int) -> Int { entry.count(each => each == record) }
+pub spec fn times_in(entry: [Size], record: Int) -> Int { entry.count(each => each == record) }
 
 // Every one of `count` records is in exactly one of the entries, and they hold nothing else.
 pub spec fn holds_each_once(entries: [List<Size>], count: Int) -> Bool {

@@ -10,6 +10,12 @@ pub data Record {
   cells: List<List<Value>>,  // the values of each field, with none for a gap
 }
 
+pub spec fn has_unique_names(all: [Record]) -> Bool {
+  every left in 0..all.size {
+    every right in 0..all.size { left == right or all[left].name != all[right].name }
+  }
+}
+
 // How a file's columns lined up with the fields. The report shows this, because a misspelled column
 // would otherwise quietly turn off the vetoes on its field.
 pub data Coverage {

@@ -1,10 +1,11 @@
 // The inventory with names in place of positions. This is the JSON output, and the other formats
 // are written from it.
 import json { Json }
-import ./conditions { Clash, Pair }
+import ./conditions { Clash, Pair, is_vetoed }
 import ./inventory { Inventory }
 import ./merging
-import ./records { Coverage, Record }
+import ./partition { times_in }
+import ./records { Coverage, Record, has_unique_names }
 import ./rules { Rules, Test, first_declared_field }
 import ./survival { Candidate, Choice }
 
@@ -47,6 +48,46 @@ pub Conflict is Json { tag = :member("kind") }
 pub Merge is Json { found as "match" }
 pub Report is Json
 
+// These are the candidates, in order, each with its own record's name and that record's source.
+spec fn shows_values(
+  shown: [Supplied],
+  candidates: [Candidate],
+  rules: Rules,
+  all: [Record],
+) -> Bool {
+  shown.size == candidates.size and every at, candidate in candidates {
+    all.get(candidate.record) is some(record)
+      and rules.sources.get(record.source) is some(source)
+      and shown[at].value == candidate.value.text
+      and shown[at].record == record.name
+      and shown[at].source == source.name
+  }
+}
+
+spec fn shows_choice(shown: Field, choice: Choice, rules: Rules, all: [Record]) -> Bool {
+  rules.fields.get(choice.field) is some(declared)
+    and shown.name == declared.name
+    and shows_values(shown.kept, choice.kept, rules, all)
+    and shows_values(shown.disputed, choice.disputed, rules, all)
+}
+
+spec fn shows_records(names: [Text], members: [Size], all: [Record]) -> Bool {
+  names.size == members.size
+    and every at, member in members { member < all.size and names[at] == all[member].name }
+}
+
+// It has all of the entry's records and values, and no others.
+spec fn shows_entry(shown: Entry, entry: inventory.Entry, rules: Rules, all: [Record]) -> Bool {
+  shows_records(shown.records, entry.records, all)
+    and (every field in shown.fields {
+      any choice in entry.choices { shows_choice(field, choice, rules, all) }
+    })
+    and every choice in entry.choices {
+      choice.kept.size + choice.disputed.size == 0
+        or any field in shown.fields { shows_choice(field, choice, rules, all) }
+    }
+}
+
 type Names { rules: read Rules, all: [Record], entry_of: [Size] }
 
 fn Names.supplied(self, candidate: Candidate) -> Supplied {
@@ -59,6 +100,8 @@ fn Names.supplied(self, candidate: Candidate) -> Supplied {
 }
 
 fn Names.field(self, choice: Choice) -> Field {
+  claim shows_choice(result, choice, @rules, @all)
+
   Field {
     name: @rules.fields[choice.field].name,
     kept: choice.kept.map(candidate => @supplied(candidate)),
@@ -107,6 +150,8 @@ fn Names.refusal(self, matches: [merging.Match], clash: Clash) -> Refusal {
 }
 
 fn Names.entry(self, number: Int, entry: inventory.Entry) -> Entry {
+  claim result.number == number and shows_entry(result, entry, @rules, @all)
+
   Entry {
     number,
     records: entry.records.map(record => @all[record].name),
@@ -121,7 +166,17 @@ fn Names.entry(self, number: Int, entry: inventory.Entry) -> Entry {
   }
 }
 
-pub fn describe(rules: Rules, all: [Record], coverage: [Coverage], combined: Inventory) -> Report {
+fn describe(rules: Rules, all: [Record], coverage: [Coverage], combined: Inventory) -> Report {
+  claim result.entries.size == combined.entries.size
+  claim every at, entry in result.entries {
+    entry.number == at + 1 and shows_entry(entry, combined.entries[at], rules, all)
+  }
+
+  claim result.conflicts.size
+    == combined.ambiguities.size
+      + combined.blocked.size
+      + result.entries.sum(entry => entry.fields.count(field => field.disputed.size > 0))
+
   names = Names { rules, all, entry_of: combined.entry_of }
   entries = List.filled_by(combined.entries.size, at => names.entry(at + 1, combined.entries[at]))
 
@@ -158,4 +213,94 @@ pub fn describe(rules: Rules, all: [Record], coverage: [Coverage], combined: Inv
     entries,
     conflicts,
   }
+}
+
+spec fn times_listed(entry: Entry, name: Text) -> Int { entry.records.count(each => each == name) }
+
+spec fn lists_no_vetoed_pair(entry: Entry, rules: Rules, all: [Record]) -> Bool {
+  every left in 0..all.size {
+    every right in 0..all.size {
+      if left != right
+          and entry.records.has(all[left].name)
+          and entry.records.has(all[right].name) {
+        not is_vetoed(rules.vetoes, all[left], all[right])
+      }
+    }
+  }
+}
+
+// The record has the name and the source that are shown, and has the value in a field of that name.
+spec fn supplies(record: Record, shown: Supplied, field_name: Text, rules: Rules) -> Bool {
+  record.name == shown.record
+    and rules.sources.get(record.source) is some(source)
+    and source.name == shown.source
+    and any field, declared in rules.fields {
+      declared.name == field_name
+        and record.cells.get(field) is some(cell)
+        and any value in cell { value.text == shown.value }
+    }
+}
+
+spec fn are_attributed(
+  values: [Supplied],
+  field_name: Text,
+  entry: Entry,
+  rules: Rules,
+  all: [Record],
+) -> Bool {
+  every shown in values {
+    entry.records.has(shown.record)
+      and any record in all { supplies(record, shown, field_name, rules) }
+  }
+}
+
+spec fn names_its_suppliers(entry: Entry, rules: Rules, all: [Record]) -> Bool {
+  every field in entry.fields {
+    are_attributed(field.kept, field.name, entry, rules, all)
+      and are_attributed(field.disputed, field.name, entry, rules, all)
+  }
+}
+
+proof fn counts_by_name(names: [Text], members: [Size], all: [Record], record: Int) {
+  require has_unique_names(all), shows_records(names, members, all), 0 <= record < all.size
+  claim names.count(each => each == all[record].name) == times_in(members, record)
+
+  if members.size > 0 { counts_by_name(names[1..], members[1..], all, record) }
+}
+
+// Merges the records, and reports on them. The claims are SPEC.md's rules, by the printed names.
+pub fn build(rules: Rules, all: [Record], coverage: [Coverage]) -> Report {
+  claim if has_unique_names(all) {
+    every record in all {
+      result.entries.sum(entry => times_listed(entry, record.name)) == 1
+    }
+  }
+
+  claim every entry in result.entries {
+    every name in entry.records {
+      any record in all { record.name == name }
+    }
+  }
+
+  claim if has_unique_names(all) {
+    every entry in result.entries { lists_no_vetoed_pair(entry, rules, all) }
+  }
+
+  claim every entry in result.entries { names_its_suppliers(entry, rules, all) }
+
+  combined = inventory.build(rules, all)
+  whole = describe(rules, all, coverage, combined)
+  prove every record in 0..all.size {
+    if has_unique_names(all) {
+      whole.entries.sum(entry => times_listed(entry, all[record].name)) == 1
+    }
+  } by {
+    prove every at, entry in whole.entries {
+      times_listed(entry, all[record].name) == times_in(combined.entries[at].records, record)
+    } by {
+      counts_by_name(entry.records, combined.entries[at].records, all, record)
+    }
+  }
+
+  whole
 }

@@ -19,7 +19,7 @@ pub data Choice {
 }
 
 // The candidate's record belongs to the entry, and has that very value in that field.
-spec fn is_supplied(candidate: Candidate, all: [Record], entry: [Size], field: Int) -> Bool {
+pub spec fn is_supplied(candidate: Candidate, all: [Record], entry: [Size], field: Int) -> Bool {
   entry.has(candidate.record)
     and all.get(candidate.record) is some(record)
     and record.cells.get(field) is some(cell)

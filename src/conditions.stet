@@ -3,13 +3,13 @@ import ./records { Record }
 import ./rules { Rule, Test }
 import ./values { Value }
 
-spec fn cell_of(record: Record, field: Int) -> [Value] { record.cells.get(field) else [] }
+pub spec fn cell_of(record: Record, field: Int) -> [Value] { record.cells.get(field) else [] }
 
 spec fn holds(record: Record, field: Int, wanted: Value) -> Bool {
   any value in cell_of(record, field) { value.key == wanted.key }
 }
 
-spec fn is_true_of(test: Test, left: Record, right: Record) -> Bool {
+pub spec fn is_true_of(test: Test, left: Record, right: Record) -> Bool {
   match test.check {
     :same => any value in cell_of(left, test.field) { holds(right, test.field, value) }
     :different => cell_of(left, test.field).size > 0

@@ -135,6 +135,10 @@ fn parse_test(edit statement: Statement, rules: Rules, is_veto: Bool) -> Test {
 
 // match "name and owner": same hostname and same owner
 fn parse_rule(edit statement: Statement, rules: Rules, is_veto: Bool) -> Rule {
+  claim if succeeds {
+    (old statement).tokens().first() is some(first) and result.name == first.text
+  }
+
   name = statement.string("a name for the rule")
   others = if is_veto { rules.vetoes } else { rules.matches }
   if others.any(other => other.name == name.text) { fail name.error("this name is already in use") }
@@ -228,7 +232,39 @@ fn parse_decision(edit statement: Statement, rules: Rules, field: Size) -> Decis
   Decision { field, line: records[0].at.line, records }
 }
 
+// The name that the statement gives to a rule, if it starts with this keyword.
+spec fn name_in(statement: Statement, keyword: Str) -> [Text] {
+  if statement.starts_with(keyword) and statement.tokens().get(1) is some(name) {
+    [name.text]
+  } else {
+    []
+  }
+}
+
+spec fn names_in(statements: [Statement], keyword: Str) -> [Text] {
+  statements.flat_map(statement => name_in(statement, keyword))
+}
+
+spec fn count_in(statements: [Statement], keyword: Str) -> Int {
+  statements.count(statement => statement.starts_with(keyword))
+}
+
+spec fn names_of(rules: [Rule]) -> [Text] { rules.map(rule => rule.name) }
+
+spec fn decision_count(rules: Rules, field: Int) -> Int {
+  rules.decisions.count(decision => decision.field == field)
+}
+
 fn parse_statement(edit statement: Statement, edit rules: Rules, edit kept_fields: Set<Int>) {
+  claim if succeeds {
+    names_of(rules.matches) == names_of(old rules.matches) + name_in(old statement, "match")
+      and names_of(rules.vetoes) == names_of(old rules.vetoes) + name_in(old statement, "veto")
+      and decision_count(rules, together_field)
+        == decision_count(old rules, together_field) + count_in([old statement], "together")
+      and decision_count(rules, apart_field)
+        == decision_count(old rules, apart_field) + count_in([old statement], "apart")
+  }
+
   if statement.eat("field") {
     rules.fields.push(parse_field(edit statement, rules))
   } else if statement.eat("source") {
@@ -250,9 +286,35 @@ fn parse_statement(edit statement: Statement, edit rules: Rules, edit kept_field
   statement.finish()
 }
 
+// Each written match, veto and decision is there. Matches and vetoes keep their names and their
+// order, after the match for `together` and before the veto for `apart`.
+spec fn has_every_statement(rules: Rules, written: [Statement]) -> Bool {
+  together_count = count_in(written, "together")
+  apart_count = count_in(written, "apart")
+  if together_count > 0 and rules.matches.first() != together_match { return false }
+  if apart_count > 0 and rules.vetoes.last() != apart_veto { return false }
+  names_of(rules.matches[min(together_count, 1)..]) == names_in(written, "match")
+    and names_of(rules.vetoes[..rules.vetoes.size - min(apart_count, 1)])
+      == names_in(written, "veto")
+    and decision_count(rules, together_field) == together_count
+    and decision_count(rules, apart_field) == apart_count
+}
+
 pub fn parse(text: Str) -> Rules {
+  claim if succeeds and tokens.split_statements(text) returns written {
+    has_every_statement(result, written)
+  }
+
   var rules = Rules.new(), statements = tokens.split_statements(text), kept_fields = Set<Int>()
-  for edit statement in statements {
+  spec unread = statements
+  for at, edit statement in statements {
+    invariant statements.size == unread.size
+    invariant every later in at..unread.size { identical(statements[later], unread[later]) }
+    invariant names_of(rules.matches) == names_in(unread[..at], "match")
+    invariant names_of(rules.vetoes) == names_in(unread[..at], "veto")
+    invariant decision_count(rules, together_field) == count_in(unread[..at], "together")
+    invariant decision_count(rules, apart_field) == count_in(unread[..at], "apart")
+
     parse_statement(edit statement, edit rules, edit kept_fields)
   }
 
@@ -260,6 +322,11 @@ pub fn parse(text: Str) -> Rules {
     fail RuleError { at: Position { line: 1, column: 1 }, message: "the rules declare no source" }
   }
 
+  spec as_written = rules
+  prove names_of(rules.matches) == names_in(unread, "match")
+  prove names_of(rules.vetoes) == names_in(unread, "veto")
+  prove decision_count(rules, together_field) == count_in(unread, "together")
+  prove decision_count(rules, apart_field) == count_in(unread, "apart")
   if rules.decisions.any(decision => decision.field == together_field) {
     rules.matches.insert(0, together_match)
   }
@@ -268,5 +335,8 @@ pub fn parse(text: Str) -> Rules {
     rules.vetoes.push(apart_veto)
   }
 
+  prove rules.matches[min(count_in(unread, "together"), 1)..] == as_written.matches
+  prove rules.vetoes[..rules.vetoes.size - min(count_in(unread, "apart"), 1)] == as_written.vetoes
+  prove has_every_statement(rules, unread)
   rules
 }

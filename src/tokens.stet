@@ -17,6 +17,12 @@ pub fn Token.error(self, message: Str) -> RuleError { RuleError { at: @start, me
 // The tokens of one statement that haven't been read yet.
 pub type Statement { rest: Deque<Token>, end: Position }
 
+pub spec fn Statement.tokens(self) -> [Token] { @rest.items() }
+
+pub spec fn Statement.starts_with(self, keyword: Str) -> Bool {
+  @tokens().first() is some(first) and first.kind != :string and first.text == keyword
+}
+
 fn read_string(edit scanner: scan.Scanner, start: Position) -> Text {
   var text = ""
   loop {

@@ -27,6 +27,26 @@ pub spec fn is_vetoed(vetoes: [Rule], left: Record, right: Record) -> Bool {
   }
 }
 
+pub spec fn is_true_of_any(test: Test, all: [Record], left: [Size], right: [Size]) -> Bool {
+  any ours in left {
+    any theirs in right {
+      ours < all.size and theirs < all.size and is_true_of(test, all[ours], all[theirs])
+    }
+  }
+}
+
+// What it means for two entries to match, as README.md defines it.
+pub spec fn do_match(rule: Rule, all: [Record], left: [Size], right: [Size]) -> Bool {
+  opaque
+
+  every test in rule.tests { is_true_of_any(test, all, left, right) }
+}
+
+pub proof fn matching_is_mutual(rule: Rule, all: [Record], left: [Size], right: [Size]) {
+  about do_match(rule, all, left, right)
+  claim do_match(rule, all, left, right) == do_match(rule, all, right, left)
+}
+
 fn has_value(cell: [Value], wanted: Value) -> Bool { cell.any(value => value.key == wanted.key) }
 
 fn passes(test: Test, left: Record, right: Record) -> Bool {
@@ -75,6 +95,8 @@ pub fn find_clash(vetoes: [Rule], all: [Record], left: [Size], right: [Size]) ->
 }
 
 fn find_pair(test: Test, all: [Record], left: [Size], right: [Size]) -> Pair? {
+  claim (result is not none) == is_true_of_any(test, all, left, right)
+
   for ours in left {
     for theirs in right {
       if passes(test, all[ours], all[theirs]) { return Pair { left: ours, right: theirs } }
@@ -87,6 +109,8 @@ fn find_pair(test: Test, all: [Record], left: [Size], right: [Size]) -> Pair? {
 // Returns whether two entries match. Unlike a veto's, each test may be passed by a different pair
 // of their records, which is how one merge can reveal another.
 pub fn is_match(rule: Rule, all: [Record], left: [Size], right: [Size]) -> Bool {
+  claim result == do_match(rule, all, left, right)
+
   rule.tests.all(test => find_pair(test, all, left, right) is not none)
 }
 

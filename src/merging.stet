@@ -58,6 +58,9 @@ fn apply_rule(
   rule: Size,
   starts: [Size],
 ) -> List<Match> {
+  proved require finder.is_for(state)
+  claim finder.is_for(state)
+
   var merged = List<Match>()
   for group in finder.groups(state, rules.matches[rule], starts, link => is_allowed(state, link)) {
     matches = group.links.map(link => describe(state, rules, rule, link))
@@ -85,6 +88,9 @@ fn needs_a_person(state: Partition, rules: Rules, rule: Size, link: Link) -> Boo
 
 // Among n entries that all match and are all vetoed, this lists n - 1 pairs and not every pair.
 fn find_blocked(state: Partition, edit finder: Search, rules: Rules) -> List<Blocked> {
+  proved require finder.is_for(state)
+  claim finder.is_for(state)
+
   var blocked = List<Blocked>()
   for number, rule in rules.matches {
     groups = finder.groups(
@@ -113,6 +119,8 @@ fn clash_within(state: Partition, entries: [Size]) -> Clash? {
 }
 
 fn find_ambiguities(state: Partition, edit finder: Search, rules: Rules) -> List<Ambiguity> {
+  proved require finder.is_for(state)
+
   var ambiguities = List<Ambiguity>(), listed = Set<List<Size>>()
   for number, rule in rules.matches {
     for group in finder.groups(state, rule, every_record(state), link => is_allowed(state, link)) {

@@ -34,6 +34,9 @@ pub type Partition {
 }
   claim holds_each_once(@members, @all.size)
   claim every entry in @members { obeys(@vetoes, @all, entry) }
+  claim every entry, records in @members {
+    every record in records { @entry_of.get(record) == entry }
+  }
 
 pub fn Partition.new(all: [Record], vetoes: [Rule]) -> Partition {
   claim identical(result.all, all) and identical(result.vetoes, vetoes)
@@ -65,6 +68,7 @@ pub fn Partition.join(edit self, entries: [Size]) -> Clash? {
   var joined = List<Size>()
   for at, entry in entries {
     invariant obeys(@vetoes, @all, joined)
+    invariant every record in joined { @entry_of.get(record) is some(own) and entries.has(own) }
     invariant every record in 0..@all.size {
       times_in(joined, record) == entries[..at].sum(done => times_in(before[done], record))
     }
@@ -88,7 +92,15 @@ pub fn Partition.join(edit self, entries: [Size]) -> Clash? {
     @members[entry] = []
   }
 
-  for record in joined { @entry_of[record] = entries[0] }
+  for at, record in joined {
+    invariant every done in joined[..at] { @entry_of.get(done) == entries[0] }
+    invariant every other: Size {
+      joined.has(other) or @entry_of.get(other) == (old @entry_of).get(other)
+    }
+
+    @entry_of[record] = entries[0]
+  }
+
   @members[entries[0]] = joined.sorted()
   none
 }

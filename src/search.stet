@@ -1,18 +1,32 @@
 // Finds the groups of entries that a rule's matches connect.
-import ./index { Index }
+import ./index { Index, has_all_that_pass }
 import ./partition { Partition }
-import ./conditions
+import ./conditions { do_match }
 import ./rules { Rule }
 
 // A set of entries that takes no time to clear.
 type Marks { stamps: List<Int>, current: Int = 1 }
+  claim every stamp in @stamps { stamp <= @current }
+
+spec fn Marks.holds(self, entry: Int) -> Bool { @stamps.get(entry) == @current }
 
 fn Marks.new(count: Size) -> Marks { Marks { stamps: List.filled(count, 0) } }
-fn Marks.clear(edit self) { @current += 1 }
+
+fn Marks.clear(edit self) {
+  claim every entry: Size { not @holds(entry) }
+
+  @current += 1
+}
+
 fn Marks.has(self, entry: Size) -> Bool { @stamps[entry] == @current }
 
 // Returns whether the entry is new.
-fn Marks.add(edit self, entry: Size) -> Bool { replace(edit @stamps[entry], @current) != @current }
+fn Marks.add(edit self, entry: Size) -> Bool {
+  claim result == not (old self).holds(entry)
+  claim every other: Size { @holds(other) == (other == entry or (old self).holds(other)) }
+
+  replace(edit @stamps[entry], @current) != @current
+}
 
 // Two entries that match.
 pub data Link { left: Size, right: Size }
@@ -22,7 +36,41 @@ pub data Group { entries: List<Size>, links: List<Link> }
 
 pub type Search { index: Index, queued: Marks, visited: Marks, compared: Marks }
 
+pub spec fn Search.is_for(self, state: Partition) -> Bool { identical(@index.all, state.all) }
+
+// These are two entries, and they match.
+pub spec fn is_matching_pair(state: Partition, rule: Rule, one: Size, other: Size) -> Bool {
+  one != other
+    and one < state.members.size
+    and other < state.members.size
+    and do_match(rule, state.all, state.members[one], state.members[other])
+}
+
+pub spec fn link_between(one: Size, other: Size) -> Link {
+  Link { left: min(one, other), right: max(one, other) }
+}
+
+pub spec fn is_linked(
+  state: Partition,
+  rule: Rule,
+  accepts: fn(Link) -> Bool,
+  one: Size,
+  other: Size,
+) -> Bool {
+  is_matching_pair(state, rule, one, other) and accepts(link_between(one, other))
+}
+
+pub spec fn has_link_to(links: [Link], entry: Size) -> Bool {
+  any link in links { link.left == entry or link.right == entry }
+}
+
+pub spec fn are_grouped(groups: [Group], one: Size, other: Size) -> Bool {
+  any group in groups { group.entries.has(one) and group.entries.has(other) }
+}
+
 pub fn Search.new(state: Partition, matches: [Rule]) -> Search {
+  claim result.is_for(state)
+
   count = state.all.size
   Search {
     index: Index.new(state.all, matches),
@@ -34,9 +82,31 @@ pub fn Search.new(state: Partition, matches: [Rule]) -> Search {
 
 // Returns the entries that match this one, apart from those that were already visited.
 fn Search.unvisited_matches(edit self, state: Partition, rule: Rule, entry: Size) -> List<Size> {
+  proved require @is_for(state)
+  claim identical(self, Search { ..old self, compared: @compared })
+  claim every other in result { not @visited.holds(other) }
+  claim every other: Size {
+    if is_matching_pair(state, rule, entry, other) { @visited.holds(other) or result.has(other) }
+  }
+
   @compared.clear()
   var found = List<Size>()
-  for record in @index.candidates(rule, state.members[entry]) {
+  candidates = @index.candidates(rule, state.members[entry])
+  prove every other: Size {
+    if is_matching_pair(state, rule, entry, other) {
+      any record in candidates { state.entry_of.get(record) == other }
+    }
+  }
+
+  for at, record in candidates {
+    invariant every each: Size {
+      if @compared.holds(each) and is_matching_pair(state, rule, entry, each) { found.has(each) }
+    }
+
+    invariant every done in candidates[..at] {
+      state.entry_of.get(done) is some(each) and (@visited.holds(each) or @compared.holds(each))
+    }
+
     other = state.entry_of[record]
     if @visited.has(other) or not @compared.add(other) { continue }
     if conditions.is_match(rule, state.all, state.members[entry], state.members[other]) {
@@ -45,6 +115,102 @@ fn Search.unvisited_matches(edit self, state: Partition, rule: Rule, entry: Size
   }
 
   found
+}
+
+// Each match of this entry is in one of the groups, or was refused.
+pub spec fn is_searched(
+  state: Partition,
+  rule: Rule,
+  accepts: fn(Link) -> Bool,
+  groups: [Group],
+  one: Size,
+) -> Bool {
+  every other: Size {
+    if is_linked(state, rule, accepts, one, other) { are_grouped(groups, one, other) }
+  }
+}
+
+// Returns the group around an entry that has just been visited, and queues those that it refused.
+fn Search.grow(
+  edit self,
+  state: Partition,
+  rule: Rule,
+  start: Size,
+  edit queue: Deque<Size>,
+  accepts: fn(Link) -> Bool,
+) -> Group {
+  proved require @is_for(state) and @visited.holds(start)
+  claim @is_for(state)
+  claim result.entries.has(start)
+  claim every each: Size {
+    @visited.holds(each) == ((old self).visited.holds(each) or result.entries.has(each))
+  }
+
+  claim every each in result.entries { each == start or not (old self).visited.holds(each) }
+  claim every each in result.entries { result.entries.size == 1 or has_link_to(result.links, each) }
+  claim every one in result.entries {
+    every other: Size {
+      if is_linked(state, rule, accepts, one, other) { @visited.holds(other) }
+    }
+  }
+
+  claim every each in (old queue).items() { queue.items().has(each) }
+
+  var entries: List<Size> = [start], links = List<Link>(), next = 0
+  while next < entries.size {
+    invariant 0 <= next <= entries.size and entries.has(start) and @is_for(state)
+    invariant every each: Size {
+      @visited.holds(each) == ((old self).visited.holds(each) or entries.has(each))
+    }
+
+    invariant every each in entries { each == start or not (old self).visited.holds(each) }
+    invariant every each in entries { entries.size == 1 or has_link_to(links, each) }
+    invariant every done in 0..next {
+      every each: Size {
+        if is_linked(state, rule, accepts, entries[done], each) { @visited.holds(each) }
+      }
+    }
+
+    invariant every each in (old queue).items() { queue.items().has(each) }
+
+    entry = entries[next]
+    matches = @unvisited_matches(state, rule, entry)
+    for at, other in matches {
+      invariant entries.get(next) == entry and entries.has(start) and @is_for(state)
+      invariant every each: Size {
+        @visited.holds(each) == ((old self).visited.holds(each) or entries.has(each))
+      }
+
+      invariant every each in entries { each == start or not (old self).visited.holds(each) }
+      invariant every each in entries { entries.size == 1 or has_link_to(links, each) }
+      invariant every done in 0..next {
+        every each: Size {
+          if is_linked(state, rule, accepts, entries[done], each) { @visited.holds(each) }
+        }
+      }
+
+      invariant every each: Size {
+        if is_linked(state, rule, accepts, entry, each) {
+          @visited.holds(each) or matches[at..].has(each)
+        }
+      }
+
+      invariant every each in (old queue).items() { queue.items().has(each) }
+
+      link = Link { left: min(entry, other), right: max(entry, other) }
+      if accepts(link) {
+        _ = @visited.add(other)
+        entries.push(other)
+        links.push(link)
+      } else if @queued.add(other) {
+        queue.push_back(other)
+      }
+    }
+
+    next += 1
+  }
+
+  Group { entries, links }
 }
 
 // Returns the groups around the records in `starts`, using only the matches that `accepts` allows.
@@ -56,32 +222,65 @@ pub fn Search.groups(
   starts: [Size],
   accepts: fn(Link) -> Bool,
 ) -> List<Group> {
+  proved require @is_for(state)
+  claim @is_for(state)
+  claim every group in result {
+    every entry in group.entries { has_link_to(group.links, entry) }
+  }
+
+  // No match of a starting entry is missed.
+  claim every record in starts {
+    state.entry_of.get(record) is some(one) and is_searched(state, rule, accepts, result, one)
+  }
+
   @queued.clear()
   @visited.clear()
   var queue = Deque<Size>(), groups = List<Group>()
-  for record in starts {
+  for at, record in starts {
+    invariant @is_for(state) and every each: Size { not @visited.holds(each) }
+    invariant every each: Size {
+      if @queued.holds(each) { queue.items().has(each) }
+    }
+
+    invariant every done in starts[..at] {
+      state.entry_of.get(done) is some(each) and queue.items().has(each)
+    }
+
     if @queued.add(state.entry_of[record]) { queue.push_back(state.entry_of[record]) }
   }
 
   while queue.pop_front() is some(start) {
-    if not @visited.add(start) { continue }
-    var entries: List<Size> = [start], links = List<Link>(), next = 0
-    while next < entries.size {
-      entry = entries[next]
-      next += 1
-      for other in @unvisited_matches(state, rule, entry) {
-        link = Link { left: min(entry, other), right: max(entry, other) }
-        if accepts(link) {
-          _ = @visited.add(other)
-          entries.push(other)
-          links.push(link)
-        } else if @queued.add(other) {
-          queue.push_back(other)
+    invariant @is_for(state)
+    invariant every each in groups {
+      every entry in each.entries { has_link_to(each.links, entry) }
+    }
+
+    invariant every record in starts {
+      state.entry_of.get(record) is some(each) and (@visited.holds(each) or queue.items().has(each))
+    }
+
+    invariant every one: Size {
+      every other: Size {
+        if @visited.holds(one) and is_linked(state, rule, accepts, one, other) {
+          @visited.holds(other) and are_grouped(groups, one, other)
         }
       }
     }
 
-    if entries.size > 1 { groups.push(Group { entries: entries.sorted(), links }) }
+    if not @visited.add(start) { continue }
+    var group = @grow(state, rule, start, edit queue, accepts)
+    prove every one in group.entries {
+      every other: Size {
+        if is_linked(state, rule, accepts, one, other) {
+          is_linked(state, rule, accepts, other, one) and group.entries.has(other)
+        }
+      }
+    }
+
+    if group.entries.size > 1 {
+      group.entries.sort()
+      groups.push(group)
+    }
   }
 
   groups

@@ -27,6 +27,22 @@ pub spec fn is_vetoed(vetoes: [Rule], left: Record, right: Record) -> Bool {
   }
 }
 
+// A veto covers a record of one entry and a record of the other.
+pub spec fn are_vetoed(vetoes: [Rule], all: [Record], left: [Size], right: [Size]) -> Bool {
+  opaque
+
+  any ours in left {
+    any theirs in right {
+      ours < all.size and theirs < all.size and is_vetoed(vetoes, all[ours], all[theirs])
+    }
+  }
+}
+
+pub proof fn vetoes_are_mutual(vetoes: [Rule], all: [Record], left: [Size], right: [Size]) {
+  about are_vetoed(vetoes, all, left, right)
+  claim are_vetoed(vetoes, all, left, right) == are_vetoed(vetoes, all, right, left)
+}
+
 pub spec fn is_true_of_any(test: Test, all: [Record], left: [Size], right: [Size]) -> Bool {
   any ours in left {
     any theirs in right {

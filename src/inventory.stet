@@ -1,5 +1,5 @@
 // The combined inventory: the merged entries, each with its surviving values and its history.
-import ./merging { Ambiguity, Blocked, Merge }
+import ./merging { Ambiguity, Blocked, Merge, leaves_no_match }
 import ./partition { holds_each_once, obeys }
 import ./records { Record }
 import ./rules { Rules, first_declared_field }
@@ -62,6 +62,14 @@ pub fn build(rules: Rules, all: [Record]) -> Inventory {
   claim every entry in result.entries {
     has_preferred_values(entry.choices, rules, all, entry.records)
   }
+
+  claim leaves_no_match(
+    result.entries.map(entry => entry.records),
+    result.blocked,
+    result.ambiguities,
+    rules,
+    all,
+  )
 
   outcome = merging.merge(rules, all)
   var entry_of = List<Size>.filled(all.size, 0)

@@ -3,11 +3,11 @@
 // Each round applies one match: the strongest that can merge something. It takes each group of
 // entries that the match connects, leaving out the pairs that a veto covers, and merges all of the
 // group or none of it. That's why the order of the records makes no difference.
-import ./conditions { Clash, Pair }
+import ./conditions { Clash, Pair, are_vetoed, do_match }
 import ./partition { Partition, holds_each_once, obeys }
 import ./records { Record }
-import ./rules { Rules, apart_veto, together_match }
-import ./search { Link, Search }
+import ./rules { Rule, Rules, apart_veto, together_match }
+import ./search { Link, Search, has_link_to, is_matching_pair }
 
 // An entry as it was at the time: its first record, and how many it had.
 pub data Side { record: Size, size: Size }
@@ -30,11 +30,73 @@ pub data Outcome {
   ambiguities: List<Ambiguity>,
 }
 
+spec fn mentions(found: Match, entry: [Size]) -> Bool {
+  entry.first() == found.left.record or entry.first() == found.right.record
+}
+
+spec fn is_blocked(blocked: [Blocked], entry: [Size]) -> Bool {
+  any each in blocked { mentions(each.found, entry) }
+}
+
+spec fn is_part_of(ambiguity: Ambiguity, entry: [Size]) -> Bool {
+  any found in ambiguity.matches { mentions(found, entry) }
+}
+
+// If a veto separates two entries, each is listed as blocked, or a person has set them apart.
+spec fn is_listed_if_vetoed(
+  blocked: [Blocked],
+  vetoes: [Rule],
+  all: [Record],
+  left: [Size],
+  right: [Size],
+) -> Bool {
+  not are_vetoed(vetoes, all, left, right)
+    or do_match(apart_veto, all, left, right)
+    or (is_blocked(blocked, left) and is_blocked(blocked, right))
+}
+
+// If no veto separates two entries, one ambiguity lists them both.
+spec fn is_listed_if_allowed(
+  ambiguities: [Ambiguity],
+  vetoes: [Rule],
+  all: [Record],
+  left: [Size],
+  right: [Size],
+) -> Bool {
+  are_vetoed(vetoes, all, left, right)
+    or any ambiguity in ambiguities { is_part_of(ambiguity, left) and is_part_of(ambiguity, right) }
+}
+
+// No two entries match, apart from those that go to a person or that a person has set apart.
+pub spec fn leaves_no_match(
+  entries: [List<Size>],
+  blocked: [Blocked],
+  ambiguities: [Ambiguity],
+  rules: Rules,
+  all: [Record],
+) -> Bool {
+  opaque
+
+  every rule in rules.matches {
+    every left in entries {
+      every right in entries {
+        if left != right and do_match(rule, all, left, right) {
+          is_listed_if_vetoed(blocked, rules.vetoes, all, left, right)
+            and is_listed_if_allowed(ambiguities, rules.vetoes, all, left, right)
+        }
+      }
+    }
+  }
+}
+
 fn side(state: Partition, entry: Size) -> Side {
   Side { record: state.members[entry][0], size: state.members[entry].size }
 }
 
 fn describe(state: Partition, rules: Rules, rule: Size, link: Link) -> Match {
+  claim state.members.get(link.left) is some(left) and mentions(result, left)
+  claim state.members.get(link.right) is some(right) and mentions(result, right)
+
   Match {
     rule,
     left: side(state, link.left),
@@ -48,7 +110,17 @@ fn describe(state: Partition, rules: Rules, rule: Size, link: Link) -> Match {
   }
 }
 
-fn is_allowed(state: Partition, link: Link) -> Bool { state.clash(link.left, link.right) is none }
+spec fn is_refused(state: Partition, link: Link) -> Bool {
+  state.members.get(link.left) is some(left)
+    and state.members.get(link.right) is some(right)
+    and are_vetoed(state.vetoes, state.all, left, right)
+}
+
+fn is_allowed(state: Partition, link: Link) -> Bool {
+  claim result == not is_refused(state, link)
+
+  state.clash(link.left, link.right) is none
+}
 
 // Applies one rule around the records in `starts`, and returns the matches that it merged.
 fn apply_rule(
@@ -70,10 +142,29 @@ fn apply_rule(
   merged
 }
 
-fn every_record(state: Partition) -> List<Size> { List.filled_by(state.all.size, record => record) }
+fn every_record(state: Partition) -> List<Size> {
+  claim every entry, records in state.members {
+    records.size == 0 or any record in result { state.entry_of.get(record) == entry }
+  }
+
+  records = List<Size>.filled_by(state.all.size, record => record)
+  prove every entry, members in state.members {
+    members.size == 0
+      or (records[members[0]] == members[0] and state.entry_of.get(members[0]) == entry)
+  }
+
+  records
+}
 
 // Returns whether two entries that match by a rule should be listed as blocked under that rule.
 fn needs_a_person(state: Partition, rules: Rules, rule: Size, link: Link) -> Bool {
+  claim if is_refused(state, link) and not result {
+    do_match(apart_veto, state.all, state.members[link.left], state.members[link.right])
+      or any stronger in rules.matches.first_items(rule) {
+        do_match(stronger, state.all, state.members[link.left], state.members[link.right])
+      }
+  }
+
   if is_allowed(state, link) { return false }
   left = state.members[link.left]
   right = state.members[link.right]
@@ -86,20 +177,61 @@ fn needs_a_person(state: Partition, rules: Rules, rule: Size, link: Link) -> Boo
     or rules.matches[rule] == together_match
 }
 
+spec fn lists_blocked(blocked: [Blocked], state: Partition, rule: Rule) -> Bool {
+  every one: Size {
+    every other: Size {
+      if is_matching_pair(state, rule, one, other) {
+        is_listed_if_vetoed(
+          blocked,
+          state.vetoes,
+          state.all,
+          state.members[one],
+          state.members[other],
+        )
+      }
+    }
+  }
+}
+
 // Among n entries that all match and are all vetoed, this lists n - 1 pairs and not every pair.
 fn find_blocked(state: Partition, edit finder: Search, rules: Rules) -> List<Blocked> {
   proved require finder.is_for(state)
   claim finder.is_for(state)
+  claim every rule in rules.matches { lists_blocked(result, state, rule) }
 
   var blocked = List<Blocked>()
   for number, rule in rules.matches {
+    invariant finder.is_for(state)
+    invariant every done in rules.matches[..number] { lists_blocked(blocked, state, done) }
+
     groups = finder.groups(
       state,
       rule,
       every_record(state),
       link => needs_a_person(state, rules, number, link),
     )
-    for link in groups.flat_map(group => group.links) {
+    prove every one: Size {
+      every other: Size {
+        if is_matching_pair(state, rule, one, other) {
+          is_listed_if_vetoed(
+            blocked,
+            state.vetoes,
+            state.all,
+            state.members[one],
+            state.members[other],
+          ) or search.are_grouped(groups, one, other)
+        }
+      }
+    }
+
+    spec before = blocked
+    links = groups.flat_map(group => group.links)
+    for at, link in links {
+      invariant before.is_prefix_of(blocked)
+      invariant every entry, records in state.members {
+        if has_link_to(links[..at], entry) { is_blocked(blocked, records) }
+      }
+
       clash = state.clash(link.left, link.right) else panic("only vetoed links were accepted")
       blocked.push(Blocked { found: describe(state, rules, number, link), clash })
     }
@@ -118,12 +250,58 @@ fn clash_within(state: Partition, entries: [Size]) -> Clash? {
   none
 }
 
+spec fn lists_ambiguities(ambiguities: [Ambiguity], state: Partition, rule: Rule) -> Bool {
+  every one: Size {
+    every other: Size {
+      if is_matching_pair(state, rule, one, other) {
+        is_listed_if_allowed(
+          ambiguities,
+          state.vetoes,
+          state.all,
+          state.members[one],
+          state.members[other],
+        )
+      }
+    }
+  }
+}
+
+spec fn lists_group(ambiguities: [Ambiguity], state: Partition, entries: [Size]) -> Bool {
+  any ambiguity in ambiguities {
+    every entry in entries {
+      state.members.get(entry) is some(records) and is_part_of(ambiguity, records)
+    }
+  }
+}
+
 fn find_ambiguities(state: Partition, edit finder: Search, rules: Rules) -> List<Ambiguity> {
   proved require finder.is_for(state)
+  claim every rule in rules.matches { lists_ambiguities(result, state, rule) }
 
   var ambiguities = List<Ambiguity>(), listed = Set<List<Size>>()
   for number, rule in rules.matches {
-    for group in finder.groups(state, rule, every_record(state), link => is_allowed(state, link)) {
+    invariant finder.is_for(state)
+    invariant every done in rules.matches[..number] { lists_ambiguities(ambiguities, state, done) }
+    invariant every entries in listed { lists_group(ambiguities, state, entries) }
+
+    groups = finder.groups(state, rule, every_record(state), link => is_allowed(state, link))
+    prove every one: Size {
+      every other: Size {
+        if is_matching_pair(state, rule, one, other) {
+          are_vetoed(state.vetoes, state.all, state.members[one], state.members[other])
+            or search.are_grouped(groups, one, other)
+        }
+      }
+    }
+
+    for at, group in groups {
+      invariant every done in rules.matches[..number] {
+        lists_ambiguities(ambiguities, state, done)
+      }
+
+      invariant every entries in listed { lists_group(ambiguities, state, entries) }
+      invariant every done in groups[..at] { lists_group(ambiguities, state, done.entries) }
+
       clash =
         clash_within(state, group.entries) else panic("a group without a veto has been merged")
       if not listed.add(group.entries) { continue }
@@ -138,6 +316,7 @@ fn find_ambiguities(state: Partition, edit finder: Search, rules: Rules) -> List
 pub fn merge(rules: Rules, all: [Record]) -> Outcome {
   claim holds_each_once(result.entries, all.size)
   claim every entry in result.entries { entry.size > 0 and obeys(rules.vetoes, all, entry) }
+  claim leaves_no_match(result.entries, result.blocked, result.ambiguities, rules, all)
 
   var state = Partition.new(all, rules.vetoes), finder = Search.new(state, rules.matches)
   var history = List<Merge>(), round = 0

@@ -88,6 +88,18 @@ spec fn shows_entry(shown: Entry, entry: inventory.Entry, rules: Rules, all: [Re
     }
 }
 
+spec fn dispute_count(fields: [Field]) -> Int { fields.count(field => field.disputed.size > 0) }
+
+// It has just the inventory's entries, and a conflict for each refusal and each disputed field.
+spec fn shows_inventory(whole: Report, combined: Inventory, rules: Rules, all: [Record]) -> Bool {
+  disputes = whole.entries.sum(entry => dispute_count(entry.fields))
+  whole.entries.size == combined.entries.size
+    and whole.conflicts.size == combined.ambiguities.size + combined.blocked.size + disputes
+    and every at, entry in whole.entries {
+      entry.number == at + 1 and shows_entry(entry, combined.entries[at], rules, all)
+    }
+}
+
 type Names { rules: read Rules, all: [Record], entry_of: [Size] }
 
 fn Names.supplied(self, candidate: Candidate) -> Supplied {
@@ -167,15 +179,7 @@ fn Names.entry(self, number: Int, entry: inventory.Entry) -> Entry {
 }
 
 fn describe(rules: Rules, all: [Record], coverage: [Coverage], combined: Inventory) -> Report {
-  claim result.entries.size == combined.entries.size
-  claim every at, entry in result.entries {
-    entry.number == at + 1 and shows_entry(entry, combined.entries[at], rules, all)
-  }
-
-  claim result.conflicts.size
-    == combined.ambiguities.size
-      + combined.blocked.size
-      + result.entries.sum(entry => entry.fields.count(field => field.disputed.size > 0))
+  claim shows_inventory(result, combined, rules, all)
 
   names = Names { rules, all, entry_of: combined.entry_of }
   entries = List.filled_by(combined.entries.size, at => names.entry(at + 1, combined.entries[at]))
@@ -189,8 +193,14 @@ fn describe(rules: Rules, all: [Record], coverage: [Coverage], combined: Invento
     conflicts.push(:blocked(names.refusal([blocked.found], blocked.clash)))
   }
 
-  for entry in entries {
-    for field in entry.fields {
+  spec refusals = conflicts.size
+  for done, entry in entries {
+    invariant conflicts.size == refusals + entries[..done].sum(each => dispute_count(each.fields))
+
+    spec before = conflicts.size
+    for at, field in entry.fields {
+      invariant conflicts.size == before + dispute_count(entry.fields[..at])
+
       if field.disputed.is_empty() { continue }
       conflicts.push(:disputed(Dispute {
         entry: entry.number,
@@ -287,6 +297,11 @@ pub fn build(rules: Rules, all: [Record], coverage: [Coverage]) -> Report {
   }
 
   claim every entry in result.entries { names_its_suppliers(entry, rules, all) }
+
+  // This carries the inventory's other claims over to the report.
+  claim if inventory.build(rules, all) returns merged {
+    shows_inventory(result, merged, rules, all)
+  }
 
   combined = inventory.build(rules, all)
   whole = describe(rules, all, coverage, combined)

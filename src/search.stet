@@ -43,12 +43,17 @@ pub spec fn is_matching_pair(state: Partition, rule: Rule, one: Size, other: Siz
   one != other
     and one < state.members.size
     and other < state.members.size
+    and state.members[one].size > 0
+    and state.members[other].size > 0
     and do_match(rule, state.all, state.members[one], state.members[other])
 }
 
 pub spec fn link_between(one: Size, other: Size) -> Link {
   Link { left: min(one, other), right: max(one, other) }
 }
+
+// To a proof, this is none if the call doesn't return, so no claim has to assume that it does.
+fn answer(accepts: fn(Link) -> Bool, link: Link) -> Bool? { accepts(link) }
 
 pub spec fn is_linked(
   state: Partition,
@@ -57,7 +62,7 @@ pub spec fn is_linked(
   one: Size,
   other: Size,
 ) -> Bool {
-  is_matching_pair(state, rule, one, other) and accepts(link_between(one, other))
+  is_matching_pair(state, rule, one, other) and answer(accepts, link_between(one, other)) != false
 }
 
 pub spec fn has_link_to(links: [Link], entry: Size) -> Bool {

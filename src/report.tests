@@ -33,3 +33,20 @@ test "each kind of conflict names its entries" {
   expect (dispute.entry, dispute.values.map(each => each.value)) == (1, ["DOS", "BSD"])
   expect json.encode(conflicts[2]).starts_with(`{"kind":"disputed","entry":1,"field":"os",`)
 }
+
+// The generated tests read the JSON back into these same types, so they can't see a renamed member.
+test "the JSON keeps its names" {
+  text = json.encode(report_for("1,db,DOS\n2,web,\n,web,", "1,db2,BSD\n3,web,"))
+  for part in [
+    `{"sources":[{"name":"a","records":3,"missing_fields":[],"unused_columns":[]},`,
+    `"fields":["serial","host","os"],"entries":[{"number":1,"records":["a:2","b:2"],"fields":[`,
+    `{"name":"host","kept":[{"value":"db2","source":"b","record":"b:2"}],"disputed":[],`,
+    `"overruled":[{"value":"db","source":"a","record":"a:2","by":"from b"}]}`,
+    `"history":[]}],"conflicts":[{"kind":"ambiguous","entries":[2,3,4],"matches":[{"rule":"host",`,
+    `"veto":{"rule":"two serials","evidence":[{"test":"different serial",`,
+    `{"kind":"blocked","entries":[2,4],`,
+    `{"kind":"disputed","entry":1,"field":"os","values":[{"value":"DOS",`,
+  ] {
+    expect text.contains(part)
+  }
+}

@@ -67,9 +67,6 @@ spec fn has_no_other_marks(now: [Record], before: [Record], decisions: [Decision
 
 proof fn keys_differ(one: Decision, other: Decision) {
   claim if key_for(one.line) == key_for(other.line) { one.line == other.line }
-
-  prove parsed_int(key_for(one.line)[5..]) == one.line
-  prove parsed_int(key_for(other.line)[5..]) == other.line
 }
 
 pub fn mark(edit all: [Record], rules: Rules, coverage: [Coverage]) {

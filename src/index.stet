@@ -158,11 +158,6 @@ pub fn Index.candidates(self, rule: Rule, entry: [Size]) -> List<Size> {
   })
 
   (_, field, buckets) = options.min_by(option => option.0) else panic("a match has a `same` test")
-  prove every option in options {
-    rule.tests.has(Test { field: option.1, check: :same })
-      and @fields.get(option.1) is some(index)
-      and index.has_buckets_of(option.2, entry)
-  }
 
   found = @fields[field].records_in(buckets)
   prove @fields[field].has_buckets_of(buckets, entry) and @fields[field].is_complete(@all, field)

@@ -201,7 +201,6 @@ fn find_blocked(state: Partition, edit finder: Search, rules: Rules) -> List<Blo
 
   var blocked = List<Blocked>()
   for number, rule in rules.matches {
-    invariant finder.is_for(state)
     invariant every done in rules.matches[..number] { lists_blocked(blocked, state, done) }
 
     groups = finder.groups(

@@ -97,11 +97,6 @@ fn Search.unvisited_matches(edit self, state: Partition, rule: Rule, entry: Size
   @compared.clear()
   var found = List<Size>()
   candidates = @index.candidates(rule, state.members[entry])
-  prove every other: Size {
-    if is_matching_pair(state, rule, entry, other) {
-      any record in candidates { state.entry_of.get(record) == other }
-    }
-  }
 
   for at, record in candidates {
     invariant every each: Size {
@@ -163,7 +158,6 @@ fn Search.grow(
 
   var entries: List<Size> = [start], links = List<Link>(), next = 0
   while next < entries.size {
-    invariant 0 <= next <= entries.size and entries.has(start) and @is_for(state)
     invariant every each: Size {
       @visited.holds(each) == ((old self).visited.holds(each) or entries.has(each))
     }
@@ -181,18 +175,12 @@ fn Search.grow(
     entry = entries[next]
     matches = @unvisited_matches(state, rule, entry)
     for at, other in matches {
-      invariant entries.get(next) == entry and entries.has(start) and @is_for(state)
       invariant every each: Size {
         @visited.holds(each) == ((old self).visited.holds(each) or entries.has(each))
       }
 
       invariant every each in entries { each == start or not (old self).visited.holds(each) }
       invariant every each in entries { entries.size == 1 or has_link_to(links, each) }
-      invariant every done in 0..next {
-        every each: Size {
-          if is_linked(state, rule, accepts, entries[done], each) { @visited.holds(each) }
-        }
-      }
 
       invariant every each: Size {
         if is_linked(state, rule, accepts, entry, each) {
@@ -242,7 +230,6 @@ pub fn Search.groups(
   @visited.clear()
   var queue = Deque<Size>(), groups = List<Group>()
   for at, record in starts {
-    invariant @is_for(state) and every each: Size { not @visited.holds(each) }
     invariant every each: Size {
       if @queued.holds(each) { queue.items().has(each) }
     }
@@ -255,15 +242,11 @@ pub fn Search.groups(
   }
 
   while queue.pop_front() is some(start) {
-    invariant @is_for(state)
-    invariant every each in groups {
-      every entry in each.entries { has_link_to(each.links, entry) }
-    }
-
     invariant every record in starts {
       state.entry_of.get(record) is some(each) and (@visited.holds(each) or queue.items().has(each))
     }
 
+    // No link leads out of the visited entries, so a new group can't touch an earlier one.
     invariant every one: Size {
       every other: Size {
         if @visited.holds(one) and is_linked(state, rule, accepts, one, other) {

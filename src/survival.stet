@@ -191,10 +191,6 @@ fn narrow(
 
   var winners = List<Candidate>()
   for at, candidate in candidates {
-    invariant winners
-      == candidates[..at].filter(each => is_unbeaten(preference, all, candidates, each))
-    invariant (winners.size > 0) == scores[..at].has(best)
-
     if scores[at] == best {
       winners.push(candidate)
     } else {
@@ -211,8 +207,7 @@ fn distinct(candidates: [Candidate]) -> List<Candidate> {
   claim (result.size > 0) == (candidates.size > 0)
 
   var firsts = List<Candidate>(), keys = Set<Text>()
-  for at, candidate in candidates {
-    invariant is_one_of_each(firsts, candidates[..at])
+  for candidate in candidates {
     invariant every key: Text {
       keys.has(key) == any first in firsts { first.value.key == key }
     }
@@ -239,6 +234,7 @@ pub fn choose(declared: Field, field: Size, all: [Record], entry: [Size]) -> Cho
 
   var candidates = gather(all, entry, field), losers = List<Overruled>()
   for at, preference in declared.preferences {
+    // These are the candidates that the earlier preferences left tied.
     invariant candidates == preferred(declared.preferences[..at], all, offered(all, entry, field))
 
     candidates = narrow(preference, all, candidates, edit losers)

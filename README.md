@@ -27,7 +27,7 @@ neither of the other records until those two have merged:
 
 JSON has all that the text has. CSV has just the inventory, with a summary on standard error. The
 exit code is 0 if all is settled, 1 if a conflict needs a person, 2 if the input can't be used and 3
-if output was lost.
+if output was lost. A reader that stops early, as `head` does, ends it with 141.
 
 ## The rules
 See [example/machines.rules](example/machines.rules). A statement starts at the left margin, an
@@ -116,18 +116,53 @@ example's first three conflicts:
     apart north:N-5, south:106
 
 ## What's proved, and what's tested
-For any rules and records once they've been read, it's proved of the inventory that:
-- Every record is in exactly one entry.
-- No entry has two records that a veto covers, whatever chain of matches links them.
-- Every kept or disputed value names a record of its entry that has that value in that field.
+### Proved
+These hold for any rules and records once they've been read. They're proved of the report that all
+three formats are printed from. The first two suppose that no two records have the same name.
+- Every record is listed in exactly one entry, and nothing else is listed.
+- No entry lists two records that a veto covers, whatever chain of matches links them.
+- Every kept or disputed value names a record of its entry that has that value in that field, and
+  names that record's source.
 - If any record of an entry has a value in a field, that field has a kept or a disputed value.
+- The values that survive are exactly those that the field's preferences leave, taken in order, each
+  shown once. They're disputed just when there are several and the field doesn't keep them all.
 
-The proofs don't say that anything gets merged, or that the run finishes without a crash. These are
-tested on generated rules and records, against a separate slow model: the right entries merge, the
-order of the rows doesn't change them, the history is true and complete, and entries that still
-match are listed. Reading the rules and the files, comparing spellings, decisions, which value wins
-and printing are only tested by examples.
+These are proved of single stages:
+- **Parsing** drops no match, veto or decision, and keeps the matches and the vetoes in order. A
+  `together` or an `apart` adds the match or the veto that enforces it. This covers the names of the
+  rules and the number of decisions. What's inside each statement is only tested.
+- **A decision** applies to exactly the pairs of records that it names, and changes no other field.
+  That supposes that names are unique, that each decision has a line of its own, and that records
+  are read with no decision on them.
+- **No match goes unnoticed.** If two final entries still match and no veto separates them, one
+  conflict lists them both. If a veto does, each is in a conflict, unless they've been set `apart`.
+  The report is proved to have as many conflicts as merging found, plus one for each disputed field.
+  What it says in them is only tested.
 
+No proof says that a run finishes, or that it doesn't crash.
+
+### Checked on every run
+- Merging has gone on until nothing more joins. A last search, which is proved to miss no match,
+  finds each group that's still linked, and the run crashes if no veto holds that group up. That
+  this never happens is only tested.
+- No two records of a source have the same id.
+
+### Only tested
+The whole command runs on generated rules and files, with up to four sources and 15 records, every
+kind of field, test and preference, and decisions. Its JSON is checked against a separate slow
+model, and its text and CSV against the JSON. Beyond what's proved, that and the other generated
+tests cover:
+- reading the rules and the files, and passing them from one stage to the next
+- which spellings are the same value, and the order of numbers and dates
+- that the right entries merge, whatever the order of the rows and the files
+- that the history is true and complete, and that each conflict is true and needed
+- which record's spelling is shown, and the values that lost
+- printing, and exit codes 0 and 1
+
+Examples test the error messages, exit codes 2 and 3, the layout and the escaping. A script checks
+that each format lists every record once, for 300,000 records and for one entry of 3,000.
+
+## Speed
 300,000 records take about 2 seconds and 800 MB. The time grows with the square of the number of
 records that share one matched value or one entry. 10,000 such records took 1 to 4 seconds, so
 `ignore` a placeholder that's more common than that.

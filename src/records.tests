@@ -48,6 +48,15 @@ test "a list is split, and placeholders are gaps" {
   expect describe("source a", text) == ["a:2 |m1+m2|", "a:3 x||"]
 }
 
+test "a placeholder that has the separator is a gap among other values too" {
+  expect describe("source a", "mac\nm1 / N/A\nN/A / N/A") == ["a:2 |m1|", "a:3 ||"]
+}
+
+test "a placeholder doesn't take the hosts after it for its domain" {
+  declared = "field host: host, split \";\", ignore \"localhost\"\nsource a"
+  expect describe(declared, "host\nlocalhost.localdomain;db1.example") == ["a:2 |||db1.example"]
+}
+
 test "a value that a cell repeats counts once, so it gets one vote" {
   expect describe("source a", "mac\nm-1/m2/M1") == ["a:2 |m-1+m2|"]
 }

@@ -1,4 +1,5 @@
 import ./parser
+import ./values { Kind }
 
 const fields = """
   field serial: code, ignore "N/A"
@@ -55,6 +56,36 @@ test "a placeholder that has the separator is a gap among other values too" {
 test "a placeholder doesn't take the hosts after it for its domain" {
   declared = "field host: host, split \";\", ignore \"localhost\"\nsource a"
   expect describe(declared, "host\nlocalhost.localdomain;db1.example") == ["a:2 |||db1.example"]
+}
+
+// Some of these have a separator in them, and one is the start of another.
+const placeholders: List<Text> = ["none", "N/A", "not known", "none, so far"]
+
+type Item = value(u8) | placeholder(u8) | respelled(u8) | blank
+
+fn Item.written(self, kind: Kind) -> Text {
+  match self {
+    :value(n) if kind is :number => "{n}"
+    :value(n) if kind is :date => "{2000 + Int(n)}-01-01"
+    :value(0) => "N"  // This is only part of a placeholder.
+    :value(n) => "v{n}.example"
+    :respelled(0) if kind is :host => "none.example"
+    :respelled(n) if kind is not :exact => placeholders[n % 4].upper_ascii()
+    :placeholder(n) | :respelled(n) => placeholders[n % 4]
+    :blank => " "
+  }
+}
+
+test "a list gives just its values, wherever its placeholders are" (items: List<Item>) {
+  for kind in Kind.all {
+    var expected = List<Text>()
+    for item in items.filter(item => item is :value(_)) { expected.push_unique(item.written(kind)) }
+    for separator in [";", "/", " ", ", "] {
+      cell = items.map(item => item.written(kind)).join(separator)
+      field = Field { name: "list", kind, separator, placeholders }
+      expect read_cell(field, cell).map(value => value.text) == expected
+    }
+  }
 }
 
 test "a value that a cell repeats counts once, so it gets one vote" {

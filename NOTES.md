@@ -33,6 +33,8 @@
   veto.
 - A column that the rules assign to one field isn't also used for the field of its own name.
 - A `code` with no letters or digits is a gap. A value that a cell lists twice counts once.
+- A placeholder is a gap anywhere in a list, even if it has the separator in it. So with `split "/"`
+  and `ignore "N/A"`, the cell `a1/N/A` holds just a1. A whole cell that spells one is a gap too.
 - A date with no time is midnight UTC.
 - Entries are numbered by their first record, with sources in the order that they're declared.
 - Where the surviving records spell one value differently, the first of them supplies it. Reordering

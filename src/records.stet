@@ -86,18 +86,8 @@ fn Layout.coverage(self, header: [Text], fields: [Field], record_count: Size) ->
 
 fn read_cell(field: Field, cell: Str) -> List<Value> {
   var found = List<Value>(), keys = Set<Text>()
-
-  // The whole cell is tested first, in case a placeholder contains the separator.
-  if field.separator is not none and field.is_placeholder(cell) { return found }
-  parts: List<Str> = if field.separator is some(separator) {
-    cell.split_text(separator)
-  } else {
-    [cell]
-  }
-
-  for part in parts {
-    if field.is_placeholder(part) { continue }
-    if values.read_value(field.kind, part) is some(value) and keys.add(value.key) {
+  for item in field.items(cell) {
+    if values.read_value(field.kind, item) is some(value) and keys.add(value.key) {
       found.push(value)
     }
   }

@@ -58,6 +58,11 @@ test "a placeholder doesn't take the hosts after it for its domain" {
   expect describe(declared, "host\nlocalhost.localdomain;db1.example") == ["a:2 |||db1.example"]
 }
 
+test "a whole cell can be another spelling of a placeholder" {
+  declared = "field nic: code, split \" \", ignore \"NA\"\nsource a"
+  expect describe(declared, "nic\nn / a") == ["a:2 |||"]
+}
+
 // Some of these have a separator in them, and one is the start of another.
 const placeholders: List<Text> = ["none", "N/A", "not known", "none, so far"]
 

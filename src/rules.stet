@@ -1,5 +1,6 @@
 // What a rules file says. Fields and sources are referred to by their positions in `Rules`.
 import csv
+import unicode
 import ./tokens { Position }
 import ./values { Kind, Value }
 
@@ -22,6 +23,48 @@ pub data Field {
 
 pub fn Field.is_placeholder(self, text: Str) -> Bool {
   @placeholders.any(placeholder => values.spells(@kind, text, placeholder))
+}
+
+fn split_list(text: Str, separator: Str) -> List<Str> {
+  text.split_text(separator).filter(item => not unicode.trim(item).is_empty())
+}
+
+// Returns how many items the longest placeholder at the start of a list takes up, or 0 if there's
+// none. A placeholder that has the separator in it, as "N/A" has "/", takes up several.
+fn Field.placeholder_length(self, items: [Str], separator: Str) -> Size {
+  var longest: Size = if @is_placeholder(items[0]) { 1 } else { 0 }
+  for placeholder in @placeholders {
+    if not placeholder.contains(separator) { continue }
+    pieces = split_list(placeholder, separator)
+    var count = 0
+    while count < min(pieces.size, items.size)
+        and values.spells(@kind, items[count], pieces[count]) {
+      count += 1
+    }
+
+    if count == pieces.size { longest = max(longest, count) }
+  }
+
+  longest
+}
+
+// Returns the parts of a cell that are to be read as values, which leaves out its placeholders.
+pub fn Field.items(self, cell: Str) -> List<Str> {
+  separator = @separator else return if @is_placeholder(cell) { [] } else { [cell] }
+
+  // The whole cell may be another spelling of a placeholder, as "N/A" is of the code "NA". But a
+  // list of hosts can't be read as one host, since all after its first dot would be the domain.
+  if @kind is not :host and @is_placeholder(cell) { return [] }
+
+  listed = split_list(cell, separator)
+  var items = List<Str>(), at = 0
+  while at < listed.size {
+    length = @placeholder_length(listed[at..], separator)
+    if length == 0 { items.push(listed[at]) }
+    at += max(length, 1)
+  }
+
+  items
 }
 
 pub data Source {

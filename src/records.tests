@@ -39,6 +39,10 @@ test "a row of any kind of space isn't a record" {
   expect describe("source a", each("id,serial", "mac,serial") + "\n\u{a0}, \u{3000}").is_empty()
 }
 
+test "a cell that holds only a zero-width space is a gap" {
+  expect describe("field owner\nsource a", "id,owner\n1,\u{200b}") == ["a:1 |||"]
+}
+
 test "the rules can name the columns and the separator" {
   expect describe(`source a split ";": id from "tag", serial from "mac"`, "tag;mac\nT1;x1")
     == ["a:T1 x1||"]

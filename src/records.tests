@@ -43,6 +43,22 @@ test "a cell that holds only a zero-width space is a gap" {
   expect describe("field owner\nsource a", "id,owner\n1,\u{200b}") == ["a:1 |||"]
 }
 
+// Spaces, a zero-width space, a byte-order mark, a direction mark, a soft hyphen, a filler and NUL.
+const invisible = " \t\u{a0}\u{3000}\u{200b}\u{feff}\u{200e}\u{ad}\u{3164}\u{0}"
+
+test "a file reads the same whatever invisible characters fill its blanks" (picks: List<u8>) {
+  chars = invisible.char_list()
+  blank = picks.map(pick => "{chars[Int(pick) % chars.size]}").join("")
+  for kind in Kind.all {
+    declared = "field one: {kind.name}\nfield list: {kind.name}, split \";\"\nsource a"
+    for text in ["id,one,list\n1,_,_;_\n_,_,_", "one,mac\n_,_\n_,n/_/a/m"] {
+      expect load(declared, text.replace("_", blank)) == load(declared, text.replace("_", ""))
+    }
+  }
+
+  expect problem("source a", "id,serial\n{blank},x") == "2: this record has no id"
+}
+
 test "the rules can name the columns and the separator" {
   expect describe(`source a split ";": id from "tag", serial from "mac"`, "tag;mac\nT1;x1")
     == ["a:T1 x1||"]

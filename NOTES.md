@@ -28,6 +28,7 @@
    disagreement that the trust rules don't settle goes to a person.
 
 ## Other rules
+- A cell is blank if it has only spaces and invisible characters, such as a zero-width space or NUL.
 - A row whose cells are all blank isn't a record.
 - A repeated or blank id, or a malformed number or date, stops the run. Skipping it could turn off a
   veto.

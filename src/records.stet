@@ -98,7 +98,7 @@ fn read_cell(field: Field, cell: Str) -> List<Value> {
 fn read_record(rules: Rules, source: Size, layout: Layout, row: [Text], line: Int) -> Record {
   source_name = rules.sources[source].name
   id: Text = if layout.id is some(column) { unicode.trim(row[column]) } else { "{line}" }
-  if id.is_empty() { fail DataError { line, message: "this record has no id" } }
+  if values.is_blank(id) { fail DataError { line, message: "this record has no id" } }
 
   var cells = List.filled(rules.fields.size, List<Value>())
   cells[source_field].push(Value { text: source_name, key: source_name })
@@ -117,7 +117,7 @@ fn add_rows(edit records: List<Record>, rules: Rules, source: Size, text: Str) -
   layout = find_layout(reader.names, rules.sources[source], rules.fields)
   var lines_by_name = Map<Text, Int>()
   while reader.next() {
-    if reader.row.all(cell => unicode.trim(cell).is_empty()) { continue }
+    if reader.row.all(cell => values.is_blank(cell)) { continue }
     record = read_record(rules, source, layout, reader.row, reader.line)
     if lines_by_name.get(record.name) is some(earlier) {
       fail DataError { line: reader.line, message: "line {earlier} has the same id, {record.name}" }

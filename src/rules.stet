@@ -1,6 +1,5 @@
 // What a rules file says. Fields and sources are referred to by their positions in `Rules`.
 import csv
-import unicode
 import ./tokens { Position }
 import ./values { Kind, Value }
 
@@ -26,7 +25,7 @@ pub fn Field.is_placeholder(self, text: Str) -> Bool {
 }
 
 fn split_list(text: Str, separator: Str) -> List<Str> {
-  text.split_text(separator).filter(item => not unicode.trim(item).is_empty())
+  text.split_text(separator).filter(item => not values.is_blank(item))
 }
 
 // Returns how many items the longest placeholder at the start of a list takes up, or 0 if there's

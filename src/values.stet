@@ -24,6 +24,15 @@ InvalidValue is Shown {
   fn text(self) -> Text { "\"{@text}\" isn't {@kind.expected}" }
 }
 
+// Returns whether there's nothing to see. A cell that looks empty may hold a zero-width space.
+pub fn is_blank(text: Str) -> Bool {
+  text.chars.all(
+    char => char.is_space()
+      or unicode.is_default_ignorable(char)
+      or unicode.category(char) is :control
+  )
+}
+
 // Ignores case, and how much space there is between words.
 pub fn text_key(text: Str) -> Text { unicode.name_key(unicode.words(text).join(" ")) }
 
@@ -53,7 +62,7 @@ fn read_moment(text: Str) -> Moment? {
 // Returns none for a gap: text with nothing in it to compare, such as "" or the code "--".
 pub fn read_value(kind: Kind, written: Str) -> Value? {
   text = unicode.trim(written)
-  if text.is_empty() { return none }
+  if is_blank(text) { return none }
   value = match kind {
     :text => Value { text, key: text_key(text) }
     :exact => Value { text, key: text }

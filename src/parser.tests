@@ -96,6 +96,11 @@ test "a test that could never pass is refused" {
     == "22: this counts as a gap in os, so no record has it"
 }
 
+test "a test for a list of values is refused, since it could never pass" {
+  expect problem("field tags: split \";\"\nveto \"a\": either tags is \"loaner;spare\"")
+    == "26: this is a list in tags, but a test is for one value"
+}
+
 test "a keep rule gives its preferences to each of its fields" {
   written = "from north, latest seen, earliest seen, highest n, lowest n, longest, commonest"
   rules = parse("{declarations}field n: number\nkeep serial, n: {written}\nkeep seen: all")

@@ -1,4 +1,7 @@
 import ./helpers
+import ./parser
+import ./rules { first_declared_field }
+import ./values { Kind }
 
 const declarations = "field a: split \";\"\nfield b\nsource s\n"
 
@@ -23,6 +26,25 @@ test "both and either look for a value" {
   expect covers(`both a is "x"`, "x", "y;X") and not covers(`both a is "x"`, "x", "y")
   expect covers(`either a is "x"`, "x", "") and not covers(`either a is "x"`, "y", "")
   expect covers(`same source and either a is "x" and either a is "y"`, "y", "x")
+}
+
+test "a rule that's accepted finds its value in a cell that's written the same" (picks: List<u8>) {
+  pieces = ["1", "2026-03-01", "x.y", "N/A", ";", "/", " ", "-"]
+  written = picks.first_items(5).map(pick => pieces[Int(pick) % pieces.size]).join("")
+  file = "id,a\n1,{written}\n2,{written}"
+  for kind in Kind.all {
+    for split in ["", `, split ";"`, `, split "/"`, `, split " "`] {
+      declared = "field a: {kind.name}, ignore \"n/a\"{split}\nsource s\n"
+      all = helpers.load(declared, [file]).1 catch _ { [] }
+      has_one_value = all.size > 0 and all[0].cells[first_declared_field].size == 1
+      parsed = parser.parse("{declared}veto \"v\": both a is \"{written}\"") catch _ {
+        expect not has_one_value
+        continue
+      }
+
+      expect has_one_value and find_veto(parsed.vetoes, all[0], all[1]) == 0
+    }
+  }
 }
 
 test "a match pools an entry's records, but a veto needs one pair to pass every test" {

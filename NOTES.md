@@ -36,6 +36,8 @@
 - A `code` with no letters or digits is a gap. A value that a cell lists twice counts once.
 - A placeholder is a gap anywhere in a list, even if it has the separator in it. So with `split "/"`
   and `ignore "N/A"`, the cell `a1/N/A` holds just a1. A whole cell that spells one is a gap too.
+- The value after `is` is read as a cell would be. A gap or a list there stops the run, since the
+  test could never pass.
 - A date with no time is midnight UTC.
 - Entries are numbered by their first record, with sources in the order that they're declared.
 - Where the surviving records spell one value differently, the first of them supplies it. Reordering

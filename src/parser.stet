@@ -108,9 +108,12 @@ fn parse_literal(edit statement: Statement, rules: Rules, field: Size) -> Value 
   token = statement.string("a value")
   if field == source_field { _ = find_source(rules, token) }
   declared = rules.fields[field]
-  value = values.read_value(declared.kind, token.text) catch e { fail token.error("{e}") }
-  if value is some(found) and not declared.is_placeholder(token.text) { return found }
-  fail token.error("this counts as a gap in {declared.name}, so no record has it")
+  found = declared.read_cell(token.text) catch e { fail token.error("{e}") }
+  match found {
+    [value] => value
+    [] => fail token.error("this counts as a gap in {declared.name}, so no record has it")
+    else => fail token.error("this is a list in {declared.name}, but a test is for one value")
+  }
 }
 
 fn parse_test(edit statement: Statement, rules: Rules, is_veto: Bool) -> Test {

@@ -84,17 +84,6 @@ fn Layout.coverage(self, header: [Text], fields: [Field], record_count: Size) ->
   Coverage { record_count, has_ids: @id is not none, missing_fields, unused_columns }
 }
 
-fn read_cell(field: Field, cell: Str) -> List<Value> {
-  var found = List<Value>(), keys = Set<Text>()
-  for item in field.items(cell) {
-    if values.read_value(field.kind, item) is some(value) and keys.add(value.key) {
-      found.push(value)
-    }
-  }
-
-  found
-}
-
 fn read_record(rules: Rules, source: Size, layout: Layout, row: [Text], line: Int) -> Record {
   source_name = rules.sources[source].name
   id: Text = if layout.id is some(column) { unicode.trim(row[column]) } else { "{line}" }
@@ -104,7 +93,7 @@ fn read_record(rules: Rules, source: Size, layout: Layout, row: [Text], line: In
   cells[source_field].push(Value { text: source_name, key: source_name })
   for index, field in rules.fields {
     column = layout.fields[index] else continue
-    cells[index] = read_cell(field, row[column]) catch e {
+    cells[index] = field.read_cell(row[column]) catch e {
       fail DataError { line, message: "{field.name}: {e}" }
     }
   }

@@ -108,7 +108,7 @@ test "a list gives just its values, wherever its placeholders are" (items: List<
     for separator in [";", "/", " ", ", "] {
       cell = items.map(item => item.written(kind)).join(separator)
       field = Field { name: "list", kind, separator, placeholders }
-      expect read_cell(field, cell).map(value => value.text) == expected
+      expect field.read_cell(cell).map(value => value.text) == expected
     }
   }
 }

@@ -20,7 +20,7 @@ pub data Field {
   keeps_all: Bool = false,             // whether the field can end up with several values
 }
 
-pub fn Field.is_placeholder(self, text: Str) -> Bool {
+fn Field.is_placeholder(self, text: Str) -> Bool {
   @placeholders.any(placeholder => values.spells(@kind, text, placeholder))
 }
 
@@ -48,7 +48,7 @@ fn Field.placeholder_length(self, items: [Str], separator: Str) -> Size {
 }
 
 // Returns the parts of a cell that are to be read as values, which leaves out its placeholders.
-pub fn Field.items(self, cell: Str) -> List<Str> {
+fn Field.items(self, cell: Str) -> List<Str> {
   separator = @separator else return if @is_placeholder(cell) { [] } else { [cell] }
 
   // The whole cell may be another spelling of a placeholder, as "N/A" is of the code "NA". But a
@@ -64,6 +64,16 @@ pub fn Field.items(self, cell: Str) -> List<Str> {
   }
 
   items
+}
+
+// Returns the values in a cell, each once.
+pub fn Field.read_cell(self, cell: Str) -> List<Value> {
+  var found = List<Value>(), keys = Set<Text>()
+  for item in @items(cell) {
+    if values.read_value(@kind, item) is some(value) and keys.add(value.key) { found.push(value) }
+  }
+
+  found
 }
 
 pub data Source {

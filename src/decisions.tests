@@ -52,3 +52,15 @@ test "a decision has to name a record by its id" {
     ..,
   }
 }
+
+test "a comment can't turn one record's id into another's" {
+  text = "id,host\n7,a\nPC,b\nPC #2,c"
+  expect outcome("together s:7, s:PC #2", text) fails RuleError {
+    message: "put this id in quotes, since the # after it could be part of s:PC #2",
+    ..,
+  }
+
+  expect outcome(`together s:7, s:"PC #2"`, text).entries == [[0, 2], [1]]
+  expect outcome(each(`together s:7, s:"PC" #2`, "together s:PC, s:7 #2"), text).entries
+    == [[0, 1], [2]]
+}

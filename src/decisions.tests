@@ -64,3 +64,21 @@ test "a comment can't turn one record's id into another's" {
   expect outcome(each(`together s:7, s:"PC" #2`, "together s:PC, s:7 #2"), text).entries
     == [[0, 1], [2]]
 }
+
+test "a name that's copied from the report never decides on another record" (picks: List<u8>) {
+  pieces = ["a", "1", "#", " #", "-", " ", ",", ":"]
+  var ids: List<Text> = ["p"], id = "p"
+  for pick in picks.first_items(6) {
+    id.add(pieces[Int(pick) % pieces.size])
+    ids.push_unique(id.trim())
+  }
+
+  // Each id is the start of those after it.
+  text = "id,host\nfirst,\n" + ids.map(each => "\"{each}\",").join("\n")
+  for at, each in ids {
+    expected = outcome("together s:first, s:\"{each}\"", text).entries
+    expect expected[0] == [0, at + 1]
+    copied = outcome("together s:first, s:{each}", text) catch RuleError(_) { continue }
+    expect copied.entries == expected
+  }
+}

@@ -45,6 +45,8 @@
 - Among n entries that all match and are all vetoed, n - 1 pairs are listed. Settling those can
   bring up others. A pair is listed under the strongest match only.
 - `together` acts as the strongest match. If it contradicts a veto or an `apart`, it's a conflict.
+- A decision is refused if the comment after a bare id could be the rest of a record's id, as in
+  `north:PC #2`. Quotes say which record is meant.
 - In CSV output, a value that a spreadsheet would run as a formula gets a `'` in front. JSON has the
   exact text.
 - A CSV cell with several values or records separates them with `; `, and the "from" cell lists the

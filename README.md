@@ -115,6 +115,9 @@ example's first three conflicts:
     apart north:N-3, north:N-4
     apart north:N-5, south:106
 
+Put an id in quotes if it has anything but ASCII letters, digits, `_`, `-` and `.`, as in
+`north:"PC #2"`.
+
 ## What's proved, and what's tested
 ### Proved
 These hold for any rules and records once they've been read. They're proved of the report that all

@@ -69,6 +69,24 @@ proof fn keys_differ(one: Decision, other: Decision) {
   claim if key_for(one.line) == key_for(other.line) { one.line == other.line }
 }
 
+// In `apart a:7, a:PC #2`, the #2 is a comment. If it could be the rest of an id, this refuses to
+// guess, or the decision would quietly apply to a:PC.
+fn check_comments(all: [Record], decisions: [Decision]) {
+  var full_names = Map<Text, Text>()
+  for record in all {
+    if record.name.cut('#') is (start, some(_)) { full_names[start.trim()] = record.name }
+  }
+
+  for decision in decisions {
+    for reference in decision.records {
+      if reference.may_be_cut_short and full_names.get(reference.name) is some(name) {
+        message = "put this id in quotes, since the # after it could be part of {name}"
+        fail RuleError { at: reference.at, message }
+      }
+    }
+  }
+}
+
 pub fn mark(edit all: [Record], rules: Rules, coverage: [Coverage]) {
   claim keeps_data(all, old all, rules.decisions)
 
@@ -86,6 +104,7 @@ pub fn mark(edit all: [Record], rules: Rules, coverage: [Coverage]) {
     }
   }
 
+  check_comments(all, rules.decisions)
   var positions = Map<Text, Size>()
   for position, record in all { positions[record.name] = position }
 

@@ -215,7 +215,8 @@ fn parse_reference(edit statement: Statement, rules: Rules) -> Reference {
   source = find_source(rules, name)
   statement.skip(":")
   id = statement.next([:word, :string], "the record's id")
-  Reference { source, name: "{name.text}:{id.text}", at: name.start }
+  may_be_cut_short = id.kind is :word and id.precedes_comment
+  Reference { source, name: "{name.text}:{id.text}", at: name.start, may_be_cut_short }
 }
 
 // together north:N-3, south:104

@@ -110,7 +110,12 @@ pub const together_match = Rule {
 pub const apart_veto = Rule { name: "apart", tests: [Test { field: apart_field, check: :same }] }
 
 // A record, as a rules file names it.
-pub data Reference { source: Size, name: Text, at: Position }
+pub data Reference {
+  source: Size,
+  name: Text,
+  at: Position,
+  may_be_cut_short: Bool,  // The id isn't in quotes, and a comment follows it.
+}
 
 // A person's answer to a conflict: these records are one thing, or are all different things.
 pub data Decision { field: Size, line: Int, records: List<Reference> }

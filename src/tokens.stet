@@ -8,7 +8,7 @@ const string_stops = ascii_set("\"\\")
 
 pub type TokenKind = word | string | punctuation
 pub data Position { line: Int, column: Int }
-pub data Token { kind: TokenKind, text: Text, start: Position }
+pub data Token { kind: TokenKind, text: Text, start: Position, precedes_comment: Bool = false }
 pub data RuleError { at: Position, message: Text }
 
 // Returns an error that points at this token.
@@ -73,7 +73,9 @@ pub fn split_statements(text: Str) -> List<Statement> {
         else fail RuleError { at, message: "the first statement can't be indented" }
 
       offset = scanner.offset()
-      statement.rest.push_back(read_token(edit scanner, at))
+      token = read_token(edit scanner, at)
+      precedes_comment = line[scanner.offset()..].trim_start().starts_with("#")
+      statement.rest.push_back(Token { ..token, precedes_comment })
       at.column += scanner.text_since(offset).char_count()
       statement.end = at
     }

@@ -64,6 +64,10 @@ test "the rules can name the columns and the separator" {
     == ["a:T1 x1||"]
 }
 
+test "the rules can choose between columns whose names are alike" {
+  expect describe(`source a: id from "_id"`, "id,_id,serial\n1,2,x") == ["a:2 x||"]
+}
+
 test "a list is split, and placeholders are gaps" {
   text = "serial,mac,last_seen\nn.a.,m1 / m2//NA,NEVER\nx,N/A,1970-01-01T00:00:00Z"
   expect describe("source a", text) == ["a:2 |m1+m2|", "a:3 x||"]

@@ -68,6 +68,18 @@ test "the rules can choose between columns whose names are alike" {
   expect describe(`source a: id from "_id"`, "id,_id,serial\n1,2,x") == ["a:2 x||"]
 }
 
+test "any column can be read by its exact name, whatever the others are called" (picks: List<u8>) {
+  names = ["id", "_id", "ID", "serial", "Serial", "Serial No", "serial_no", "serial-no"]
+  header = Set.of(picks.map(pick => names[Int(pick) % names.size])).keys()
+  text = "{header.join(",")}\n{List.filled_by(header.size, at => "c{at}").join(",")}"
+  for id_at, id in header {
+    for serial_at, serial in header {
+      source = "source a: id from \"{id}\", serial from \"{serial}\""
+      expect describe(source, text) == ["a:c{id_at} c{serial_at}||"]
+    }
+  }
+}
+
 test "a list is split, and placeholders are gaps" {
   text = "serial,mac,last_seen\nn.a.,m1 / m2//NA,NEVER\nx,N/A,1970-01-01T00:00:00Z"
   expect describe("source a", text) == ["a:2 |m1+m2|", "a:3 x||"]

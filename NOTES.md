@@ -32,6 +32,8 @@
 - A row whose cells are all blank isn't a record.
 - A repeated or blank id, or a malformed number or date, stops the run. Skipping it could turn off a
   veto.
+- If two columns could be the one that's wanted, as `id` and `_id` could, the run stops, unless
+  `from` gives the exact name of one.
 - A column that the rules assign to one field isn't also used for the field of its own name.
 - A `code` with no letters or digits is a gap. A value that a cell lists twice counts once.
 - A placeholder is a gap anywhere in a list, even if it has the separator in it. So with `split "/"`

@@ -41,9 +41,15 @@ fn find_column(header: [Text], name: Str) -> Size? {
   header.find_where(column => column_key(column) == key)
 }
 
+// Finds a column that the rules name. Its exact spelling tells it from others that are like it.
 fn require_column(header: [Text], name: Str) -> Size {
-  find_column(header, name)
-    else fail DataError { line: 1, message: "no column is named \"{name}\"" }
+  found = if header.count(column => column == name) == 1 {
+    header.find_where(column => column == name)
+  } else {
+    find_column(header, name)
+  }
+
+  found else fail DataError { line: 1, message: "no column is named \"{name}\"" }
 }
 
 fn find_layout(header: [Text], source: Source, fields: [Field]) -> Layout {

@@ -16,6 +16,13 @@
   tied. So in `from north, commonest`, south's records can't break a tie between two of north's.
 - **May a person overrule a veto?** No, since the spec says "never". They have to change the veto or
   correct the record.
+- **Should a file that lacks a veto's column stop the run?** It doesn't, since each source has its
+  own gaps. But a misspelled column turns that veto off for the file, the exit code can still be 0,
+  and only the list of sources at the top of the report says so.
+- **Does an invisible character in a value count?** Yes, unless it's a `code`. So "laptop" with a
+  zero-width space after it isn't "laptop" to a veto, though the two print alike.
+- **How many records may share one matched value?** The spec gives no sizes. Tens of thousands take
+  minutes, as README.md says, and the run doesn't warn or stop.
 
 ## Rules that must always hold
 1. No record is lost or counted twice: each is in exactly one entry.
@@ -29,13 +36,17 @@
 
 ## Other rules
 - A cell is blank if it has only spaces and invisible characters, such as a zero-width space or NUL.
-- A row whose cells are all blank isn't a record.
+- A row whose cells are all blank isn't a record. One with too few or too many cells stops the run,
+  even if it's a line of spaces.
 - A repeated or blank id, or a malformed number or date, stops the run. Skipping it could turn off a
   veto.
 - If two columns could be the one that's wanted, as `id` and `_id` could, the run stops, unless
   `from` gives the exact name of one.
 - A column that the rules assign to one field isn't also used for the field of its own name.
-- A `code` with no letters or digits is a gap. A value that a cell lists twice counts once.
+- A `code` with no letters or digits is a gap. Raised digits and combining signs, such as the vowel
+  signs of Hindi, aren't counted as either.
+- A `host` that's a number and a final dot, as in `40172.`, is compared whole.
+- A value that a cell lists twice counts once.
 - A placeholder is a gap anywhere in a list, even if it has the separator in it. So with `split "/"`
   and `ignore "N/A"`, the cell `a1/N/A` holds just a1. A whole cell that spells one is a gap too.
 - The value after `is` is read as a cell would be. A gap or a list there stops the run, since the
@@ -49,8 +60,8 @@
 - `together` acts as the strongest match. If it contradicts a veto or an `apart`, it's a conflict.
 - A decision is refused if the comment after a bare id could be the rest of a record's id, as in
   `north:PC #2`. Quotes say which record is meant.
-- In CSV output, a value that a spreadsheet would run as a formula gets a `'` in front. JSON has the
-  exact text.
+- In CSV output, a value that a spreadsheet would run as a formula gets a `'` in front. So does
+  such a part of a value, after a comma, semicolon, tab or line break. JSON has the exact text.
 - A CSV cell with several values or records separates them with `; `, and the "from" cell lists the
   values' records in the same order. An item of such a list is quoted, as a CSV cell would be, if it
   has a semicolon or starts with a quote.

@@ -44,7 +44,7 @@ write `\"`, `\\` and `\t` for a quote, a backslash and a tab.
 | `text`, the default | apart from case and the amount of space |
 | `exact` | apart from space at either end |
 | `code` | in their letters and digits, whatever the case |
-| `host` | before the first dot, whatever the case. An IP address is compared whole |
+| `host` | before the first dot, whatever the case. An IP address, or any name that starts with two numbers, is compared whole |
 | `number` | as whole numbers |
 | `date` | as moments, written as `2026-11-30` or `2026-11-30T09:00:00Z` |
 
@@ -133,7 +133,8 @@ three formats are printed from. The first two suppose that no two records have t
 These are proved of single stages:
 - **Parsing** drops no match, veto or decision, and keeps the matches and the vetoes in order. A
   `together` or an `apart` adds the match or the veto that enforces it. This covers the names of the
-  rules and the number of decisions. What's inside each statement is only tested.
+  rules and the number of decisions. Splitting the file into statements, and what's inside each,
+  are only tested.
 - **A decision** applies to exactly the pairs of records that it names, and changes no other field.
   That supposes that names are unique, that each decision has a line of its own, and that records
   are read with no decision on them.
@@ -142,7 +143,9 @@ These are proved of single stages:
   The report is proved to have as many conflicts as merging found, plus one for each disputed field.
   What it says in them is only tested.
 
-No proof says that a run finishes, or that it doesn't crash.
+No proof says that the records of an entry really match, or that a file's values were read
+correctly. A veto can't act on a value that was misread. Nor does any proof say that a run finishes,
+or that it doesn't crash.
 
 ### Checked on every run
 - Merging has gone on until nothing more joins. A last search, which is proved to miss no match,
@@ -156,7 +159,8 @@ kind of field, test and preference, and decisions. Its JSON is checked against a
 model, and its text and CSV against the JSON. Beyond what's proved, that and the other generated
 tests cover:
 - reading the rules and the files, and passing them from one stage to the next
-- which spellings are the same value, and the order of numbers and dates
+- which cells and items of a list are gaps, which spellings are the same value, and the order of
+  numbers and dates
 - that the right entries merge, whatever the order of the rows and the files
 - that the history is true and complete, and that each conflict is true and needed
 - which record's spelling is shown, and the values that lost
@@ -167,5 +171,9 @@ that each format lists every record once, for 300,000 records and for one entry 
 
 ## Speed
 300,000 records take about 2 seconds and 800 MB. The time grows with the square of the number of
-records that share one matched value or one entry. 10,000 such records took 1 to 4 seconds, so
-`ignore` a placeholder that's more common than that.
+records that share one matched value or one entry. 10,000 such records took 1 to 6 seconds and
+30,000 up to a minute, so `ignore` a placeholder that's more common than that.
+
+If a veto keeps such records apart, that work is repeated in each round that changes an entry which
+matches them. That's usually a few rounds. But 1,000 of them, beside an entry that gained one record
+in each of 1,000 rounds, took 16 seconds.

@@ -21,8 +21,8 @@
   and only the list of sources at the top of the report says so.
 - **Does an invisible character in a value count?** Yes, unless it's a `code`. So "laptop" with a
   zero-width space after it isn't "laptop" to a veto, though the two print alike.
-- **How many records may share one matched value?** The spec gives no sizes. Tens of thousands take
-  minutes, as README.md says, and the run doesn't warn or stop.
+- **How many records may share one matched value?** The spec gives no sizes. 30,000 can take a
+  minute, twice as many take four times as long, and the run doesn't warn or stop.
 
 ## Rules that must always hold
 1. No record is lost or counted twice: each is in exactly one entry.

@@ -1,6 +1,13 @@
 # Notes
 
 ## Open questions about the spec
+- **Should a file that lacks a veto's column stop the run?** It doesn't, since each source has its
+  own gaps. But a misspelled column turns that veto off for the file, the exit code can still be 0,
+  and only the list of sources at the top of the report says so.
+- **Does an invisible character in a value count?** Yes, unless it's a `code`. So "laptop" with a
+  zero-width space after it isn't "laptop" to a veto, though the two print alike.
+
+## Questions that the owner has settled
 - **Who gets a record that could go either way?** If B matches both A and C, and a veto separates A
   from C, the spec only says that A and C stay apart. Giving B to whichever row came first would be
   a guess, so that rule merges none of the three, and they're listed for a person. Another rule can
@@ -16,13 +23,8 @@
   tied. So in `from north, commonest`, south's records can't break a tie between two of north's.
 - **May a person overrule a veto?** No, since the spec says "never". They have to change the veto or
   correct the record.
-- **Should a file that lacks a veto's column stop the run?** It doesn't, since each source has its
-  own gaps. But a misspelled column turns that veto off for the file, the exit code can still be 0,
-  and only the list of sources at the top of the report says so.
-- **Does an invisible character in a value count?** Yes, unless it's a `code`. So "laptop" with a
-  zero-width space after it isn't "laptop" to a veto, though the two print alike.
-- **How many records may share one matched value?** The spec gives no sizes. 30,000 can take a
-  minute, twice as many take four times as long, and the run doesn't warn or stop.
+- **How many records may share one matched value?** Any number. 30,000 can take a minute, and twice
+  as many take four times as long. README.md warns of that, and the run doesn't warn or stop.
 
 ## Rules that must always hold
 1. No record is lost or counted twice: each is in exactly one entry.

@@ -44,7 +44,11 @@
   veto.
 - If two columns could be the one that's wanted, as `id` and `_id` could, the run stops, unless
   `from` gives the exact name of one.
-- A column that the rules assign to one field isn't also used for the field of its own name.
+- A column that the rules assign to one field isn't also used for the field of its own name,
+  which can then be `absent`. The id's column does still count for a field of its name.
+- `absent` is a mistake in the rules for `id`, `source` or an undeclared field. So is listing a
+  field twice in one source, with `from` or with `absent`.
+- A file that has no column for any declared field stops the run, even if they're all `absent`.
 - A `code` with no letters or digits is a gap. Raised digits and combining signs, such as the vowel
   signs of Hindi, aren't counted as either.
 - A `host` that's a number and a final dot, as in `40172.`, is compared whole.

@@ -54,11 +54,15 @@ write `\"`, `\\` and `\t` for a quote, a backslash and a tab.
 
     source north
     source south in "export.csv" split ";": id from "Asset Tag", owner from "User"
+    source scan: id from "Tag", serial absent, kind absent
 
 A source reads the file on the command line that has its name, such as north.csv, or whose path ends
 with the name after `in`. Files are UTF-8, with a header, and `split` sets their separator. A field
 comes from the column of its own name (`Last Seen` will do for `last_seen`), unless `from` names
 another. The report lists the fields that a file lacks, and the columns that weren't used.
+
+`absent` says that a file really lacks a field, so its records have a gap there. If the file does
+have a column for that field, the run stops.
 
 A record is called SOURCE:ID. If there's no `id` column, it's called by its line, as in north:7.
 

@@ -229,7 +229,7 @@ pub fn check(world: World, whole: Report) {
   expect whole.sources == List.filled_by(world.sources.size, at => report.Source {
     name: world.sources[at].name,
     records: world.rows.count(row => row.source == at),
-    missing_fields: [],
+    missing_fields: world.sources[at].missing().map(field => world.fields[field].name),
     unused_columns: if world.sources[at].has_ids { [] } else { ["notes"] },
   })
 

@@ -67,19 +67,27 @@ fn parse_separator(edit statement: Statement) -> csv.Separator {
   fail token.error("a separator has to be one ASCII character, and not a quote")
 }
 
-// serial from "Serial No"
+// serial from "Serial No", or serial absent
 fn parse_column(edit statement: Statement, edit source: Source, rules: Rules) {
   name = statement.word("id or a field")
-  statement.skip("from")
-  column = statement.string("the name of a column").text
+  column: Text? = if statement.eat("from") {
+    statement.string("the name of a column").text
+  } else if statement.eat("absent") {
+    none
+  } else {
+    fail statement.expected("from or absent")
+  }
+
   repeated = name.error("{name.text} already has a column")
   if name.text == "id" {
+    if column is none { fail name.error("only a declared field can be absent") }
     if source.id_column is not none { fail repeated }
     source.id_column = column
   } else {
     field = find_declared_field(rules, name)
     if source.columns.has(field) { fail repeated }
-    source.columns[field] = column
+    if source.absent.has(field) { fail name.error("{name.text} is already listed as absent") }
+    if column is some(text) { source.columns[field] = text } else { source.absent.push(field) }
   }
 }
 

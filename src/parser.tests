@@ -29,6 +29,22 @@ test "a source has a file, a separator and columns" {
   ]
 }
 
+test "a source can list the fields that it lacks" {
+  source = parse(declarations + `source scan: seen absent, id from "Tag", serial absent`).sources[1]
+  expect source.absent == [first_declared_field + 1, first_declared_field]
+  expect source.id_column == "Tag" and source.columns.is_empty()
+}
+
+test "mistakes with absent" {
+  expect problem("source a: id absent") == "11: only a declared field can be absent"
+  expect problem("source a: source absent") == "11: source is built in, and can't be changed"
+  expect problem("source a: owner absent") == "11: no field named owner is declared above"
+  expect problem(`source a: seen from "x", seen absent`) == "26: seen already has a column"
+  expect problem("source a: seen absent, seen " + each("absent", `from "x"`))
+    == "24: seen is already listed as absent"
+  expect problem("source a: seen missing") == `16: expected from or absent, but found "missing"`
+}
+
 test "mistakes in fields" {
   expect problem("field serial") == "7: the name serial is already in use"
   expect problem("field id") == "7: the name id is already in use"

@@ -57,11 +57,21 @@ fn find_layout(header: [Text], source: Source, fields: [Field]) -> Layout {
   for field, name in source.columns { columns[field] = require_column(header, name) }
 
   // Any other field takes the column of its own name, unless the rules gave that to another field.
-  assigned = copy columns
+  var unassigned = List<Str>()
+  for column, name in header {
+    if not columns.has(column) { unassigned.push(name) }
+  }
+
   for field in first_declared_field..fields.size {
     if columns[field] is not none { continue }
-    column = find_column(header, fields[field].name)
-    if not assigned.has(column) { columns[field] = column }
+    name = fields[field].name
+    if not unassigned.any(column => column_key(column) == column_key(name)) { continue }
+    if source.absent.has(field) {
+      message = "the rules say that {name} is absent, but this file has a column for it"
+      fail DataError { line: 1, message }
+    }
+
+    columns[field] = find_column(header, name)
   }
 
   if columns.all(column => column is none) {

@@ -142,6 +142,25 @@ test "fields and columns that didn't line up are noted" {
   }
 }
 
+test "an absent field is a gap, and is noted as any missing field is" {
+  text = "id,mac\n1,m"
+  expect describe("source a: serial absent", text) == ["a:1 |m|"]
+  expect load("source a: serial absent", text) == load("source a", text)
+}
+
+test "a field can't be absent from a file that has its column" {
+  expect problem("source a: last_seen absent", each("mac,Last Seen\n", "last_seen,last-seen\n,"))
+    == "1: the rules say that last_seen is absent, but this file has a column for it"
+  expect problem(`source a: id from "serial", serial absent`, "serial,mac\n")
+    == "1: the rules say that serial is absent, but this file has a column for it"
+}
+
+test "a field can be absent if the columns of its name are given to other fields" {
+  expect describe(`source a: serial absent, mac from "serial"`, "serial\nm") == ["a:2 |m|"]
+  source = `source a: serial absent, mac from "serial", last_seen from "Serial"`
+  expect describe(source, "serial,Serial\nm,2026-01-02") == ["a:2 |m|2026-01-02"]
+}
+
 test "a file that can't be trusted is refused, with the line" {
   expect problem("source a", "id,serial\n1,x\n1,y") == "3: line 2 has the same id, a:1"
   expect problem("source a", "id,serial\n ,x") == "2: this record has no id"

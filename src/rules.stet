@@ -82,6 +82,7 @@ pub data Source {
   separator: csv.Separator = ',',
   id_column: Text? = none,
   columns: Map<Int, Text> = Map(),  // for each field whose column has another name
+  absent: List<Size> = [],          // the fields that the rules say have no column
 }
 
 // What a test asks of two records' values. A gap is neither the same as a value nor different.

@@ -24,7 +24,13 @@ pub const size_field = 6
 pub const seen_field = 7
 const field_count = 8
 
-pub data Source { name: Text, separator: Text, has_ids: Bool, columns: List<Size> }
+pub data Source {
+  name: Text,
+  separator: Text,
+  has_ids: Bool,
+  columns: List<Size>,      // the fields that its file has, in the file's order
+  absent: List<Size> = [],  // Of the others, these are the ones that the rules call absent.
+}
 
 // Two values are the same if they have the same meaning.
 pub data Value { meaning: Int, text: Text }
@@ -37,6 +43,14 @@ pub data World {
   matches: List<Rule>,
   vetoes: List<Rule>,
   decisions: List<Decision>,
+}
+
+pub fn Source.missing(self) -> List<Size> {
+  List<Size>.filled_by(field_count - 1, at => at + 1).filter(field => not @columns.has(field))
+}
+
+pub fn is_tested(rules: [Rule], field: Size) -> Bool {
+  rules.any(rule => rule.tests.any(test => test.field == field))
 }
 
 // Returns some ways to write one value. A higher meaning is a higher number or a later date.
@@ -114,11 +128,11 @@ fn random_decisions(edit rng: random.Rng, sources: [Source], rows: [Row]) -> Lis
 
 // The values come from a small range, so that matches, chains and vetoes are all common.
 pub fn random_world(edit rng: random.Rng) -> World {
-  sources = ["west", "east", "north", "lab"].first_items(1 + rng.below(4)).map(name => Source {
+  var sources = ["west", "east", "north", "lab"].first_items(1 + rng.below(4)).map(name => Source {
     name,
     separator: pick(edit rng, [",", "|"]),
     has_ids: rng.below(4) > 0,
-    columns: shuffled_range(edit rng, 1, field_count),
+    columns: shuffled_range(edit rng, 1, field_count)[pick(edit rng, [0, 0, 0, 1, 2])..],
   })
 
   fields = random_fields(edit rng, sources.size)
@@ -127,7 +141,11 @@ pub fn random_world(edit rng: random.Rng) -> World {
     .filled_by(rng.below(16), _ => {
       source = rng.below(sources.size)
       var cells: List<List<Value>> = [[Value { meaning: source, text: sources[source].name }]]
-      for field in fields[1..] { cells.push(random_cell(edit rng, field, value_count)) }
+      for field in 1..field_count {
+        has_column = sources[source].columns.has(field)
+        cells.push(if has_column { random_cell(edit rng, fields[field], value_count) } else { [] })
+      }
+
       Row { source, cells }
     })
     .sorted_by(row => row.source)
@@ -142,6 +160,10 @@ pub fn random_world(edit rng: random.Rng) -> World {
     first = if rng.below(3) > 0 { Word.different } else { pick(edit rng, words) }
     Rule { name: "v{number}", tests: random_tests(edit rng, sources.size, first, words) }
   })
+
+  for edit source in sources {
+    source.absent = source.missing().filter(field => is_tested(vetoes, field) or rng.below(2) == 0)
+  }
 
   decisions = random_decisions(edit rng, sources, rows)
   World { fields, sources, rows, matches, vetoes, decisions }
@@ -198,7 +220,10 @@ pub fn World.rules_text(self) -> Text {
   }
 
   for source in @sources {
-    lines.push("source {source.name} split \"{source.separator}\": f1 from \"{source.name} one\"")
+    var parts = source.absent.map(field => "{@fields[field].name} absent")
+    if source.columns.has(1) { parts.push("f1 from \"{source.name} one\"") }
+    columns = if parts.is_empty() { "" } else { ": {parts.join(", ")}" }
+    lines.push("source {source.name} split \"{source.separator}\"{columns}")
   }
 
   for rule in @matches { lines.push("match {@rule_text(rule)}") }

@@ -121,6 +121,73 @@ test "a mistake in a file is reported with its place, and nothing is printed" wi
   })
 }
 
+const serial_rules = """
+  field serial: code
+  field hostname: host
+  field owner
+  source a
+  source b
+  match "name": same hostname
+  veto "two serials": different serial
+  """
+
+// Runs the command on a source that has db1 with the serial X1, and on b, which has these columns.
+fn run_with_b(columns: Str, b: Str, format: Str = "text") -> CommandResult {
+  write_file("m.rules", serial_rules.replace("source b", "source b{columns}"))
+  write_file("a.csv", "id,Serial,Hostname,Owner\n1,X1,db1,Ann\n")
+  write_file("b.csv", b)
+  run_command("m.rules a.csv b.csv --format {format}")
+}
+
+const serial_advice = `, but the veto "two serials" tests serial. `
+  + `In source b, write serial from "COLUMN", or serial absent if the file really lacks it`
+
+test "a file that has no column for a veto's field stops the run" with scenarios {
+  with_example(() => {
+    for format in Format.all {
+      for b in ["id,Serial Number,Hostname,Owner\n1,X2,db1,Ann\n", "id,Hostname\n", "id\n", ""] {
+        expect run_with_b("", b, format.name)
+          == refusal("b.csv:1: there's no column for serial{serial_advice}")
+      }
+    }
+
+    expect run_with_b(`: owner from "Serial"`, "Serial,Hostname\nX2,db1\n")
+      == refusal("b.csv:1: there's no column for serial{serial_advice}")
+    expect run_with_b(`: serial from "SN"`, "Serial No,Hostname\nX2,db1\n")
+      == refusal(`b.csv:1: no column is named "SN"` + serial_advice)
+  })
+}
+
+test "from or absent lets the run go on, if it's true of the file" with scenarios {
+  with_example(() => {
+    b = "id,Serial Number,Hostname,Owner\n1,X2,db1,Ann\n"
+    expect run_with_b(`: serial from "Serial Number"`, b).stdout
+      .ends_with("2 records became 2 entries. 1 conflict needs a person.\n")
+    expect run_with_b(`: serial absent, serial from "Serial Number"`, b)
+      == refusal("m.rules:5:26: serial is already listed as absent")
+    expect run_with_b(": serial absent", b.replace("Serial Number", "Serial"), "csv")
+      == refusal("b.csv:1: the rules say that serial is absent, but this file has a column for it")
+    expect run_with_b(`: id from "Tag", serial absent`, "Tag,Hostname\n7,DB1.south.example\n")
+      == CommandResult {
+        stdout: """
+          Sources
+            a: 1 record
+            b: 1 record; no column for serial, owner
+
+          Entry 1: a:1, b:7
+            serial    X1   a:1
+            hostname  db1  a:1
+            owner     Ann  a:1
+            round 1, match "name": a:1 + b:7
+              same hostname: a:1 has "db1" and b:7 has "DB1.south.example"
+
+          2 records became 1 entry. 0 conflicts need a person.
+
+          """,
+      }
+  })
+}
+
 // Changes one byte of the example, or cuts a file short there.
 test "damaged input doesn't crash or hang the program" (file: u8, position: u16, new_byte: u8?) {
   var files = [copy example_rules, copy north, copy south]

@@ -1,9 +1,10 @@
 // These tests run the real main on a simulated machine.
+import random
 import tasks
 import server/scenarios { CommandResult, run_command, start_command, write_file }
 import ./audit
 import ./formats
-import ./worlds { for_worlds, shuffled_range }
+import ./worlds { World, for_worlds, shuffled_range }
 
 const example_rules: [u8] = embed "../example/machines.rules"
 const north: [u8] = embed "../example/north.csv"
@@ -214,17 +215,23 @@ test "a reader that goes away ends the tool with 141" with scenarios {
   })
 }
 
+// Writes a world's files, and returns the arguments that name them.
+fn write_world(world: World, edit rng: random.Rng) -> Text {
+  write_file("rules", world.rules_text())
+  var command = "rules"
+  for source in shuffled_range(edit rng, 0, world.sources.size) {
+    file = "{world.sources[source].name}.csv"
+    write_file(file, world.file_text(source))
+    command.add(" {file}")
+  }
+
+  command
+}
+
 test "the command's report is true of generated rules and files" (seed: u64) with scenarios {
   scenarios.run(main, autostart: false, () => {
     for_worlds(seed, (world, rng) => {
-      write_file("rules", world.rules_text())
-      var command = "rules"
-      for source in shuffled_range(edit rng, 0, world.sources.size) {
-        file = "{world.sources[source].name}.csv"
-        write_file(file, world.file_text(source))
-        command.add(" {file}")
-      }
-
+      command = write_world(world, edit rng)
       result = run_command("{command} --format json")
       expect result.stderr == ""
       whole = json.decode<Report>(result.stdout)
@@ -236,6 +243,34 @@ test "the command's report is true of generated rules and files" (seed: u64) wit
       formats.check_csv(whole, as_csv.stdout)
       formats.check_text(whole, as_text.stdout)
       expect as_csv.exit_code == result.exit_code and as_text.exit_code == result.exit_code
+    })
+  })
+}
+
+// The test above runs these worlds as they are. This one takes each `absent` away in turn.
+test "a run stops just when a veto lacks a column that isn't absent" (seed: u64) with scenarios {
+  scenarios.run(main, autostart: false, () => {
+    for_worlds(seed, (world, rng) => {
+      for number, source in world.sources {
+        for field in source.absent {
+          var unsaid = copy world
+          unsaid.sources[number].absent.retain(each => each != field)
+          format = "--format {Format.all[rng.below(3)].name}"
+          result = run_command("{write_world(unsaid, edit rng)} {format}")
+          vetoes = world.vetoes.filter(veto => worlds.is_tested([veto], field))
+          if vetoes.is_empty() {
+            expect result == run_command("{write_world(world, edit rng)} {format}")
+            continue
+          }
+
+          name = world.fields[field].name
+          expect result.exit_code == 2 and result.stdout == ""
+          expect vetoes.any(veto => result.stderr.contains("\"{veto.name}\""))
+          for part in ["{source.name}.csv:", "{name} from", "{name} absent"] {
+            expect result.stderr.contains(part)
+          }
+        }
+      }
     })
   })
 }

@@ -52,7 +52,20 @@ fn require_column(header: [Text], name: Str) -> Size {
   found else fail DataError { line: 1, message: "no column is named \"{name}\"" }
 }
 
-fn find_layout(header: [Text], source: Source, fields: [Field]) -> Layout {
+fn find_layout(header: [Text], source: Source, rules: Rules) -> Layout {
+  // No veto goes without a column for one of its fields, unless the rules say that it's absent.
+  claim if succeeds {
+    every veto in rules.vetoes {
+      every test in veto.tests {
+        if first_declared_field <= test.field < rules.fields.size {
+          source.absent.has(test.field)
+            or (result.fields.get(test.field) is some(some(column)) and column < header.size)
+        }
+      }
+    }
+  }
+
+  fields = rules.fields
   var columns = List<Size?>.filled(fields.size, none)
   for field, name in source.columns { columns[field] = require_column(header, name) }
 
@@ -119,7 +132,7 @@ fn read_record(rules: Rules, source: Size, layout: Layout, row: [Text], line: In
 
 fn add_rows(edit records: List<Record>, rules: Rules, source: Size, text: Str) -> Coverage {
   var reader = csv.named_reader(text, rules.sources[source].separator)
-  layout = find_layout(reader.names, rules.sources[source], rules.fields)
+  layout = find_layout(reader.names, rules.sources[source], rules)
   var lines_by_name = Map<Text, Int>()
   while reader.next() {
     if reader.row.all(cell => values.is_blank(cell)) { continue }

@@ -1,9 +1,6 @@
 # Notes
 
 ## Open questions about the spec
-- **Should a file that lacks a veto's column stop the run?** It doesn't, since each source has its
-  own gaps. But a misspelled column turns that veto off for the file, the exit code can still be 0,
-  and only the list of sources at the top of the report says so.
 - **Does an invisible character in a value count?** Yes, unless it's a `code`. So "laptop" with a
   zero-width space after it isn't "laptop" to a veto, though the two print alike.
 
@@ -35,6 +32,8 @@
 5. Nothing is merged without evidence: an entry's history accounts for all of its records.
 6. Nothing is guessed. Reordering rows or files never changes which records end up together, and a
    disagreement that the trust rules don't settle goes to a person.
+7. No run gives an inventory while a veto's field has no column in some file, even one with no rows,
+   unless the rules say that it's `absent` there.
 
 ## Other rules
 - A cell is blank if it has only spaces and invisible characters, such as a zero-width space or NUL.

@@ -61,8 +61,10 @@ with the name after `in`. Files are UTF-8, with a header, and `split` sets their
 comes from the column of its own name (`Last Seen` will do for `last_seen`), unless `from` names
 another. The report lists the fields that a file lacks, and the columns that weren't used.
 
-`absent` says that a file really lacks a field, so its records have a gap there. If the file does
-have a column for that field, the run stops.
+If a veto tests a field that some file has no column for, the run stops, since a misnamed column
+would turn the veto off. Name the column with `from`, or say with `absent` that the file really
+lacks the field, so that its records have a gap there. If the file does have a column for that
+field, `absent` stops the run. A field that no veto tests may lack a column, with or without it.
 
 A record is called SOURCE:ID. If there's no `id` column, it's called by its line, as in north:7.
 

@@ -37,7 +37,7 @@ test "together joins records that don't match" {
 }
 
 test "apart holds through a chain" {
-  expect outcome("apart s:a, s:c", "id,host\na,x\nb,x\nc,x").entries == [[0], [1], [2]]
+  expect outcome("apart s:a, s:c", "id,host,serial\na,x,\nb,x,\nc,x,").entries == [[0], [1], [2]]
 }
 
 test "together never overrules a veto or an apart, and the contradiction is listed" {
@@ -47,14 +47,14 @@ test "together never overrules a veto or an apart, and the contradiction is list
 
 test "a decision has to name a record by its id" {
   expect outcome("apart s:a, s:z") fails RuleError { message: "there's no record s:z", .. }
-  expect outcome("apart s:2, s:3", "host\nx\nx") fails RuleError {
+  expect outcome("apart s:2, s:3", "host,serial\nx,\nx,") fails RuleError {
     message: "s needs an id column to be named here",
     ..,
   }
 }
 
 test "a comment can't turn one record's id into another's" {
-  text = "id,host\n7,a\nPC,b\nPC #2,c"
+  text = "id,host,serial\n7,a,\nPC,b,\nPC #2,c,"
   expect outcome("together s:7, s:PC #2", text) fails RuleError {
     message: "put this id in quotes, since the # after it could be part of s:PC #2",
     ..,
@@ -74,7 +74,7 @@ test "a name that's copied from the report never decides on another record" (pic
   }
 
   // Each id is the start of those after it.
-  text = "id,host\nfirst,\n" + ids.map(each => "\"{each}\",").join("\n")
+  text = "id,host,serial\nfirst,,\n" + ids.map(each => "\"{each}\",,").join("\n")
   for at, each in ids {
     expected = outcome("together s:first, s:\"{each}\"", text).entries
     expect expected[0] == [0, at + 1]

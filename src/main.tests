@@ -111,7 +111,7 @@ test "each source needs exactly one file, and each file one source" with scenari
 test "a mistake in a file is reported with its place, and nothing is printed" with scenarios {
   with_example(() => {
     expect run_command("rules north.csv south.csv") == refusal("south.csv: no such file or folder")
-    write_file("south.csv", "id,fqdn,user\n1,a,b\n1,c,d")
+    write_file("south.csv", "id,fqdn,user,serial,kind\n1,a,b,,\n1,c,d,,")
     expect run_command("rules north.csv south.csv")
       == refusal("south.csv:3: line 2 has the same id, south:1")
     write_file("rules", "field os\nsource north: id from \"Asset Tag\"\napart north:N-1, north:N-9")

@@ -17,7 +17,7 @@ pub spec fn has_unique_names(all: [Record]) -> Bool {
 }
 
 // How a file's columns lined up with the fields. The report shows this, because a misspelled column
-// would otherwise quietly turn off the vetoes on its field.
+// would otherwise quietly turn off the matches on its field.
 pub data Coverage {
   record_count: Size,
   has_ids: Bool,
@@ -42,14 +42,28 @@ fn find_column(header: [Text], name: Str) -> Size? {
 }
 
 // Finds a column that the rules name. Its exact spelling tells it from others that are like it.
-fn require_column(header: [Text], name: Str) -> Size {
+fn require_column(header: [Text], name: Str, advice: Str = "") -> Size {
   found = if header.count(column => column == name) == 1 {
     header.find_where(column => column == name)
   } else {
     find_column(header, name)
   }
 
-  found else fail DataError { line: 1, message: "no column is named \"{name}\"" }
+  found else fail DataError { line: 1, message: "no column is named \"{name}\"{advice}" }
+}
+
+// If a veto tests this field, returns the end of a message that says that its column is missing.
+fn veto_advice(rules: Rules, source: Source, field: Int) -> Text? {
+  veto = try rules.vetoes.first_where(veto => veto.tests.any(test => test.field == field))
+  name = rules.fields[field].name
+  ", but the veto \"{veto.name}\" tests {name}. In source {source.name}, "
+    + "write {name} from \"COLUMN\", or {name} absent if the file really lacks it"
+}
+
+spec fn are_within(columns: [Size?], header: [Text]) -> Bool {
+  every column in columns {
+    if column is some(at) { at < header.size }
+  }
 }
 
 fn find_layout(header: [Text], source: Source, rules: Rules) -> Layout {
@@ -67,7 +81,11 @@ fn find_layout(header: [Text], source: Source, rules: Rules) -> Layout {
 
   fields = rules.fields
   var columns = List<Size?>.filled(fields.size, none)
-  for field, name in source.columns { columns[field] = require_column(header, name) }
+  for field, name in source.columns {
+    invariant are_within(columns, header)
+
+    columns[field] = require_column(header, name, veto_advice(rules, source, field) else "")
+  }
 
   // Any other field takes the column of its own name, unless the rules gave that to another field.
   var unassigned = List<Str>()
@@ -76,6 +94,8 @@ fn find_layout(header: [Text], source: Source, rules: Rules) -> Layout {
   }
 
   for field in first_declared_field..fields.size {
+    invariant are_within(columns, header)
+
     if columns[field] is not none { continue }
     name = fields[field].name
     if not unassigned.any(column => column_key(column) == column_key(name)) { continue }
@@ -85,6 +105,13 @@ fn find_layout(header: [Text], source: Source, rules: Rules) -> Layout {
     }
 
     columns[field] = find_column(header, name)
+  }
+
+  for field in first_declared_field..fields.size {
+    if columns[field] is not none or source.absent.has(field) { continue }
+    if veto_advice(rules, source, field) is some(advice) {
+      fail DataError { line: 1, message: "there's no column for {fields[field].name}{advice}" }
+    }
   }
 
   if columns.all(column => column is none) {

@@ -189,6 +189,67 @@ test "from or absent lets the run go on, if it's true of the file" with scenario
   })
 }
 
+fn run_with_a(rules_text: Str, a: Str, format: Str) -> CommandResult {
+  write_file("m.rules", rules_text)
+  write_file("a.csv", a)
+  run_command("m.rules a.csv --format {format}")
+}
+
+test "an invisible character doesn't turn off a veto, and is still printed" with scenarios {
+  with_example(() => {
+    rules_text = """
+      field kind
+      field hostname: host
+      source a
+      match "name": same hostname
+      veto "laptop or server": either kind is "laptop" and either kind is "server"
+      """
+    a = "id,kind,hostname\n1,laptop\u{200b},db1\n2,server,db1\n"
+    result = run_with_a(rules_text, a, "json")
+    whole = json.decode<Report>(result.stdout)
+    expect result.exit_code == 1 and whole.entries.map(entry => entry.records) == [["a:1"], ["a:2"]]
+    expect whole.entries[0].fields[0].kept[0].value == "laptop\u{200b}"
+    [:blocked(blocked)] = whole.conflicts else panic("the veto keeps them apart")
+    expect blocked.veto.evidence[0].left.values == ["laptop\u{200b}"]
+  })
+}
+
+test "an invisible character doesn't hide a placeholder, a match or a date" with scenarios {
+  with_example(() => {
+    rules_text = """
+      field owner: ignore "unknown"
+      field hostname: host
+      field tag: exact
+      field seen: date
+      source a
+      match "owner": same owner
+      match "name": same hostname
+      match "tag": same tag
+      """
+    a = """
+      id,owner,hostname,tag,seen
+      1,unknown\u{200b},db1,,2026-01-01
+      2,unknown\u{200b},db2,T1,
+      3,,db\u{ad}1,,\u{200e}2026-01-01
+      4,,,\u{feff}T1 \u{200b},
+      """
+    result = run_with_a(rules_text, a, "csv")
+    expect result.exit_code == 0
+      and result.stdout.lines()[1..] == [
+        `"1","a:1; a:3","","","db1","a:1","","","2026-01-01","a:1",""`,
+        `"2","a:2; a:4","","","db2","a:2","T1","a:2","","",""`,
+      ]
+  })
+}
+
+test "an invisible character doesn't hide a column" with scenarios {
+  with_example(() => {
+    result = run_with_b("", "id,Serial\u{200b},Hostname,Owner\n1,X2,db1,Ann\n")
+    expect result.exit_code == 1
+    expect result == run_with_b("", "id,Serial,Hostname,Owner\n1,X2,db1,Ann\n")
+  })
+}
+
 // Changes one byte of the example, or cuts a file short there.
 test "damaged input doesn't crash or hang the program" (file: u8, position: u16, new_byte: u8?) {
   var files = [copy example_rules, copy north, copy south]

@@ -112,6 +112,11 @@ test "a test that could never pass is refused" {
     == "22: this counts as a gap in os, so no record has it"
 }
 
+test "a test can name a source with an invisible character in it" {
+  veto = parse(declarations + "veto \"a\": both source is \"north\u{200b}\"").vetoes[0]
+  expect veto.tests[0].check == :both(Value { text: "north\u{200b}", key: "north" })
+}
+
 test "a test for a list of values is refused, since it could never pass" {
   expect problem("field tags: split \";\"\nveto \"a\": either tags is \"loaner;spare\"")
     == "26: this is a list in tags, but a test is for one value"

@@ -59,6 +59,25 @@ test "a file reads the same whatever invisible characters fill its blanks" (pick
   expect problem("source a", "id,serial\n{blank},x") == "2: this record has no id"
 }
 
+test "an invisible character inside a separator doesn't join two values" {
+  declared = "field tags: split \"; \"\nsource a"
+  expect describe(declared, "tags\nx\u{ad};\u{200b} \u{ad}y") == ["a:2 |||x\u{ad}+\u{ad}y"]
+}
+
+test "a separator that's itself invisible still splits a list" {
+  declared = "field slots: number, split \"\u{1f}\", ignore \"12\"\nsource a"
+  expect describe(declared, "slots\n1\u{1f}2") == ["a:2 |||1+2"]
+}
+
+test "ids that differ in an invisible character are different ids" {
+  expect describe("source a", "id,mac\n7,\n7\u{200b},") == ["a:7 ||", "a:7\u{200b} ||"]
+}
+
+test "columns whose names differ only in an invisible character can't be told apart" {
+  expect problem(each("source a", `source a: serial from "serial"`), "serial,serial\u{200b}\n")
+    == `1: more than one column is named "serial"`
+}
+
 test "the rules can name the columns and the separator" {
   expect describe(`source a split ";": id from "tag", serial from "mac"`, "tag;mac\nT1;x1")
     == ["a:T1 x1||"]

@@ -56,3 +56,9 @@ test "longest, commonest and all" {
   expect outcome("keep os: commonest", a, b) == "BSD b:2, not Linux (commonest)"
   expect outcome("keep os: all", a, b) == "Linux a:2, BSD b:2"
 }
+
+test "longest doesn't count invisible characters, or the spaces that they hide at either end" {
+  padded = each("Debian\u{200b}\u{200b}\u{2060}\u{200b}", "Debian    \u{200b}")
+  expect outcome("keep os: longest", "Debian 12,,", "{padded},,")
+    == "Debian 12 a:2, not {padded} (longest)"
+}

@@ -48,3 +48,9 @@ test "a malformed number or date is refused" {
   expect read_value(:number, each("16 GB", "1.5", "99999999999999999999")) fails InvalidValue { .. }
   expect read_value(:date, each("2026-02-30", "1/3/26")) fails InvalidValue { .. }
 }
+
+test "a tab or a line break is a space, and not an invisible character" {
+  space = each("\t", "\n", "\r", "\u{b}", "\u{c}", "\u{85}")
+  expect are_same(:text, "Ann{space}Lee", "Ann Lee")
+  expect not are_same(each(Kind.text, :exact), "Ann{space}Lee", "AnnLee")
+}

@@ -15,7 +15,7 @@ fn score(world: World, preference: Preference, row: Size, value: Value, votes: I
     :earliest => -(seen else 100)
     :highest => size else -100
     :lowest => -(size else 100)
-    :longest => value.text.char_count()
+    :longest => value.length
     :commonest => votes
   }
 }

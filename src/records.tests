@@ -1,3 +1,4 @@
+import random
 import ./parser
 import ./values { Kind }
 
@@ -146,6 +147,55 @@ test "a list gives just its values, wherever its placeholders are" (items: List<
       expect field.read_cell(cell).map(value => value.text) == expected
     }
   }
+}
+
+// NUL, a soft hyphen, a zero-width space, a direction mark, a filler that's a letter, and a tag.
+const marks: List<Text> = ["\u{0}", "\u{ad}", "\u{200b}", "\u{202e}", "\u{3164}", "\u{e0041}"]
+
+// Puts an invisible character in about half of the places where one can go.
+fn marked(edit rng: random.Rng, text: Str) -> Text {
+  var result = ""
+  for part in text.char_list().map(char => "{char}") + [""] {
+    while rng.below(2) == 0 { result.add(marks[rng.below(marks.size)]) }
+    result.add(part)
+  }
+
+  result
+}
+
+fn unmarked(text: Str) -> Text {
+  text.char_list().map(char => "{char}").filter(char => not marks.has(char)).join("")
+}
+
+test "a cell reads the same wherever it has invisible characters" (picks: List<u8>, seed: u64) {
+  pieces = ["1", "2026-03-01", "e\u{301}.y", "N/A", "none", ", so far", ";", "/", " ", "-", "."]
+  cell = picks.first_items(6).map(pick => pieces[Int(pick) % pieces.size]).join("")
+  var rng = random.new(seed)
+  for kind in Kind.all {
+    for separator in [none, some(";"), some("/"), some(" "), some(", "), some("--")] {
+      plain = Field { name: "a", kind, separator: separator.map(text => "{text}"), placeholders }
+      field = Field { ..plain, placeholders: placeholders.map(each => marked(edit rng, each)) }
+      written = marked(edit rng, cell)
+      expected = plain.read_cell(cell) catch _ {
+        expect field.read_cell(written) fails values.InvalidValue { .. }
+        continue
+      }
+
+      found = field.read_cell(written)
+      expect found.all(value => written.contains(value.text))
+      expect found.map(value => Value { ..value, text: unmarked(value.text).trim() }) == expected
+    }
+  }
+}
+
+test "a column is found wherever its name has invisible characters" (seed: u64) {
+  var rng = random.new(seed)
+  [id, other_id, serial, seen, named] = ["id", "_id", "Serial", "Last  Seen", "_id"].map(
+    name => marked(edit rng, name)
+  ) else panic("there are five")
+  expect describe("source a", "{id},{serial},{seen}\n1,x,2026-01-02") == ["a:1 x||2026-01-02"]
+  expect describe("source a: id from \"{named}\"", "{id},{other_id},mac\n1,2,m") == ["a:2 |m|"]
+  expect problem("source a: serial absent", "mac,{serial}\n").contains("serial is absent, but")
 }
 
 test "a value that a cell repeats counts once, so it gets one vote" {

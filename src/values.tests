@@ -54,3 +54,10 @@ test "a tab or a line break is a space, and not an invisible character" {
   expect are_same(:text, "Ann{space}Lee", "Ann Lee")
   expect not are_same(each(Kind.text, :exact), "Ann{space}Lee", "AnnLee")
 }
+
+test "a character is left out of a value just if it makes a cell blank, and isn't a space" {
+  for code in 0..=0x10ffff {
+    char = Char.of(u32(code)) else continue
+    expect are_same(:exact, "a{char}b", "ab") == (is_blank("{char}") and not char.is_space())
+  }
+}

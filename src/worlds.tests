@@ -32,8 +32,8 @@ pub data Source {
   absent: List<Size> = [],  // Of the others, these are the ones that the rules call absent.
 }
 
-// Two values are the same if they have the same meaning.
-pub data Value { meaning: Int, text: Text }
+// Two values are the same if they have the same meaning. `length` is what a person would count.
+pub data Value { meaning: Int, text: Text, length: Int }
 pub data Row { source: Size, cells: List<List<Value>> }
 
 pub data World {
@@ -43,6 +43,7 @@ pub data World {
   matches: List<Rule>,
   vetoes: List<Rule>,
   decisions: List<Decision>,
+  mark: Text,  // an invisible character to put in values and column names, or nothing
 }
 
 pub fn Source.missing(self) -> List<Size> {
@@ -66,6 +67,13 @@ fn spellings(kind: Kind, meaning: Int) -> List<Text> {
     :number => ["{n - 5}", (n - 5).zero_pad(4)]
     :date => [day, "{day}T01:00:00+01:00"]
   }
+}
+
+// Puts an invisible character before one of the characters of a text, or after the last.
+fn marked(text: Str, mark: Str, place: Int) -> Text {
+  var parts = text.char_list().map(char => "{char}")
+  parts.insert(place % (parts.size + 1), mark)
+  parts.join("")
 }
 
 fn pick<T: Copy>(edit rng: random.Rng, options: [T]) -> T { options[rng.below(options.size)] }
@@ -93,11 +101,15 @@ fn random_fields(edit rng: random.Rng, source_count: Int) -> List<Field> {
   fields
 }
 
-fn random_cell(edit rng: random.Rng, field: Field, value_count: Int) -> List<Value> {
+fn random_cell(edit rng: random.Rng, field: Field, value_count: Int, mark: Str) -> List<Value> {
   size = if field.is_list { pick(edit rng, [0, 0, 0, 1, 1, 1, 2]) } else { min(rng.below(3), 1) }
   List.filled_by(size, _ => {
     meaning = rng.below(value_count)
-    Value { meaning, text: pick(edit rng, spellings(field.kind, meaning)) }
+    plain = pick(edit rng, spellings(field.kind, meaning))
+    var text = copy plain
+    for _ in 0..rng.below(4) { text = marked(text, mark, rng.below(100)) }
+    if not mark.is_empty() and rng.below(4) == 0 { text.add(" {mark}") }
+    Value { meaning, text, length: plain.char_count() }
   })
 }
 
@@ -137,13 +149,15 @@ pub fn random_world(edit rng: random.Rng) -> World {
 
   fields = random_fields(edit rng, sources.size)
   value_count = 2 + rng.below(8)
+  mark = pick(edit rng, ["", "", "", "\u{ad}", "\u{200b}", "\u{3164}"])
   rows = List
     .filled_by(rng.below(16), _ => {
       source = rng.below(sources.size)
-      var cells: List<List<Value>> = [[Value { meaning: source, text: sources[source].name }]]
+      text = sources[source].name
+      var cells: List<List<Value>> = [[Value { meaning: source, text, length: text.size }]]
       for field in 1..field_count {
-        has_column = sources[source].columns.has(field)
-        cells.push(if has_column { random_cell(edit rng, fields[field], value_count) } else { [] })
+        cell = random_cell(edit rng, fields[field], value_count, mark)
+        cells.push(if sources[source].columns.has(field) { cell } else { [] })
       }
 
       Row { source, cells }
@@ -166,7 +180,7 @@ pub fn random_world(edit rng: random.Rng) -> World {
   }
 
   decisions = random_decisions(edit rng, sources, rows)
-  World { fields, sources, rows, matches, vetoes, decisions }
+  World { fields, sources, rows, matches, vetoes, decisions, mark }
 }
 
 // Runs a check on several worlds for each seed, since each is quick.
@@ -193,7 +207,7 @@ pub fn World.test_text(self, test: Test) -> Text {
     spellings(field.kind, test.value)[0]
   }
 
-  "{test.word.name} {field.name} is \"{value}\""
+  "{test.word.name} {field.name} is \"{marked(value, @mark, test.field)}\""
 }
 
 pub fn World.preference_text(self, preference: Preference) -> Text {
@@ -216,7 +230,8 @@ pub fn World.rules_text(self) -> Text {
   var lines = List<Text>()
   for field in @fields[1..] {
     split = if field.is_list { `, split ";"` } else { "" }
-    lines.push("field {field.name}: {field.kind.name}, ignore \"N/A\", ignore \"none\"{split}")
+    ignored = "ignore \"N/A\", ignore \"{marked("none", @mark, lines.size)}\""
+    lines.push("field {field.name}: {field.kind.name}, {ignored}{split}")
   }
 
   for source in @sources {
@@ -245,7 +260,8 @@ pub fn World.file_text(self, number: Size) -> Text {
   source = @sources[number]
   var text = if source.has_ids { "id" } else { "notes" }
   for field in source.columns {
-    text.add(source.separator + if field == 1 { "{source.name} one" } else { @fields[field].name })
+    name = if field == 1 { "{source.name} one" } else { @fields[field].name }
+    text.add(source.separator + marked(name, @mark, number + field))
   }
 
   for at, row in @rows {
@@ -253,7 +269,7 @@ pub fn World.file_text(self, number: Size) -> Text {
     text.add("\n{@id(at)}")
     for field in source.columns {
       gaps = ["", " ", "N/A", if @fields[field].kind is :exact { "none" } else { "NONE" }]
-      gap = gaps[(at + field) % 4]
+      gap = marked(gaps[(at + field) % 4], @mark, at)
       values = row.cells[field].map(value => value.text.replace(`"`, `""`))
       text.add("{source.separator}\"{if values.is_empty() { gap } else { values.join(" ; ") }}\"")
     }

@@ -1,8 +1,9 @@
 # Notes
 
 ## Open questions about the spec
-- **Does an invisible character in a value count?** Yes, unless it's a `code`. So "laptop" with a
-  zero-width space after it isn't "laptop" to a veto, though the two print alike.
+- **What if a `split` separator is itself invisible,** as the unit separator U+001F is? It still
+  splits a cell, since it stands between values and not in one. So in that field, adding that one
+  character to a value does make it two.
 
 ## Questions that the owner has settled
 - **Who gets a record that could go either way?** If B matches both A and C, and a veto separates A
@@ -34,15 +35,20 @@
    disagreement that the trust rules don't settle goes to a person.
 7. No run gives an inventory while a veto's field has no column in some file, even one with no rows,
    unless the rules say that it's `absent` there.
+8. Adding invisible characters to a value never changes which records end up together, or which
+   value wins.
 
 ## Other rules
-- A cell is blank if it has only spaces and invisible characters, such as a zero-width space or NUL.
+- The invisible characters are Unicode's control and default-ignorable ones, other than its spaces.
+  A cell is blank if it has only spaces and invisible characters.
+- An invisible character in the middle of a list's separator doesn't hide it, and isn't printed.
 - A row whose cells are all blank isn't a record. One with too few or too many cells stops the run,
   even if it's a line of spaces.
 - A repeated or blank id, or a malformed number or date, stops the run. Skipping it could turn off a
   veto.
 - If two columns could be the one that's wanted, as `id` and `_id` could, the run stops, unless
-  `from` gives the exact name of one.
+  `from` gives the exact name of one. Two names that differ only in invisible characters are the
+  same name, so `from` can't choose between them.
 - A column that the rules assign to one field isn't also used for the field of its own name,
   which can then be `absent`. The id's column does still count for a field of its name.
 - `absent` is a mistake in the rules for `id`, `source` or an undeclared field. So is listing a

@@ -50,6 +50,10 @@ write `\"`, `\\` and `\t` for a quote, a backslash and a tab.
 
 `split` lets a cell list several values. A blank, or a value that's listed with `ignore`, is a gap.
 
+Invisible characters, such as a zero-width space, a soft hyphen or NUL, are read as if they weren't
+there. That goes for values of every kind, for those after `is` and `ignore`, and for the names of
+columns, but not for ids. Tabs and line breaks are spaces. A value is still printed as it's written.
+
 ### Sources
 
     source north
@@ -101,7 +105,7 @@ Each preference breaks the ties that the earlier ones leave, and a gap never bea
 | `from SOURCE` | from that source |
 | `latest FIELD`, `earliest FIELD` | from the record with that date. One that has no date comes last |
 | `highest FIELD`, `lowest FIELD` | the same, for a number |
-| `longest` | with the most characters |
+| `longest` | with the most characters, not counting invisible ones |
 | `commonest` | that the most records give, of those that are still tied |
 
 If different values remain, the field is disputed and gets none of them. To keep them all, end with

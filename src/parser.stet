@@ -114,7 +114,10 @@ fn parse_source(edit statement: Statement, rules: Rules) -> Source {
 fn parse_literal(edit statement: Statement, rules: Rules, field: Size) -> Value {
   statement.skip("is")
   token = statement.string("a value")
-  if field == source_field { _ = find_source(rules, token) }
+  if field == source_field {
+    _ = find_source(rules, Token { ..token, text: values.visible(token.text) })
+  }
+
   declared = rules.fields[field]
   found = declared.read_cell(token.text) catch e { fail token.error("{e}") }
   match found {

@@ -43,8 +43,9 @@ fn find_column(header: [Text], name: Str) -> Size? {
 
 // Finds a column that the rules name. Its exact spelling tells it from others that are like it.
 fn require_column(header: [Text], name: Str, advice: Str = "") -> Size {
-  found = if header.count(column => column == name) == 1 {
-    header.find_where(column => column == name)
+  spelling = values.visible(name)
+  found = if header.count(column => values.visible(column) == spelling) == 1 {
+    header.find_where(column => values.visible(column) == spelling)
   } else {
     find_column(header, name)
   }

@@ -25,7 +25,7 @@ fn Field.is_placeholder(self, text: Str) -> Bool {
 }
 
 fn split_list(text: Str, separator: Str) -> List<Str> {
-  text.split_text(separator).filter(item => not values.is_blank(item))
+  values.split(text, separator).filter(item => not values.is_blank(item))
 }
 
 // Returns how many items the longest placeholder at the start of a list takes up, or 0 if there's
@@ -33,7 +33,7 @@ fn split_list(text: Str, separator: Str) -> List<Str> {
 fn Field.placeholder_length(self, items: [Str], separator: Str) -> Size {
   var longest: Size = if @is_placeholder(items[0]) { 1 } else { 0 }
   for placeholder in @placeholders {
-    if not placeholder.contains(separator) { continue }
+    if not (placeholder.contains(separator) or values.has_invisible(placeholder)) { continue }
     pieces = split_list(placeholder, separator)
     var count = 0
     while count < min(pieces.size, items.size)
@@ -52,8 +52,10 @@ fn Field.items(self, cell: Str) -> List<Str> {
   separator = @separator else return if @is_placeholder(cell) { [] } else { [cell] }
 
   // The whole cell may be another spelling of a placeholder, as "N/A" is of the code "NA". But a
-  // list of hosts can't be read as one host, since all after its first dot would be the domain.
-  if @kind is not :host and @is_placeholder(cell) { return [] }
+  // list of hosts can't be read as one host, since all after its first dot would be the domain. And
+  // only a code ignores its separators, so an invisible one mustn't turn 1 and 2 into 12.
+  is_read_whole = @kind is :code or not (@kind is :host or values.has_invisible(separator))
+  if is_read_whole and @is_placeholder(cell) { return [] }
 
   listed = split_list(cell, separator)
   var items = List<Str>(), at = 0

@@ -68,7 +68,7 @@ spec fn beats(
       theirs = values_of(all, loser.record, field).first() else return true
       if preference is :highest(_) { ours.rank > theirs.rank } else { ours.rank < theirs.rank }
     }
-    :longest => winner.value.text.char_count() > loser.value.text.char_count()
+    :longest => winner.value.length() > loser.value.length()
     :commonest => votes_for(tied, winner.value.key) > votes_for(tied, loser.value.key)
   }
 }
@@ -158,7 +158,7 @@ fn score(preference: Preference, all: [Record], candidates: [Candidate]) -> List
       candidates.map(each => i128(if all[each.record].source == source { 1 } else { 0 }))
     :highest(field) => candidates.map(each => rank(all[each.record], field, 1))
     :lowest(field) => candidates.map(each => rank(all[each.record], field, -1))
-    :longest => candidates.map(each => i128(each.value.text.char_count()))
+    :longest => candidates.map(each => i128(each.value.length()))
     :commonest => {
       var votes = Map<Text, Int>()
       for at, each in candidates {

@@ -24,17 +24,60 @@ InvalidValue is Shown {
   fn text(self) -> Text { "\"{@text}\" isn't {@kind.expected}" }
 }
 
+// A zero-width space and NUL are invisible. A tab or a line break is a space.
+fn is_invisible(char: Char) -> Bool {
+  if char is ' '..='~' or char.is_space() { return false }
+  unicode.is_default_ignorable(char) or unicode.category(char) is :control
+}
+
+pub fn has_invisible(text: Str) -> Bool { text.chars.any(is_invisible) }
+
+// Returns the text without its invisible characters.
+pub fn visible(text: Str) -> Text {
+  if not has_invisible(text) { return text }
+  var kept = ""
+  for char in text.chars {
+    if not is_invisible(char) { kept.push_char(char) }
+  }
+
+  kept
+}
+
 // Returns whether there's nothing to see. A cell that looks empty may hold a zero-width space.
 pub fn is_blank(text: Str) -> Bool {
-  text.chars.all(
-    char => char.is_space()
-      or unicode.is_default_ignorable(char)
-      or unicode.category(char) is :control
-  )
+  text.chars.all(char => char.is_space() or is_invisible(char))
+}
+
+// Counts the characters that the value was read from.
+pub fn Value.length(self) -> Int { unicode.trim(visible(@text)).char_count() }
+
+// Splits a text as if its invisible characters weren't there, apart from any that the separator
+// has. The parts are as they were written.
+pub fn split(text: Str, separator: Str) -> List<Str> {
+  if not has_invisible(text) { return text.split_text(separator) }
+  var searched = "", offsets = List<Int>()  // where each byte of `searched` is in `text`
+  for (offset, char) in unicode.char_indices(text) {
+    if is_invisible(char) and not separator.chars.any(each => each == char) { continue }
+    searched.push_char(char)
+    for byte in 0..char.utf8_size() { offsets.push(offset + byte) }
+  }
+
+  var parts = List<Str>(), start = 0, at = 0
+  while searched[at..].find_bytes(separator) is some(skipped) {
+    parts.push(text[start..offsets[at + skipped]])
+    at += skipped + separator.size
+    start = offsets[at - 1] + 1
+  }
+
+  parts.push(text[start..])
+  parts
 }
 
 // Ignores case, and how much space there is between words.
-pub fn text_key(text: Str) -> Text { unicode.name_key(unicode.words(text).join(" ")) }
+fn words_key(text: Str) -> Text { unicode.name_key(unicode.words(text).join(" ")) }
+
+// Ignores invisible characters too.
+pub fn text_key(text: Str) -> Text { words_key(visible(text)) }
 
 fn code_key(text: Str) -> Text {
   var key = ""
@@ -52,7 +95,7 @@ fn host_key(text: Str) -> Text {
   (name, domain) = text.cut('.')
   (next, _) = (domain else "").cut('.')
   is_address = name.has(':') or (is_digits(name) and is_digits(next))
-  text_key(if is_address or name.is_empty() { text } else { name })
+  words_key(if is_address or name.is_empty() { text } else { name })
 }
 
 fn read_moment(text: Str) -> Moment? {
@@ -63,17 +106,19 @@ fn read_moment(text: Str) -> Moment? {
 pub fn read_value(kind: Kind, written: Str) -> Value? {
   text = unicode.trim(written)
   if is_blank(text) { return none }
+  cleaned = visible(text)
+  seen = unicode.trim(cleaned)
   value = match kind {
-    :text => Value { text, key: text_key(text) }
-    :exact => Value { text, key: text }
-    :code => Value { text, key: code_key(text) }
-    :host => Value { text, key: host_key(text) }
+    :text => Value { text, key: words_key(seen) }
+    :exact => Value { text, key: seen }
+    :code => Value { text, key: code_key(seen) }
+    :host => Value { text, key: host_key(seen) }
     :number => {
-      number = text.to_int() else fail InvalidValue { text, kind }
+      number = seen.to_int() else fail InvalidValue { text, kind }
       Value { text, key: "{number}", rank: number }
     }
     :date => {
-      moment = read_moment(text) else fail InvalidValue { text, kind }
+      moment = read_moment(seen) else fail InvalidValue { text, kind }
       Value { text, key: "{moment.micros()}", rank: moment.micros() }
     }
   }

@@ -36,7 +36,7 @@
 7. No run gives an inventory while a veto's field has no column in some file, even one with no rows,
    unless the rules say that it's `absent` there.
 8. Adding invisible characters to a value never changes which records end up together, or which
-   value wins.
+   value wins. A list's own separator isn't part of a value, even if it's invisible.
 
 ## Other rules
 - The invisible characters are Unicode's control and default-ignorable ones, other than its spaces.

@@ -139,12 +139,16 @@ three formats are printed from. The first two suppose that no two records have t
 - If any record of an entry has a value in a field, that field has a kept or a disputed value.
 - The values that survive are exactly those that the field's preferences leave, taken in order, each
   shown once. They're disputed just when there are several and the field doesn't keep them all.
+  Counting a value's characters for `longest` is only tested.
 
 These are proved of single stages:
 - **Parsing** drops no match, veto or decision, and keeps the matches and the vetoes in order. A
   `together` or an `apart` adds the match or the veto that enforces it. This covers the names of the
   rules and the number of decisions. Splitting the file into statements, and what's inside each,
   are only tested.
+- **A file's header** is only accepted if each declared field that a veto tests has been given one
+  of its columns, or is `absent`. That it's the right column, and that a good header is
+  accepted, are only tested.
 - **A decision** applies to exactly the pairs of records that it names, and changes no other field.
   That supposes that names are unique, that each decision has a line of its own, and that records
   are read with no decision on them.
@@ -165,12 +169,14 @@ or that it doesn't crash.
 
 ### Only tested
 The whole command runs on generated rules and files, with up to four sources and 15 records, every
-kind of field, test and preference, and decisions. Its JSON is checked against a separate slow
-model, and its text and CSV against the JSON. Beyond what's proved, that and the other generated
-tests cover:
+kind of field, test and preference, decisions, missing columns and invisible characters. Its JSON is
+checked against a separate slow model, and its text and CSV against the JSON. Beyond what's proved,
+that and the other generated tests cover:
 - reading the rules and the files, and passing them from one stage to the next
 - which cells and items of a list are gaps, which spellings are the same value, and the order of
   numbers and dates
+- that a run stops just when a veto lacks a column that isn't `absent`, and prints no inventory
+- that invisible characters change no value, column name, merge or winner
 - that the right entries merge, whatever the order of the rows and the files
 - that the history is true and complete, and that each conflict is true and needed
 - which record's spelling is shown, and the values that lost

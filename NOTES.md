@@ -1,9 +1,10 @@
 # Notes
 
 ## Open questions about the spec
-- **What if a `split` separator is itself invisible,** as the unit separator U+001F is? It still
-  splits a cell, since it stands between values and not in one. So in that field, adding that one
-  character to a value does make it two.
+- **What if a replacement leaves a placeholder that spans several items of a list?** With
+  `split "/"`, `ignore "N/A"` and `prefix "eth:"`, the cell `eth:N/A` has two items, and neither is
+  ignored by itself. It's a gap, as it would be with the prefix removed by hand. Otherwise all such
+  records would match on `N` and on `A`.
 
 ## Questions that the owner has settled
 - **Who gets a record that could go either way?** If B matches both A and C, and a veto separates A
@@ -23,11 +24,15 @@
   correct the record.
 - **How many records may share one matched value?** Any number. 30,000 can take a minute, and twice
   as many take four times as long. README.md warns of that, and the run doesn't warn or stop.
+- **What if a `split` separator is itself invisible,** as the unit separator U+001F is? It still
+  splits a cell, since it stands between values and not in one.
 
 ## Rules that must always hold
 1. No record is lost or counted twice: each is in exactly one entry.
 2. Two records that a veto covers are never in one entry, whatever chain of matches links them.
-3. Every value in the inventory names a record of that entry which really has it.
+3. Every value in the inventory names a record of that entry which really has it. Every value shown
+   is what its record wrote, or what a `strip` or an `alias` makes of that. Text and JSON then show
+   both.
 4. Merging goes on until nothing more joins. Entries that still match are listed for a person,
    unless a person has already set them apart.
 5. Nothing is merged without evidence: an entry's history accounts for all of its records.
@@ -37,6 +42,8 @@
    unless the rules say that it's `absent` there.
 8. Adding invisible characters to a value never changes which records end up together, or which
    value wins. A list's own separator isn't part of a value, even if it's invisible.
+9. Records merge, vetoes act and values win just as if the replacements of `strip` and `alias` had
+   been made in the files by hand. The order of those statements doesn't matter.
 
 ## Other rules
 - The invisible characters are Unicode's control and default-ignorable ones, other than its spaces.
@@ -61,7 +68,19 @@
 - A placeholder is a gap anywhere in a list, even if it has the separator in it. So with `split "/"`
   and `ignore "N/A"`, the cell `a1/N/A` holds just a1. A whole cell that spells one is a gap too.
 - The value after `is` is read as a cell would be. A gap or a list there stops the run, since the
-  test could never pass.
+  test could never pass. So does a bad number or date, even one that a `strip` would mend, and a
+  value that a `strip` would make a bad one. Every source counts, even where the field is `absent`.
+- An alias's name and spellings are read as cells would be, but never stripped. So `"a;"` is the one
+  value a, and `"16 GB"` is a bad number. Names that differ only in space aren't written alike.
+- A `strip` needs at least one prefix or suffix, and an `alias` at least one spelling. Without `in`,
+  they also apply to sources that are declared later.
+- A space in a prefix or a suffix has to be there in the value, so `suffix " GB"` doesn't fit
+  `16GB`. What's left is only trimmed once both are removed. One character fits one character, so
+  `ß` doesn't fit `ss`, nor `é` an `e` with a combining accent.
+- A list is split before it's stripped, so a prefix or a suffix with the separator in it never fits.
+- `strip` and `alias` never change an id, even if its column is also a field's. A row whose values
+  are all stripped away is still a record.
+- If a stripped value is a bad number or date, the message shows it both ways.
 - A date with no time is midnight UTC.
 - Entries are numbered by their first record, with sources in the order that they're declared.
 - Where the surviving records spell one value differently, the first of them supplies it. Reordering

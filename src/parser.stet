@@ -4,6 +4,7 @@ import ./rules {
   Decision, Field, Preference, Reference, Rule, Rules, Source, Test, apart_field, apart_veto,
   first_declared_field, source_field, together_field, together_match,
 }
+import ./spellings { Alias, Scope }
 import ./tokens { Position, RuleError, Statement, Token }
 import ./values { Kind, Value }
 
@@ -110,6 +111,47 @@ fn parse_source(edit statement: Statement, rules: Rules) -> Source {
   source
 }
 
+// Reads a quoted text as a cell, which has to hold one value. `user` is what the value is for.
+fn read_one_value(declared: Field, token: Token, user: Str) -> Value {
+  found = declared.read_cell(token.text) catch e { fail token.error("{e}") }
+  match found {
+    [value] => value
+    [] => fail token.error("this counts as a gap in {declared.name}, so no record has it")
+    else => fail token.error("this is a list in {declared.name}, but {user} is for one value")
+  }
+}
+
+fn parse_scope(edit statement: Statement, rules: Rules) -> Scope {
+  if statement.eat("in") {
+    :only(find_source(rules, statement.word("a source")))
+  } else {
+    :everywhere
+  }
+}
+
+// alias kind "server" in south: "23", "Rack Mount"
+fn parse_alias(edit statement: Statement, edit rules: Rules) {
+  field = find_declared_field(rules, statement.word("a field"))
+  name = statement.string("a name for the value")
+  scope = parse_scope(edit statement, rules)
+  statement.skip(":")
+  var written: List<Token> = [name]  // The name counts as a spelling too.
+  loop {
+    written.push(statement.string("a spelling"))
+    if not statement.eat(",") { break }
+  }
+
+  edit declared = rules.fields[field]
+  value = read_one_value(declared, name, "an alias").text
+  for token in written {
+    key = read_one_value(declared, token, "an alias").key
+    alias = Alias { scope, name: name.text, value, line: token.start.line }
+    declared.spellings.add_spelling(key, alias) catch earlier {
+      fail token.error("line {earlier.line} already makes this a spelling of \"{earlier.name}\"")
+    }
+  }
+}
+
 // Reads `is "laptop"`. It refuses a value that no record could have, which would disable the rule.
 fn parse_literal(edit statement: Statement, rules: Rules, field: Size) -> Value {
   statement.skip("is")
@@ -118,13 +160,7 @@ fn parse_literal(edit statement: Statement, rules: Rules, field: Size) -> Value 
     _ = find_source(rules, Token { ..token, text: values.visible(token.text) })
   }
 
-  declared = rules.fields[field]
-  found = declared.read_cell(token.text) catch e { fail token.error("{e}") }
-  match found {
-    [value] => value
-    [] => fail token.error("this counts as a gap in {declared.name}, so no record has it")
-    else => fail token.error("this is a list in {declared.name}, but a test is for one value")
-  }
+  read_one_value(rules.fields[field], token, "a test")
 }
 
 fn parse_test(edit statement: Statement, rules: Rules, is_veto: Bool) -> Test {
@@ -294,8 +330,10 @@ fn parse_statement(edit statement: Statement, edit rules: Rules, edit kept_field
     rules.decisions.push(parse_decision(edit statement, rules, together_field))
   } else if statement.eat("apart") {
     rules.decisions.push(parse_decision(edit statement, rules, apart_field))
+  } else if statement.eat("alias") {
+    parse_alias(edit statement, edit rules)
   } else {
-    fail statement.expected("field, source, match, veto, keep, together or apart")
+    fail statement.expected("field, source, match, veto, keep, together, apart or alias")
   }
 
   statement.finish()

@@ -149,3 +149,42 @@ test "mistakes in decisions" {
   expect problem(`apart north:1, north:"1"`) == "16: north:1 is listed twice"
   expect problem("merge north:1").starts_with("1: expected field, source, match, veto, keep,")
 }
+
+test "mistakes in an alias" {
+  expect problem(`alias source "a": "b"`) == "7: source is built in, and can't be changed"
+  expect problem(`alias id "a": "b"`) == "7: no field named id is declared above"
+  expect problem(`alias serial "a" in south: "b"`) == "21: no source named south is declared above"
+  expect problem(`alias serial "a"`) == `17: expected ":"`
+  expect problem(`alias serial "a": "b",`) == "23: expected a spelling in quotes"
+  expect problem(`alias serial "-": "b"`)
+    == "14: this counts as a gap in serial, so no record has it"
+  expect problem(`alias serial "a": " "`)
+    == "19: this counts as a gap in serial, so no record has it"
+  expect problem(`alias seen "soon": "2026-01-01"`).starts_with(`12: "soon" isn't a date`)
+  expect problem(`alias seen "2026-01-01": "soon"`).starts_with(`26: "soon" isn't a date`)
+  expect problem("field tags: split \";\"\nalias tags \"a;b\": \"c\"")
+    == "12: this is a list in tags, but an alias is for one value"
+  expect problem("field tags: split \";\"\nalias tags \"a\": \"b;c\"")
+    == "17: this is a list in tags, but an alias is for one value"
+}
+
+// Returns the mistake in two aliases of serial, which are on lines 5 and 6.
+fn clash(earlier: Str, later: Str) -> Text {
+  _ = parse("{declarations}source south\nalias serial {earlier}\nalias serial {later}") catch e {
+    return "{e.at.line}: {e.message}"
+  }
+
+  "no problem"
+}
+
+test "two aliases that apply to one source can't share a spelling" {
+  (one, other) = each(("", ""), ("", " in north"), (" in south", ""), (" in south", " in south"))
+  (name, spelling) = each(("c", "B-"), ("b", "c"), ("c", "a"), ("A", "c"), ("a ", "c"))
+  expect clash("\"a\"{one}: \"b\"", "\"{name}\"{other}: \"{spelling}\"")
+    == `6: line 5 already makes this a spelling of "a"`
+}
+
+test "aliases can share a spelling if they have one name, or no source in common" {
+  expect clash(`"a": "b", "B", "A"`, each(`"a": "b", "c"`, `"a" in north: "b"`)) == "no problem"
+  expect clash(`"a" in north: "b"`, each(`"c" in south: "b"`, `"b" in south: "a"`)) == "no problem"
+}

@@ -150,7 +150,7 @@ fn read_record(rules: Rules, source: Size, layout: Layout, row: [Text], line: In
   cells[source_field].push(Value { text: source_name, key: source_name })
   for index, field in rules.fields {
     column = layout.fields[index] else continue
-    cells[index] = field.read_cell(row[column]) catch e {
+    cells[index] = field.read_cell(row[column], source) catch e {
       fail DataError { line, message: "{field.name}: {e}" }
     }
   }

@@ -1,5 +1,6 @@
 // What a rules file says. Fields and sources are referred to by their positions in `Rules`.
 import csv
+import ./spellings { Spellings }
 import ./tokens { Position }
 import ./values { Kind, Value }
 
@@ -18,6 +19,7 @@ pub data Field {
   placeholders: List<Text> = [],       // values such as "N/A", which count as gaps
   preferences: List<Preference> = [],  // Each one breaks the ties that those before it leave.
   keeps_all: Bool = false,             // whether the field can end up with several values
+  spellings: Spellings = Spellings(),
 }
 
 fn Field.is_placeholder(self, text: Str) -> Bool {
@@ -68,11 +70,22 @@ fn Field.items(self, cell: Str) -> List<Str> {
   items
 }
 
-// Returns the values in a cell, each once.
-pub fn Field.read_cell(self, cell: Str) -> List<Value> {
+// Returns what the source's aliases make of an item, or none if they leave it alone.
+fn Field.replacement(self, item: Str, source: Size?) -> Text? {
+  @spellings.aliased(@kind, try source, item)
+}
+
+fn Field.read_item(self, item: Str, source: Size?) -> Value? {
+  text = @replacement(item, source) else return values.read_value(@kind, item)
+  values.read_value(@kind, text)
+}
+
+// Returns the values in a cell of this source, each once. A value that the rules themselves write
+// has no source, so nothing in it is replaced.
+pub fn Field.read_cell(self, cell: Str, source: Size? = none) -> List<Value> {
   var found = List<Value>(), keys = Set<Text>()
   for item in @items(cell) {
-    if values.read_value(@kind, item) is some(value) and keys.add(value.key) { found.push(value) }
+    if @read_item(item, source) is some(value) and keys.add(value.key) { found.push(value) }
   }
 
   found

@@ -335,3 +335,112 @@ test "a run stops just when a veto lacks a column that isn't absent" (seed: u64)
     })
   })
 }
+
+// Runs the command on m.rules and these files, which are given by name and content.
+fn run_on(rules_text: Str, files: [(Str, Str)], format: Str = "text") -> CommandResult {
+  write_file("m.rules", rules_text)
+  for (name, text) in files { write_file(name, text) }
+  run_command("m.rules {files.map(file => file.0).join(" ")} --format {format}")
+}
+
+test "matches and vetoes see stripped values" with scenarios {
+  with_example(() => {
+    rules_text = """
+      field serial: code
+      field owner: ignore "unknown"
+      field memory: number
+      source a
+      source scan
+      strip serial in scan: prefix "S"
+      strip serial in scan: prefix "SN-", suffix "-R"
+      strip owner: prefix "CORP\\\\"
+      strip memory: suffix "GB"
+      match "serial": same serial
+      match "owner": same owner
+      veto "two serials": different serial
+      keep memory: highest memory
+      """
+    a = "id,serial,owner,memory\n1,S100,CORP\\unknown,8\n2,200,CORP\\,\n"
+    scan = """
+      id,serial,owner,memory
+      1,SS100,,16 gb
+      2,sn-200-r,CORP\\unknown,4GB
+      3,\u{200b}S3\u{ad}00,CORP\\CORP\\bo,
+      4,SN-R,,
+      """
+    result = run_on(rules_text, [("a.csv", a), ("scan.csv", scan)], "csv")
+    expect result.exit_code == 0 and result.stdout == """
+      entry number,source records,serial,serial from,owner,owner from,memory,memory from,disputed fields
+      "1","a:1; scan:1","S100","a:1","","","16","scan:1",""
+      "2","a:2; scan:2","200","a:2","","","4","scan:2",""
+      3,scan:3,300,scan:3,CORP\\bo,scan:3,,,
+      4,scan:4,R,scan:4,,,,,
+
+      """
+  })
+}
+
+test "preferences see only what strips and aliases leave" with scenarios {
+  with_example(() => {
+    rules_text = """
+      field serial: code
+      field maker
+      field os
+      field tag: exact
+      source a
+      alias maker "HP": "Hewlett-Packard"
+      alias maker "HP": "HP Inc."
+      strip os: prefix "Microsoft "
+      alias os "Microsoft Azure Linux": "Mariner"
+      strip tag: prefix "T-"
+      match "serial": same serial
+      keep maker: commonest
+      keep os: longest
+      """
+    a = """
+      id,serial,maker,os,tag
+      1,X1,Compaq,Microsoft Windows 11,T-7
+      2,X1,Compaq,Windows 11 Pro,7
+      3,X1,Hewlett-Packard,,
+      4,X1,hp  inc.,,
+      5,X1,hp,,
+      6,X2,,microsoft azure linux,t-8
+      """
+    result = run_with_a(rules_text, a, "csv")
+    expect result.exit_code == 0 and result.stdout == """
+      entry number,source records,serial,serial from,maker,maker from,os,os from,tag,tag from,disputed fields
+      "1","a:1; a:2; a:3; a:4; a:5","X1","a:1","HP","a:3","Windows 11 Pro","a:2","7","a:1",""
+      2,a:6,X2,a:6,,,Microsoft Azure Linux,a:6,t-8,a:6,
+
+      """
+  })
+}
+
+fn run_on_kinds(rules_text: Str) -> CommandResult {
+  run_on(rules_text, [("a.csv", "id,kind\n1,laptop\n"), ("b.csv", "id,kind\n1,Notebook\n")])
+}
+
+test "a mistake in an alias stops the run at its line" with scenarios {
+  with_example(() => {
+    chain = """
+      field kind
+      source a
+      source b
+      alias kind "desktop" in a: "9"
+      alias kind "laptop" in b: "9", "Notebook"
+      alias kind "portable": "Laptop"
+      """
+    expect run_on_kinds(chain)
+      == refusal(`m.rules:6:24: line 5 already makes this a spelling of "laptop"`)
+
+    gap = """
+      field kind: ignore "unknown"
+      source a
+      source b
+      alias kind "laptop": "Notebook"
+      alias kind "other": "Unknown"
+      """
+    expect run_on_kinds(gap)
+      == refusal("m.rules:5:21: this counts as a gap in kind, so no record has it")
+  })
+}

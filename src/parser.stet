@@ -4,7 +4,7 @@ import ./rules {
   Decision, Field, Preference, Reference, Rule, Rules, Source, Test, apart_field, apart_veto,
   first_declared_field, source_field, together_field, together_match,
 }
-import ./spellings { Alias, Scope }
+import ./spellings { Alias, End, Scope }
 import ./tokens { Position, RuleError, Statement, Token }
 import ./values { Kind, Value }
 
@@ -126,6 +126,22 @@ fn parse_scope(edit statement: Statement, rules: Rules) -> Scope {
     :only(find_source(rules, statement.word("a source")))
   } else {
     :everywhere
+  }
+}
+
+// strip owner in south: prefix "CORP-", suffix "@south.example"
+fn parse_strip(edit statement: Statement, edit rules: Rules) {
+  field = find_declared_field(rules, statement.word("a field"))
+  scope = parse_scope(edit statement, rules)
+  statement.skip(":")
+  edit declared = rules.fields[field]
+  loop {
+    word = statement.word("prefix or suffix")
+    end = End.from_name(word.text) else fail word.error("expected prefix or suffix")
+    token = statement.string("a {end.name}")
+    if values.is_blank(token.text) { fail token.error("a {end.name} can't be blank") }
+    declared.spellings.add_affix(declared.kind, scope, end, token.text)
+    if not statement.eat(",") { break }
   }
 }
 
@@ -330,10 +346,12 @@ fn parse_statement(edit statement: Statement, edit rules: Rules, edit kept_field
     rules.decisions.push(parse_decision(edit statement, rules, together_field))
   } else if statement.eat("apart") {
     rules.decisions.push(parse_decision(edit statement, rules, apart_field))
+  } else if statement.eat("strip") {
+    parse_strip(edit statement, edit rules)
   } else if statement.eat("alias") {
     parse_alias(edit statement, edit rules)
   } else {
-    fail statement.expected("field, source, match, veto, keep, together, apart or alias")
+    fail statement.expected("field, source, match, veto, keep, together, apart, strip or alias")
   }
 
   statement.finish()

@@ -150,6 +150,17 @@ test "mistakes in decisions" {
   expect problem("merge north:1").starts_with("1: expected field, source, match, veto, keep,")
 }
 
+test "mistakes in a strip" {
+  expect problem(`strip source: prefix "a"`) == "7: source is built in, and can't be changed"
+  expect problem(`strip id: prefix "a"`) == "7: no field named id is declared above"
+  expect problem(`strip serial in south: prefix "a"`)
+    == "17: no source named south is declared above"
+  expect problem("strip serial:") == "14: expected prefix or suffix"
+  expect problem(`strip serial: infix "a"`) == "15: expected prefix or suffix"
+  (end, blank) = (each("prefix", "suffix"), each("", " ", "\u{200b}\t"))
+  expect problem("strip serial: {end} \"{blank}\"") == "22: a {end} can't be blank"
+}
+
 test "mistakes in an alias" {
   expect problem(`alias source "a": "b"`) == "7: source is built in, and can't be changed"
   expect problem(`alias id "a": "b"`) == "7: no field named id is declared above"

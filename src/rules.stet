@@ -70,14 +70,19 @@ fn Field.items(self, cell: Str) -> List<Str> {
   items
 }
 
-// Returns what the source's aliases make of an item, or none if they leave it alone.
-fn Field.replacement(self, item: Str, source: Size?) -> Text? {
-  @spellings.aliased(@kind, try source, item)
+// Returns what the source's aliases and strips make of an item, or none if they leave it alone.
+fn Field.replacement(self, item: Str, source: Size) -> Text? {
+  if @spellings.aliased(@kind, source, item) is some(name) { return name }
+  rest = try @spellings.stripped(@kind, source, item)
+  if @is_placeholder(rest) { rest } else { @spellings.aliased(@kind, source, rest) else rest }
 }
 
 fn Field.read_item(self, item: Str, source: Size?) -> Value? {
-  text = @replacement(item, source) else return values.read_value(@kind, item)
-  values.read_value(@kind, text)
+  if source is some(number) and @replacement(item, number) is some(text) {
+    return if @is_placeholder(text) { none } else { values.read_value(@kind, text) }
+  }
+
+  values.read_value(@kind, item)
 }
 
 // Returns the values in a cell of this source, each once. A value that the rules themselves write

@@ -1,4 +1,5 @@
-// What the `alias` statements say about one field.
+// What the `strip` and `alias` statements say about one field.
+import unicode
 import ./values { Kind }
 
 // The sources that a statement applies to.
@@ -20,7 +21,13 @@ pub data Alias {
 // A spelling already belongs to the alias on this line, which has another name.
 pub data Taken { name: Text, line: Int }
 
+pub type End = prefix | suffix
+
+// Text to remove from one end of a value. It has no invisible characters, and is folded.
+type Affix { scope: Scope, end: End, chars: List<Char> }
+
 pub type Spellings {
+  affixes: List<Affix> = [],
   aliases: Map<Text, List<Alias>> = Map(),  // by a spelling's key, with one at most for each scope
 }
 
@@ -45,4 +52,46 @@ pub fn Spellings.aliased(self, kind: Kind, source: Size, text: Str) -> Text? {
   // No spelling is a bad number or date.
   value = try (values.read_value(kind, text) catch _ { none })
   (try @aliases.get(value.key)).first_where(alias => alias.scope.covers(source))?.value
+}
+
+// Returns the characters as they're compared. Each stays one character, and so keeps its position.
+fn folded(kind: Kind, text: Str) -> List<Char> {
+  var chars = text.char_list()
+  if kind is not :exact {
+    for edit char in chars { char = unicode.fold_char(char) }
+  }
+
+  chars
+}
+
+pub fn Spellings.add_affix(edit self, kind: Kind, scope: Scope, end: End, text: Str) {
+  @affixes.push(Affix { scope, end, chars: folded(kind, values.visible(text)) })
+}
+
+// Returns the size of the source's longest prefix or suffix that fits, or 0 if none does.
+fn Spellings.longest_fit(self, source: Size, end: End, chars: [Char]) -> Size {
+  var longest: Size = 0
+  for affix in @affixes {
+    size = affix.chars.size
+    if affix.end != end or not affix.scope.covers(source) or size <= longest { continue }
+    edge = if end is :prefix { chars.first_items(size) } else { chars.last_items(size) }
+    if edge == affix.chars { longest = size }
+  }
+
+  longest
+}
+
+// Returns what's left of a text in this source, if a prefix or a suffix fits it.
+pub fn Spellings.stripped(self, kind: Kind, source: Size, text: Str) -> Text? {
+  if @affixes.is_empty() { return none }
+  cleaned = values.visible(text)
+  seen = unicode.trim(cleaned)
+  chars = folded(kind, seen)
+  start = @longest_fit(source, :prefix, chars)
+  end = chars.size - @longest_fit(source, :suffix, chars[start..])
+  if start == 0 and end == chars.size { return none }
+
+  var rest = ""
+  for char in seen.char_list()[start..end] { rest.push_char(char) }
+  unicode.trim(rest)
 }

@@ -42,3 +42,68 @@ test "an alias for every source covers those that are declared after it" {
 test "items that become one value count once" {
   expect read(`split ";"`, `alias x "one": "1"`, "2; 1; ONE; 3") == ["2", "one", "3"]
 }
+
+test "the longest prefix is removed, and then the longest suffix of the rest, once each" {
+  strips = each(
+    "strip x: prefix \"S\", suffix \"R\"\nstrip x: prefix \"SN-\", suffix \"-R\"",
+    "strip x: suffix \"-R\", prefix \"SN-\"\nstrip x in a: suffix \"R\", prefix \"S\"",
+  )
+  expect read("text", strips, "SN-200-R") == ["200"]
+  expect read("text", strips, "SS1RR") == ["S1R"]
+  expect read("text", strips, "1-R") == ["1"]
+  expect read("text", `strip x: prefix "SN-", suffix "-R"`, "SN-R") == ["R"]
+}
+
+test "a strip can be for one source" {
+  strip = `strip x in b: prefix "S"`
+  expect read("code", strip, "S1", a) == ["S1"] and read("code", strip, "S1", b) == ["1"]
+}
+
+test "a prefix fits character by character, whatever the field's kind" {
+  expect read("code", `strip x: prefix "SN-"`, "SN1") == ["SN1"]
+  expect read("text", `strip x: prefix "a b"`, "a  b1") == ["a  b1"]
+  expect read("text", `strip x: suffix " GB"`, "16GB") == ["16GB"]
+  expect read("text", `strip x: prefix "ß"`, "ss1") == ["ss1"]
+  expect read("text", `strip x: prefix "a", suffix " b"`, "a b").is_empty()
+}
+
+test "case only counts in an exact field" {
+  expect read("exact", `strip x: prefix "T-"`, "t-8") == ["t-8"]
+  expect read("exact", `strip x: prefix "T-"`, "T-8") == ["8"]
+
+  // The Kelvin sign takes three bytes, and the k that it fits takes one.
+  expect read("text", `strip x: prefix "kÉ", suffix "Σ"`, "\u{212a}é\u{212a}Bς") == ["\u{212a}B"]
+}
+
+test "only a stripped value loses its invisible characters" {
+  strip = "strip x: prefix \"S\u{ad}N\""
+  expect read(each("text", "exact"), strip, "\u{200b} S\u{0}N 3\u{ad}0 \u{200b}") == ["30"]
+  expect read("text", strip, " 3\u{ad}0") == ["3\u{ad}0"]
+}
+
+test "a gap isn't stripped, and what's left can be one" {
+  strip = `strip x: prefix "N", prefix "CORP\\"`
+  cell = each("N/A", "none", `CORP\`, `CORP\ `, `CORP\none`, `CORP\N/A`)
+  expect read("{each(Kind.all).name}, ignore \"none\", ignore \"N/A\"", strip, cell).is_empty()
+  expect read(`ignore "none"`, strip, `corp\None`).is_empty()
+  expect read("code", strip, "N--").is_empty()
+  expect read(`split "/", ignore "N/A"`, strip, "N1/N/A") == ["1"]
+}
+
+test "an alias is tried before the strips and after them, and its name is never stripped" {
+  statements = """
+    strip x: prefix "Microsoft "
+    alias x "Microsoft Azure Linux": "Mariner"
+    alias x "DOS": "Microsoft none"
+    """
+  cell = each("mariner", "Microsoft Mariner", "microsoft azure linux")
+  expect read("text", statements, cell) == ["Microsoft Azure Linux"]
+  expect read(`ignore "none"`, statements, "Microsoft none") == ["DOS"]
+}
+
+test "a number or a date only has to be good once it's stripped" {
+  statements = "strip x: suffix \"GB\"\nalias x \"16\": \"15\""
+  expect read("number", statements, each("16 gb", "15GB")) == ["16"]
+  expect read("date", `strip x: prefix "on"`, "on 2026-01-02") == ["2026-01-02"]
+  expect read("number", statements, "1.5 GB") fails values.InvalidValue { text: "1.5", .. }
+}

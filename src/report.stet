@@ -10,8 +10,10 @@ import ./rules { Rules, Test, first_declared_field }
 import ./survival { Candidate, Choice }
 
 pub data Source { name: Text, records: Int, missing_fields: List<Text>, unused_columns: List<Text> }
-pub data Supplied { value: Text, source: Text, record: Text }
-pub data Overruled { value: Text, source: Text, record: Text, by: Text }
+
+// `written` is what the record wrote, if that isn't the value.
+pub data Supplied { value: Text, source: Text, record: Text, written: Text? = none }
+pub data Overruled { value: Text, source: Text, record: Text, by: Text, written: Text? = none }
 
 pub data Field {
   name: Text,
@@ -20,8 +22,9 @@ pub data Field {
   overruled: List<Overruled>,
 }
 
-// What one record has in the field that a test looks at.
-pub data Witness { record: Text, values: List<Text> }
+// What one record has in the field that a test looks at. If it wrote any of the values
+// differently, `written` has them all as it wrote them.
+pub data Witness { record: Text, values: List<Text>, written: List<Text>? = none }
 pub data Fact { test: Text, left: Witness, right: Witness }
 
 // An entry as it was at the time: its first record, and how many it had.
@@ -108,6 +111,7 @@ fn Names.supplied(self, candidate: Candidate) -> Supplied {
     value: candidate.value.text,
     source: @rules.sources[record.source].name,
     record: record.name,
+    written: candidate.value.written,
   }
 }
 
@@ -119,14 +123,20 @@ fn Names.field(self, choice: Choice) -> Field {
     kept: choice.kept.map(candidate => @supplied(candidate)),
     disputed: choice.disputed.map(candidate => @supplied(candidate)),
     overruled: choice.overruled.map(loser => {
-      Supplied { value, source, record } = @supplied(loser.candidate)
-      Overruled { value, source, record, by: @rules.preference_text(loser.preference) }
+      Supplied { value, source, record, written } = @supplied(loser.candidate)
+      Overruled { value, source, record, by: @rules.preference_text(loser.preference), written }
     }),
   }
 }
 
 fn Names.witness(self, record: Size, field: Size) -> Witness {
-  Witness { record: @all[record].name, values: @all[record].cells[field].map(value => value.text) }
+  cell = @all[record].cells[field]
+  var witness = Witness { record: @all[record].name, values: cell.map(value => value.text) }
+  if cell.any(value => value.written is not none) {
+    witness.written = cell.map(value => value.written else value.text)
+  }
+
+  witness
 }
 
 fn Names.fact(self, test: Test, pair: Pair) -> Fact {

@@ -1,8 +1,9 @@
 // What a rules file says. Fields and sources are referred to by their positions in `Rules`.
 import csv
+import unicode
 import ./spellings { Spellings }
 import ./tokens { Position }
-import ./values { Kind, Value }
+import ./values { InvalidValue, Kind, Value }
 
 // A way to choose among the values that an entry's records give for a field.
 pub type Preference =
@@ -71,18 +72,19 @@ fn Field.items(self, cell: Str) -> List<Str> {
 }
 
 // Returns what the source's aliases and strips make of an item, or none if they leave it alone.
-fn Field.replacement(self, item: Str, source: Size) -> Text? {
+fn Field.replacement(self, item: Str, from: Size?) -> Text? {
+  source = try from
   if @spellings.aliased(@kind, source, item) is some(name) { return name }
   rest = try @spellings.stripped(@kind, source, item)
   if @is_placeholder(rest) { rest } else { @spellings.aliased(@kind, source, rest) else rest }
 }
 
 fn Field.read_item(self, item: Str, source: Size?) -> Value? {
-  if source is some(number) and @replacement(item, number) is some(text) {
-    return if @is_placeholder(text) { none } else { values.read_value(@kind, text) }
-  }
-
-  values.read_value(@kind, item)
+  text = @replacement(item, source) else return values.read_value(@kind, item)
+  if @is_placeholder(text) { return none }
+  written: Text = unicode.trim(item)
+  value = try (values.read_value(@kind, text) catch e { fail InvalidValue { ..e, written } })
+  if value.text == written { value } else { Value { ..value, written } }
 }
 
 // Returns the values in a cell of this source, each once. A value that the rules themselves write

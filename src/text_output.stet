@@ -2,6 +2,7 @@
 import printf
 import unicode
 import ./report { Conflict, Entry, Fact, Field, Match, Report, Side, Source, Veto, Witness }
+import ./values { written_note }
 
 type Page { text: Text = "" }
 
@@ -33,7 +34,17 @@ fn source_text(source: Source) -> Text {
 fn quoted(texts: [Text]) -> Text { texts.map(text => "\"{text}\"").join(", ") }
 
 fn witness_text(witness: Witness) -> Text {
-  "{witness.record} has {if witness.values.is_empty() { "none" } else { quoted(witness.values) }}"
+  var text = "{witness.record} has "
+  for at, value in witness.values {
+    if at > 0 { text.add(", ") }
+    text.add("\"{value}\"")
+    if witness.written is some(written) and written[at] != value {
+      text.add(written_note(written[at]))
+    }
+  }
+
+  if witness.values.is_empty() { text.add("none") }
+  text
 }
 
 fn side_text(side: Side) -> Text {
@@ -59,10 +70,14 @@ fn Page.veto(edit self, veto: Veto) {
 // Only the first of a field's rows has its name.
 fn field_rows(field: Field) -> List<List<Text>> {
   var rows = List<List<Text>>()
-  for each in field.kept { rows.push(["", each.value, each.record]) }
+  for each in field.kept {
+    rows.push(["", each.value, each.record + written_note(each.written)])
+  }
+
   if not field.disputed.is_empty() { rows.push(["", "?", "disputed"]) }
   for each in field.overruled {
-    rows.push(["", "", "over \"{each.value}\" of {each.record}, by \"{each.by}\""])
+    note = written_note(each.written)
+    rows.push(["", "", "over \"{each.value}\"{note} of {each.record}, by \"{each.by}\""])
   }
 
   rows[0][0] = field.name
@@ -95,7 +110,9 @@ fn Page.conflict(edit self, number: Int, conflict: Conflict) {
     }
     :disputed(dispute) => {
       @heading("Conflict {number}: no rule decides the {dispute.field} of entry {dispute.entry}")
-      for each in dispute.values { @line(1, "{each.record} has \"{each.value}\"") }
+      for each in dispute.values {
+        @line(1, "{each.record} has \"{each.value}\"{written_note(each.written)}")
+      }
     }
   }
 }

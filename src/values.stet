@@ -13,15 +13,21 @@ pub table Kind | expected: Str {
 }
 
 pub data Value {
-  text: Text,     // as the source wrote it, without the spaces around it
-  key: Text,      // Two values of a field are the same if their keys are equal.
-  rank: Int = 0,  // the order of a number or a date
+  text: Text,             // as it's shown, without the spaces around it
+  key: Text,              // Two values of a field are the same if their keys are equal.
+  rank: Int = 0,          // the order of a number or a date
+  written: Text? = none,  // what the source wrote, if a strip or an alias made other text of it
 }
 
-pub data InvalidValue { text: Text, kind: Kind }
+pub data InvalidValue { text: Text, kind: Kind, written: Text? = none }
 
 InvalidValue is Shown {
-  fn text(self) -> Text { "\"{@text}\" isn't {@kind.expected}" }
+  fn text(self) -> Text { "\"{@text}\" isn't {@kind.expected}{written_note(@written)}" }
+}
+
+// Returns what follows a value that its record wrote differently.
+pub fn written_note(written: Text?) -> Text {
+  if written is some(text) { " (written \"{text}\")" } else { "" }
 }
 
 // A zero-width space and NUL are invisible. A tab or a line break is a space.

@@ -606,3 +606,17 @@ test "a value that's bad once it's stripped is shown both ways" with scenarios {
       == refusal(`a.csv:2: memory: "1.5" isn't a whole number (written "1.5 GB")`)
   })
 }
+
+test "a veto that an alias would turn off stops the run" with scenarios {
+  with_example(() => {
+    rules_text = """
+      field kind
+      source a
+      source b
+      veto "notebook or server": either kind is "Notebook" and either kind is "server"
+      alias kind "laptop" in b: "notebook"
+      """
+    expect run_on_kinds(rules_text)
+      == refusal(`m.rules:4:43: in b, "Notebook" becomes "laptop", so this test would miss it`)
+  })
+}

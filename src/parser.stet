@@ -169,14 +169,14 @@ fn parse_alias(edit statement: Statement, edit rules: Rules) {
 }
 
 // Reads `is "laptop"`. It refuses a value that no record could have, which would disable the rule.
-fn parse_literal(edit statement: Statement, rules: Rules, field: Size) -> Value {
+fn parse_literal(edit statement: Statement, rules: Rules, field: Size) -> (Value, Position) {
   statement.skip("is")
   token = statement.string("a value")
   if field == source_field {
     _ = find_source(rules, Token { ..token, text: values.visible(token.text) })
   }
 
-  read_one_value(rules.fields[field], token, "a test")
+  (read_one_value(rules.fields[field], token, "a test"), token.start)
 }
 
 fn parse_test(edit statement: Statement, rules: Rules, is_veto: Bool) -> Test {
@@ -194,8 +194,14 @@ fn parse_test(edit statement: Statement, rules: Rules, is_veto: Bool) -> Test {
   match word.text {
     "same" => Test { field, check: :same }
     "different" => Test { field, check: :different }
-    "both" => Test { field, check: :both(parse_literal(edit statement, rules, field)) }
-    else => Test { field, check: :either(parse_literal(edit statement, rules, field)) }
+    else => {
+      (value, value_at) = parse_literal(edit statement, rules, field)
+      Test {
+        field,
+        check: if word.text == "both" { :both(value) } else { :either(value) },
+        value_at,
+      }
+    }
   }
 }
 
@@ -299,6 +305,32 @@ fn parse_decision(edit statement: Statement, rules: Rules, field: Size) -> Decis
   Decision { field, line: records[0].at.line, records }
 }
 
+// Says what a source's strips and aliases make of a value, unless it stays the same value.
+fn change_in(declared: Field, source: Size, value: Value) -> Text? {
+  found = declared.read_cell(value.text, source) catch e {
+    return "\"{e.text}\", which isn't {e.kind.expected}"
+  }
+
+  first = found.first() else return "a gap"
+  if first.key == value.key { none } else { "\"{first.text}\"" }
+}
+
+// Refuses a test for a value that some source's records would lose, since it would miss them.
+fn check_literals(rules: Rules, tested: [Rule]) {
+  for rule in tested {
+    for test in rule.tests {
+      :both(value) | :either(value) = test.check else continue
+      for number, source in rules.sources {
+        change = change_in(rules.fields[test.field], number, value) else continue
+        fail RuleError {
+          at: test.value_at else panic("the test has a value"),
+          message: "in {source.name}, \"{value.text}\" becomes {change}, so this test would miss it",
+        }
+      }
+    }
+  }
+}
+
 // The name that the statement gives to a rule, if it starts with this keyword.
 spec fn name_in(statement: Statement, keyword: Str) -> [Text] {
   if statement.starts_with(keyword) and statement.tokens().get(1) is some(name) {
@@ -391,6 +423,10 @@ pub fn parse(text: Str) -> Rules {
   if rules.sources.is_empty() {
     fail RuleError { at: Position { line: 1, column: 1 }, message: "the rules declare no source" }
   }
+
+  // This has to wait, since a strip, an alias or a source can come after the test.
+  check_literals(rules, rules.matches)
+  check_literals(rules, rules.vetoes)
 
   spec as_written = rules
   prove names_of(rules.matches) == names_in(unread, "match")

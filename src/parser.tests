@@ -83,7 +83,11 @@ test "matches and vetoes are lists of tests" {
       name: "a",
       tests: [
         Test { field: first_declared_field, check: :same },
-        Test { field: source_field, check: :both(north) },
+        Test {
+          field: source_field,
+          check: :both(north),
+          value_at: Position { line: 5, column: 22 },
+        },
       ],
     },
   ]
@@ -198,4 +202,36 @@ test "two aliases that apply to one source can't share a spelling" {
 test "aliases can share a spelling if they have one name, or no source in common" {
   expect clash(`"a": "b", "B", "A"`, each(`"a": "b", "c"`, `"a" in north: "b"`)) == "no problem"
   expect clash(`"a" in north: "b"`, each(`"c" in south: "b"`, `"b" in south: "a"`)) == "no problem"
+}
+
+test "a test for a value that a strip or an alias would change is refused, wherever they are" {
+  (statement, test, becomes) = each(
+    (`alias serial "b" in south: "A-1"`, `serial is "a1"`, `"a1" becomes "b"`),
+    (`strip serial in south: prefix "a"`, `serial is "a1"`, `"a1" becomes "1"`),
+    (`strip serial in south: prefix "a"`, `serial is "a-"`, `"a-" becomes a gap`),
+    (
+      `strip seen in south: suffix "-01"`,
+      `seen is "2026-01-01"`,
+      "\"2026-01-01\" becomes \"2026-01\", which isn't {Kind.date.expected}",
+    ),
+  )
+  rule = "{each("match", "veto")} \"a\": same seen\n  and {each("both", "either")} {test}"
+  (lines, line) =
+    each(("{rule}\nsource south\n{statement}", 5), ("source south\n{statement}\n{rule}", 7))
+  _ = parse(declarations + lines) catch e {
+    expect e.at.line == line and e.message == "in south, {becomes}, so this test would miss it"
+    return
+  }
+
+  panic("it was accepted")
+}
+
+test "a test can be for a value that stays the same value" {
+  statement = each(
+    `alias serial "A-1": "b"`,
+    `strip serial: suffix "-"`,
+    "strip serial: prefix \"a\"\nalias serial \"a1\": \"b\"",
+    `strip seen: prefix "a"`,
+  )
+  expect problem("veto \"a\": both serial is \"a1-\"\n{statement}") == "no problem"
 }

@@ -109,7 +109,12 @@ pub data Source {
 
 // What a test asks of two records' values. A gap is neither the same as a value nor different.
 pub type Check = same | different | both(Value) | either(Value)
-pub data Test { field: Size, check: Check }
+
+pub data Test {
+  field: Size,
+  check: Check,
+  value_at: Position? = none,  // where the rules write the value after `is`
+}
 
 // A match or a veto, which applies when all of its tests pass. A match has at least one `same` test
 // and no `different` test, so entries that match still do after they've grown.

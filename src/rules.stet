@@ -50,8 +50,23 @@ fn Field.placeholder_length(self, items: [Str], separator: Str) -> Size {
   longest
 }
 
+// Returns what the source's aliases and strips make of an item, or none if they leave it alone.
+fn Field.replacement(self, item: Str, from: Size?) -> Text? {
+  source = try from
+  if @spellings.aliased(@kind, source, item) is some(name) { return name }
+  rest = try @spellings.stripped(@kind, source, item)
+  if @is_placeholder(rest) { rest } else { @spellings.aliased(@kind, source, rest) else rest }
+}
+
+// Returns a list's items with their replacements made, or no items if that can't uncover anything.
+fn Field.replaced_list(self, items: [Str], source: Size?) -> List<Text> {
+  if items.size < 2 or @placeholders.is_empty() { return [] }
+  if items.all(item => @replacement(item, source) is none) { return [] }
+  items.map(item => @replacement(item, source) else item)
+}
+
 // Returns the parts of a cell that are to be read as values, which leaves out its placeholders.
-fn Field.items(self, cell: Str) -> List<Str> {
+fn Field.items(self, cell: Str, source: Size?) -> List<Str> {
   separator = @separator else return if @is_placeholder(cell) { [] } else { [cell] }
 
   // The whole cell may be another spelling of a placeholder, as "N/A" is of the code "NA". But a
@@ -61,22 +76,26 @@ fn Field.items(self, cell: Str) -> List<Str> {
   if is_read_whole and @is_placeholder(cell) { return [] }
 
   listed = split_list(cell, separator)
+
+  // Replacing can uncover a placeholder that takes up several items, as in "eth:N/A".
+  texts = @replaced_list(listed, source)
+  replaced = texts.map(text => text[..])
+  if is_read_whole and not replaced.is_empty() and @is_placeholder(replaced.join(separator)) {
+    return []
+  }
+
   var items = List<Str>(), at = 0
   while at < listed.size {
-    length = @placeholder_length(listed[at..], separator)
+    var length = @placeholder_length(listed[at..], separator)
+    if length == 0 and not replaced.is_empty() {
+      length = @placeholder_length(replaced[at..], separator)
+    }
+
     if length == 0 { items.push(listed[at]) }
     at += max(length, 1)
   }
 
   items
-}
-
-// Returns what the source's aliases and strips make of an item, or none if they leave it alone.
-fn Field.replacement(self, item: Str, from: Size?) -> Text? {
-  source = try from
-  if @spellings.aliased(@kind, source, item) is some(name) { return name }
-  rest = try @spellings.stripped(@kind, source, item)
-  if @is_placeholder(rest) { rest } else { @spellings.aliased(@kind, source, rest) else rest }
 }
 
 fn Field.read_item(self, item: Str, source: Size?) -> Value? {
@@ -91,7 +110,7 @@ fn Field.read_item(self, item: Str, source: Size?) -> Value? {
 // has no source, so nothing in it is replaced.
 pub fn Field.read_cell(self, cell: Str, source: Size? = none) -> List<Value> {
   var found = List<Value>(), keys = Set<Text>()
-  for item in @items(cell) {
+  for item in @items(cell, source) {
     if @read_item(item, source) is some(value) and keys.add(value.key) { found.push(value) }
   }
 

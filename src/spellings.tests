@@ -107,3 +107,12 @@ test "a number or a date only has to be good once it's stripped" {
   expect read("date", `strip x: prefix "on"`, "on 2026-01-02") == ["2026-01-02"]
   expect read("number", statements, "1.5 GB") fails values.InvalidValue { text: "1.5", .. }
 }
+
+test "a strip can uncover a placeholder that has the separator in it" {
+  strip = `strip x: prefix "eth:", suffix "!"`
+  options = `split "/", ignore "N/A", ignore "none"`
+  expect read(options, strip, each("eth:N/A", "N/A!", "eth:N / eth:A")).is_empty()
+  expect read(options, strip, "1/eth:N/A/eth:2") == ["1", "2"]
+  expect read(options, strip, "eth:N/none/A") == ["N", "A"]
+  expect read(`code, split "/", ignore "NA"`, strip, "eth:N/A").is_empty()
+}

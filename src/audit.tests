@@ -44,7 +44,13 @@ fn candidates(world: World, field: Size, entry: Entry) -> List<Candidate> {
 
 fn supplied(world: World, candidate: Candidate) -> Supplied {
   source = world.sources[world.rows[candidate.row].source].name
-  Supplied { value: candidate.value.text, source, record: world.name(candidate.row) }
+  Value { text, written, .. } = candidate.value
+  Supplied {
+    value: text,
+    source,
+    record: world.name(candidate.row),
+    written: if written == text { none } else { written },
+  }
 }
 
 // The program narrows the candidates a preference at a time. This compares whole lists of scores.
@@ -66,7 +72,13 @@ fn check_field(world: World, field: Size, entry: Entry, printed: report.Field) {
 
   // Every other value is shown once, with the preference that put its last record out.
   for loser in printed.overruled {
-    wanted = Supplied { value: loser.value, source: loser.source, record: loser.record }
+    wanted = Supplied {
+      value: loser.value,
+      source: loser.source,
+      record: loser.record,
+      written: loser.written,
+    }
+
     named = offered.first_where(each => supplied(world, each) == wanted) else panic("it's made up")
     lost_at =
       List.filled_by(best.size, at => named.scores[at] == best[at]).find(false) else panic("it won")
@@ -96,20 +108,24 @@ fn rule_named(rules: [Rule], name: Str) -> Rule {
 fn check_witness(world: World, test: worlds.Test, witness: Witness, entry: [Size]) -> Size {
   row = row_named(world, witness.record)
   expect entry.has(row)
-  var texts = List<Text>(), meanings = Set<Int>()
+  var texts = List<Text>(), written = List<Text>(), meanings = Set<Int>()
   if test.word is :together | :apart {
     for at, line in world.rules_text().lines() {
       if line.starts_with(test.word.name) and "{line},".contains(" {witness.record},") {
         texts.push("line {at + 1}")
+        written.push("line {at + 1}")
       }
     }
   } else {
     for value in world.rows[row].cells[test.field] {
-      if meanings.add(value.meaning) { texts.push(value.text) }
+      if not meanings.add(value.meaning) { continue }
+      texts.push(value.text)
+      written.push(value.written)
     }
   }
 
   expect witness.values == texts
+  expect witness.written == if written == texts { none } else { some(written) }
   row
 }
 

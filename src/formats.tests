@@ -27,9 +27,17 @@ pub fn check_csv(whole: Report, text: Str) {
   }
 }
 
+fn note(value: Str, written: Text?) -> Text {
+  if written is some(text) and text != value { " (written \"{text}\")" } else { "" }
+}
+
+fn quoted(value: Str, written: Text?) -> Text { "\"{value}\"{note(value, written)}" }
+
 fn has(witness: Witness) -> Text {
   if witness.values.is_empty() { return "{witness.record} has none" }
-  "{witness.record} has \"{witness.values.join(`", "`)}\""
+  written = witness.written else witness.values
+  values = List.filled_by(written.size, at => quoted(witness.values[at], written[at]))
+  "{witness.record} has {values.join(", ")}"
 }
 
 fn fact_line(fact: Fact) -> Text { "{fact.test}: {has(fact.left)} and {has(fact.right)}" }
@@ -48,11 +56,14 @@ fn entry_lines(entry: Entry) -> List<Text> {
   var lines: List<Text> = ["Entry {entry.number}: {entry.records.join(", ")}"]
   for field in entry.fields {
     first = lines.size
-    for each in field.kept { lines.push("{each.value} {each.record}") }
+    for each in field.kept {
+      lines.push("{each.value} {each.record}{note(each.value, each.written)}")
+    }
+
     if field.kept.is_empty() { lines.push("? disputed") }
     lines[first].insert(0, "{field.name} ")
     for each in field.overruled {
-      lines.push("over \"{each.value}\" of {each.record}, by \"{each.by}\"")
+      lines.push("over {quoted(each.value, each.written)} of {each.record}, by \"{each.by}\"")
     }
   }
 
@@ -74,7 +85,9 @@ fn conflict_lines(number: Int, conflict: report.Conflict) -> List<Text> {
     }
     :disputed(dispute) => {
       lines.push("Conflict {number}: no rule decides the {dispute.field} of entry {dispute.entry}")
-      for each in dispute.values { lines.push("{each.record} has \"{each.value}\"") }
+      for each in dispute.values {
+        lines.push("{each.record} has {quoted(each.value, each.written)}")
+      }
     }
   }
 

@@ -308,7 +308,17 @@ test "the command's report is true of generated rules and files" (seed: u64) wit
   })
 }
 
-// The test above runs these worlds as they are. This one takes each `absent` away in turn.
+test "the inventory is the same if the replacements are made by hand" (seed: u64) with scenarios {
+  scenarios.run(main, autostart: false, () => {
+    for_worlds(seed, (world, rng) => {
+      result = run_command("{write_world(world, edit rng)} --format csv")
+      expect result.exit_code < 2
+      expect result == run_command("{write_world(world.cleaned_by_hand(), edit rng)} --format csv")
+    })
+  })
+}
+
+// The tests above run these worlds as they are. This one takes each `absent` away in turn.
 test "a run stops just when a veto lacks a column that isn't absent" (seed: u64) with scenarios {
   scenarios.run(main, autostart: false, () => {
     for_worlds(seed, (world, rng) => {

@@ -12,12 +12,18 @@ pub data Decision { word: Word, rows: List<Size> }
 
 pub type Preference = from(Size) | latest | earliest | highest | lowest | longest | commonest
 
+// These are for one source, or for all of them if they have none.
+pub data Strip { source: Size?, prefix: Text, suffix: Text }
+pub data Alias { source: Size?, meaning: Int, name: Text, nickname: Int }
+
 pub data Field {
   name: Text,
   kind: Kind,
   is_list: Bool = false,
   preferences: List<Preference> = [],
   ends_with_all: Bool = false,
+  strips: List<Strip> = [],
+  aliases: List<Alias> = [],
 }
 
 pub const size_field = 6
@@ -33,7 +39,8 @@ pub data Source {
 }
 
 // Two values are the same if they have the same meaning. `length` is what a person would count.
-pub data Value { meaning: Int, text: Text, length: Int }
+// `text` is what the strips and aliases make of `written`, which is in the file.
+pub data Value { meaning: Int, text: Text, length: Int, written: Text }
 pub data Row { source: Size, cells: List<List<Value>> }
 
 pub data World {
@@ -101,15 +108,69 @@ fn random_fields(edit rng: random.Rng, source_count: Int) -> List<Field> {
   fields
 }
 
-fn random_cell(edit rng: random.Rng, field: Field, value_count: Int, mark: Str) -> List<Value> {
+// Each source's own statements differ from the others', so a value is misread under the wrong ones.
+// No affix fits a plain spelling, and a nickname is the spelling of a meaning that no value has.
+fn add_statements(edit rng: random.Rng, edit field: Field, source_count: Int) {
+  if rng.below(2) == 0 {
+    field.strips.push(Strip { source: none, prefix: "p:", suffix: "@s" })
+  }
+
+  for source in 0..source_count {
+    if rng.below(2) == 0 {
+      field.strips.push(Strip { source, prefix: "p: q{source}/", suffix: " u{source}@s" })
+    }
+  }
+
+  for meaning in 0..4 {
+    name = pick(edit rng, spellings(field.kind, meaning))
+    if rng.below(3) == 0 {
+      field.aliases.push(Alias { source: none, meaning, name, nickname: 20 + meaning })
+    }
+
+    for source in 0..source_count {
+      nickname = 10 + (meaning + source) % 4
+      if rng.below(3) == 0 {
+        field.aliases.push(Alias { source, meaning, name, nickname })
+      }
+    }
+  }
+}
+
+fn Field.strips_in(self, source: Size) -> List<Strip> {
+  @strips.filter(strip => strip.source is none or strip.source == source)
+}
+
+// Sometimes adds a prefix, a suffix or both that the source strips.
+fn with_affixes(edit rng: random.Rng, field: Field, source: Size, text: Str) -> Text {
+  strips = field.strips_in(source)
+  prefix = pick(edit rng, strips.map(strip => strip.prefix) + [""])
+  suffix = pick(edit rng, strips.map(strip => strip.suffix) + [""])
+  if field.kind is :exact { prefix + text + suffix } else { prefix.upper_ascii() + text + suffix }
+}
+
+fn random_cell(
+  edit rng: random.Rng,
+  field: Field,
+  source: Size,
+  value_count: Int,
+  mark: Str,
+) -> List<Value> {
   size = if field.is_list { pick(edit rng, [0, 0, 0, 1, 1, 1, 2]) } else { min(rng.below(3), 1) }
   List.filled_by(size, _ => {
     meaning = rng.below(value_count)
-    plain = pick(edit rng, spellings(field.kind, meaning))
-    var text = copy plain
-    for _ in 0..rng.below(4) { text = marked(text, mark, rng.below(100)) }
-    if not mark.is_empty() and rng.below(4) == 0 { text.add(" {mark}") }
-    Value { meaning, text, length: plain.char_count() }
+    aliases = field.aliases.filter(
+      alias => alias.meaning == meaning and (alias.source is none or alias.source == source)
+    )
+    spelled = pick(edit rng, aliases.map(alias => alias.nickname) + [meaning])
+    plain = pick(edit rng, spellings(field.kind, spelled))
+    affixed = with_affixes(edit rng, field, source, plain)
+    var written = copy affixed
+    for _ in 0..rng.below(4) { written = marked(written, mark, rng.below(100)) }
+    if not mark.is_empty() and rng.below(4) == 0 { written.add(" {mark}") }
+
+    seen = aliases.first()?.name else plain
+    text = if aliases.is_empty() and affixed == plain { written } else { seen }
+    Value { meaning, text, length: seen.char_count(), written }
   })
 }
 
@@ -147,16 +208,22 @@ pub fn random_world(edit rng: random.Rng) -> World {
     columns: shuffled_range(edit rng, 1, field_count)[pick(edit rng, [0, 0, 0, 1, 2])..],
   })
 
-  fields = random_fields(edit rng, sources.size)
+  var fields = random_fields(edit rng, sources.size)
+  if rng.below(2) == 0 {
+    for edit field in fields[1..] { add_statements(edit rng, edit field, sources.size) }
+  }
+
   value_count = 2 + rng.below(8)
   mark = pick(edit rng, ["", "", "", "\u{ad}", "\u{200b}", "\u{3164}"])
   rows = List
     .filled_by(rng.below(16), _ => {
       source = rng.below(sources.size)
       text = sources[source].name
-      var cells: List<List<Value>> = [[Value { meaning: source, text, length: text.size }]]
+      var cells: List<List<Value>> = [
+        [Value { meaning: source, text, length: text.size, written: text }],
+      ]
       for field in 1..field_count {
-        cell = random_cell(edit rng, fields[field], value_count, mark)
+        cell = random_cell(edit rng, fields[field], source, value_count, mark)
         cells.push(if sources[source].columns.has(field) { cell } else { [] })
       }
 
@@ -226,6 +293,44 @@ fn World.rule_text(self, rule: Rule) -> Text {
   "\"{rule.name}\": {rule.tests.map(test => @test_text(test)).join("\n  and ")}"
 }
 
+fn World.scope_text(self, source: Size?) -> Text {
+  if source is some(number) { " in {@sources[number].name}" } else { "" }
+}
+
+// Returns the strips and the aliases, in an order that varies from world to world.
+fn World.spelling_lines(self) -> List<Text> {
+  var lines = List<Text>()
+  for field in @fields {
+    for strip in field.strips {
+      affixes = "prefix \"{marked(strip.prefix, @mark, lines.size)}\", suffix \"{strip.suffix}\""
+      lines.push("strip {field.name}{@scope_text(strip.source)}: {affixes}")
+    }
+
+    for alias in field.aliases {
+      name = alias.name.replace(`"`, `\"`)
+      spelling = marked(spellings(field.kind, alias.nickname)[0], @mark, lines.size)
+      lines.push("alias {field.name} \"{name}\"{@scope_text(alias.source)}: \"{spelling}\"")
+    }
+  }
+
+  var rng = random.new(u64(lines.size))
+  rng.shuffle(edit lines)
+  lines
+}
+
+// Returns the world with its replacements made in the files, and with no strips or aliases.
+pub fn World.cleaned_by_hand(self) -> World {
+  var cleaned = copy self
+  for edit field in cleaned.fields { field = Field { ..field, strips: [], aliases: [] } }
+  for edit row in cleaned.rows {
+    for edit cell in row.cells {
+      for edit value in cell { value.written = value.text }
+    }
+  }
+
+  cleaned
+}
+
 pub fn World.rules_text(self) -> Text {
   var lines = List<Text>()
   for field in @fields[1..] {
@@ -241,6 +346,8 @@ pub fn World.rules_text(self) -> Text {
     lines.push("source {source.name} split \"{source.separator}\"{columns}")
   }
 
+  spelling_lines = @spelling_lines()
+  lines.extend(spelling_lines[..spelling_lines.size / 2])
   for rule in @matches { lines.push("match {@rule_text(rule)}") }
   for rule in @vetoes { lines.push("veto {@rule_text(rule)}") }
   for decision in @decisions {
@@ -253,6 +360,7 @@ pub fn World.rules_text(self) -> Text {
     if not parts.is_empty() { lines.push("keep {field.name}: {parts.join(", ")}") }
   }
 
+  lines.extend(spelling_lines[spelling_lines.size / 2..])
   lines.join("\n")
 }
 
@@ -269,8 +377,10 @@ pub fn World.file_text(self, number: Size) -> Text {
     text.add("\n{@id(at)}")
     for field in source.columns {
       gaps = ["", " ", "N/A", if @fields[field].kind is :exact { "none" } else { "NONE" }]
-      gap = marked(gaps[(at + field) % 4], @mark, at)
-      values = row.cells[field].map(value => value.text.replace(`"`, `""`))
+      strips = @fields[field].strips_in(number)
+      prefix = strips.get(at % 3)?.prefix else ""
+      gap = marked(prefix + gaps[(at + field) % 4], @mark, at)
+      values = row.cells[field].map(value => value.written.replace(`"`, `""`))
       text.add("{source.separator}\"{if values.is_empty() { gap } else { values.join(" ; ") }}\"")
     }
   }

@@ -53,3 +53,11 @@ expect_other_formats
 # Every pair matches, and every pair is vetoed.
 expect_summary 'for (i = 0; i < 3000; i++) printf "%d,localhost,root\n", i' \
   '1: 3,000 records became 3,000 entries. 2,999 conflicts need a person.'
+
+# Each machine has three records again, which only match through a strip and 10,000 aliases.
+awk 'BEGIN { for (i = 0; i < 10000; i++) printf "alias owner \"u%d\": \"user %d\"\n", i, i }' >> rules
+echo 'strip host: prefix "CORP/", suffix ".south"' >> rules
+expect_summary 'for (i = 0; i < 100000; i++) printf "%d,corp/h%d,\n%d,,User %d\n,h%d.south,u%d\n", i, i, i, i % 10000, i, i % 10000' \
+  '0: 300,000 records became 100,000 entries. 0 conflicts need a person.'
+[ "$(grep -c '^  owner  *u[0-9]*  *list:[0-9]* (written "User [0-9]*")$' out)" -eq 100000 ]
+expect_other_formats

@@ -62,6 +62,7 @@ spec fn shows_values(
     all.get(candidate.record) is some(record)
       and rules.sources.get(record.source) is some(source)
       and shown[at].value == candidate.value.text
+      and shown[at].written == candidate.value.written
       and shown[at].record == record.name
       and shown[at].source == source.name
   }
@@ -257,7 +258,7 @@ spec fn supplies(record: Record, shown: Supplied, field_name: Text, rules: Rules
     and any field, declared in rules.fields {
       declared.name == field_name
         and record.cells.get(field) is some(cell)
-        and any value in cell { value.text == shown.value }
+        and any value in cell { value.text == shown.value and value.written == shown.written }
     }
 }
 

@@ -99,6 +99,11 @@ fn Field.items(self, cell: Str, source: Size?) -> List<Str> {
 }
 
 fn Field.read_item(self, item: Str, source: Size?) -> Value? {
+  // What the record wrote is never lost, and is only kept beside the value if the two differ.
+  claim if succeeds and result is some(value) {
+    (value.written else value.text) == unicode.trim(item) and value.written != value.text
+  }
+
   text = @replacement(item, source) else return values.read_value(@kind, item)
   if @is_placeholder(text) { return none }
   written: Text = unicode.trim(item)
@@ -109,8 +114,17 @@ fn Field.read_item(self, item: Str, source: Size?) -> Value? {
 // Returns the values in a cell of this source, each once. A value that the rules themselves write
 // has no source, so nothing in it is replaced.
 pub fn Field.read_cell(self, cell: Str, source: Size? = none) -> List<Value> {
+  // No value gets two votes from one record, however many of its spellings the cell lists.
+  claim if succeeds {
+    every later in 0..result.size {
+      every earlier in 0..later { result[earlier].key != result[later].key }
+    }
+  }
+
   var found = List<Value>(), keys = Set<Text>()
   for item in @items(cell, source) {
+    invariant every value in found { keys.has(value.key) }
+
     if @read_item(item, source) is some(value) and keys.add(value.key) { found.push(value) }
   }
 

@@ -5,6 +5,13 @@ import ./values { Kind }
 // The sources that a statement applies to.
 pub type Scope = everywhere | only(source: Size)
 
+spec fn applies(scope: Scope, source: Int) -> Bool {
+  match scope {
+    :everywhere => true
+    :only(named) => named == source
+  }
+}
+
 fn Scope.covers(self, source: Size) -> Bool { self is :everywhere or self == :only(source) }
 
 fn Scope.overlaps(self, other: Scope) -> Bool {
@@ -30,11 +37,36 @@ pub type Spellings {
   affixes: List<Affix> = [],
   aliases: Map<Text, List<Alias>> = Map(),  // by a spelling's key, with one at most for each scope
 }
+  // No spelling has two names in one source, so it can't matter which alias came first.
+  claim every _, sharing in @aliases {
+    every one in sharing {
+      every other in sharing {
+        every source: Size {
+          if applies(one.scope, source) and applies(other.scope, source) { one.name == other.name }
+        }
+      }
+    }
+  }
 
 pub fn Spellings.new() -> Spellings { Spellings {} }
 
+// In this source, the value that has this key is a spelling of an alias with this name.
+spec fn Spellings.has_name(self, key: Str, source: Int, name: Text) -> Bool {
+  @aliases.get(key) is some(sharing)
+    and any alias in sharing { applies(alias.scope, source) and alias.name == name }
+}
+
 // Makes the value that has this key one of the alias's spellings.
 pub fn Spellings.add_spelling(edit self, key: Str, alias: Alias) {
+  // It adds the spelling in just the alias's sources, and no other spelling is lost.
+  claim if succeeds {
+    every spelling: Text, source: Size, name: Text {
+      @has_name(spelling, source, name)
+        == ((old self).has_name(spelling, source, name)
+          or (spelling == key and applies(alias.scope, source) and name == alias.name))
+    }
+  }
+
   edit others = @aliases.get_or_insert(key, [])
   for other in others {
     if other.scope.overlaps(alias.scope) and other.name != alias.name {
@@ -68,8 +100,24 @@ pub fn Spellings.add_affix(edit self, kind: Kind, scope: Scope, end: End, text: 
   @affixes.push(Affix { scope, end, chars: folded(kind, values.visible(text)) })
 }
 
+spec fn Affix.fits(self, source: Int, end: End, chars: [Char]) -> Bool {
+  if @end != end or not applies(@scope, source) or @chars.size > chars.size { return false }
+  match end {
+    :prefix => chars[..@chars.size] == @chars
+    :suffix => chars[chars.size - @chars.size..] == @chars
+  }
+}
+
 // Returns the size of the source's longest prefix or suffix that fits, or 0 if none does.
 fn Spellings.longest_fit(self, source: Size, end: End, chars: [Char]) -> Size {
+  claim every affix in @affixes {
+    if affix.fits(source, end, chars) { affix.chars.size <= result }
+  }
+
+  claim result == 0 or any affix in @affixes {
+    affix.fits(source, end, chars) and affix.chars.size == result
+  }
+
   var longest: Size = 0
   for affix in @affixes {
     size = affix.chars.size

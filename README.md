@@ -52,7 +52,8 @@ write `\"`, `\\` and `\t` for a quote, a backslash and a tab.
 
 Invisible characters, such as a zero-width space, a soft hyphen or NUL, are read as if they weren't
 there. That goes for values of every kind, for those after `is` and `ignore`, and for the names of
-columns, but not for ids. Tabs and line breaks are spaces. A value is still printed as it's written.
+columns, but not for ids. Tabs and line breaks are spaces. A value is still printed as it's written,
+unless a strip or an alias changes it.
 
 ### Sources
 
@@ -71,6 +72,44 @@ lacks the field, so that its records have a gap there. If the file does have a c
 field, `absent` stops the run. A field that no veto tests may lack a column, with or without it.
 
 A record is called SOURCE:ID. If there's no `id` column, it's called by its line, as in north:7.
+
+### Spellings of one value
+
+    strip owner: prefix "CORP\\", suffix "@south.example"
+    strip serial in scan: prefix "S"
+    alias kind "laptop": "Notebook", "Portable"
+    alias kind "server" in south: "23"
+
+These work on declared fields of any kind, and `in` limits one to a source. A field may have many of
+each, and their order doesn't matter. Each value, or item of a list, that isn't already a gap is
+read under the statements that apply to its source:
+
+1. If it's the same, by its field's kind, as one of an alias's spellings, it becomes that alias's
+   name, and is done. The name counts as a spelling too.
+2. Otherwise the longest prefix that fits is removed, then the longest suffix that fits the rest,
+   once each. They fit character by character, ignoring invisible ones, the space around the value
+   and, except in an `exact` field, case. A stripped value also loses its invisible characters and
+   the space at either end.
+3. What's left is a gap if it's blank or ignored. Otherwise step 1 is tried once more.
+
+Only then can a bad number or date stop the run, so `suffix "GB"` lets `16 GB` be a number. Matches,
+vetoes and preferences see only the result. Items of one cell that become one value count once, as
+the first.
+
+Every format shows the result. If the record wrote something else, text adds that:
+
+      kind      laptop  north:N-1 (written "Notebook")
+
+In JSON, an object with `value` then ends with `written`. A record's `values` in evidence are
+followed by `written`, which lists them all as they were written, if any differs. CSV adds nothing.
+
+These are mistakes in the rules:
+- a blank prefix or suffix
+- an alias's name or spelling that's a gap, a list, or a bad number or date
+- two aliases that apply to one source and share a spelling, unless their names are written exactly
+  alike. So there are no chains
+- a value after `is` that these steps would turn into a gap or a different value in any source,
+  since the test would miss those records
 
 ### Matches and vetoes
 
@@ -135,7 +174,7 @@ three formats are printed from. The first two suppose that no two records have t
 - Every record is listed in exactly one entry, and nothing else is listed.
 - No entry lists two records that a veto covers, whatever chain of matches links them.
 - Every kept or disputed value names a record of its entry that has that value in that field, and
-  names that record's source.
+  names that record's source. It keeps any note of how that record wrote it.
 - If any record of an entry has a value in a field, that field has a kept or a disputed value.
 - The values that survive are exactly those that the field's preferences leave, taken in order, each
   shown once. They're disputed just when there are several and the field doesn't keep them all.
@@ -149,6 +188,14 @@ These are proved of single stages:
 - **A file's header** is only accepted if each declared field that a veto tests has been given one
   of its columns, or is `absent`. That it's the right column, and that a good header is
   accepted, are only tested.
+- **Adding an alias's spelling** adds it in just that alias's sources and loses no other, and no
+  spelling ever has two names in one source. That good aliases are accepted, and looking a value up
+  among them, are only tested.
+- **A strip** finds the longest of its source's prefixes or suffixes that fits. Leaving out case and
+  invisible characters, and removing what was found, are only tested.
+- **A cell** gives each value once. An item's value either is what the item says, apart from space
+  at either end, or differs from that and has it as a note. That it's the value that the three steps
+  give is only tested.
 - **A decision** applies to exactly the pairs of records that it names, and changes no other field.
   That supposes that names are unique, that each decision has a line of its own, and that records
   are read with no decision on them.
@@ -169,12 +216,15 @@ or that it doesn't crash.
 
 ### Only tested
 The whole command runs on generated rules and files, with up to four sources and 15 records, every
-kind of field, test and preference, decisions, missing columns and invisible characters. Its JSON is
-checked against a separate slow model, and its text and CSV against the JSON. Beyond what's proved,
-that and the other generated tests cover:
+kind of field, test and preference, decisions, strips, aliases, missing columns and invisible
+characters. Its JSON is checked against a separate slow model, and its text and CSV against the
+JSON. Beyond what's proved, that and the other generated tests cover:
 - reading the rules and the files, and passing them from one stage to the next
 - which cells and items of a list are gaps, which spellings are the same value, and the order of
   numbers and dates
+- what strips and aliases make of a value, in any order, and which of them and of the values after
+  `is` are mistakes
+- that the inventory is the same if those replacements are made in the files by hand
 - that a run stops just when a veto lacks a column that isn't `absent`, and prints no inventory
 - that invisible characters change no value, column name, merge or winner
 - that the right entries merge, whatever the order of the rows and the files
@@ -183,12 +233,16 @@ that and the other generated tests cover:
 - printing, and exit codes 0 and 1
 
 Examples test the error messages, exit codes 2 and 3, the layout and the escaping. A script checks
-that each format lists every record once, for 300,000 records and for one entry of 3,000.
+that each format lists every record once, for 300,000 records, with and without 10,000 aliases, and
+for one entry of 3,000.
 
 ## Speed
 300,000 records take about 2 seconds and 800 MB. The time grows with the square of the number of
 records that share one matched value or one entry. 10,000 such records took 1 to 6 seconds and
 30,000 up to a minute, so `ignore` a placeholder that's more common than that.
+
+10,000 aliases add almost nothing to a run of 300,000 records. Every value of a field is tried
+against each of its prefixes and suffixes, so 1,000 of those on one field added 2 seconds.
 
 If a veto keeps such records apart, that work is repeated in each round that changes an entry which
 matches them. That's usually a few rounds. But 1,000 of them, beside an entry that gained one record

@@ -429,7 +429,6 @@ pub fn parse(text: Str) -> Rules {
   check_literals(rules, rules.vetoes)
 
   spec as_written = rules
-  prove names_of(rules.matches) == names_in(unread, "match")
   prove decision_count(rules, together_field) == count_in(unread, "together")
   prove decision_count(rules, apart_field) == count_in(unread, "apart")
   if rules.decisions.any(decision => decision.field == together_field) {

@@ -241,9 +241,9 @@ for one entry of 3,000.
 records that share one matched value or one entry. 10,000 such records took 1 to 6 seconds and
 30,000 up to a minute, so `ignore` a placeholder that's more common than that.
 
-10,000 aliases add almost nothing to a run of 300,000 records. Every value of a field is tried
-against each of its prefixes and suffixes, so 1,000 of those on one field added 2 seconds.
-
 If a veto keeps such records apart, that work is repeated in each round that changes an entry which
 matches them. That's usually a few rounds. But 1,000 of them, beside an entry that gained one record
 in each of 1,000 rounds, took 16 seconds.
+
+10,000 aliases add almost nothing to a run of 300,000 records. Every value of a field is tried
+against each of its prefixes and suffixes, so 1,000 of those on one field added 2 seconds.

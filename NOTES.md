@@ -1,10 +1,11 @@
 # Notes
 
 ## Open questions about the spec
-- **What if a replacement leaves a placeholder that spans several items of a list?** With
-  `split "/"`, `ignore "N/A"` and `prefix "eth:"`, the cell `eth:N/A` has two items, and neither is
-  ignored by itself. It's a gap, as it would be with the prefix removed by hand. Otherwise all such
-  records would match on `N` and on `A`.
+- **May a person choose a value that no record of the entry has?** A machine's owner may well give
+  one, and the ticket doesn't list it as a mistake. But the spec says that each chosen value names
+  the source that supplied it (rule 3), and here none did. So the run stops at that choice. To use
+  such a value, put it in a record, such as a row of a small source of your own that's `together`
+  with the entry.
 
 ## Questions that the owner has settled
 - **Who gets a record that could go either way?** If B matches both A and C, and a veto separates A
@@ -26,6 +27,10 @@
   as many take four times as long. README.md warns of that, and the run doesn't warn or stop.
 - **What if a `split` separator is itself invisible,** as the unit separator U+001F is? It still
   splits a cell, since it stands between values and not in one.
+- **What if a replacement leaves a placeholder that spans several items of a list?** With
+  `split "/"`, `ignore "N/A"` and `prefix "eth:"`, the cell `eth:N/A` has two items, and neither is
+  ignored by itself. It's a gap, as it would be with the prefix removed by hand. Otherwise all such
+  records would match on `N` and on `A`.
 
 ## Rules that must always hold
 1. No record is lost or counted twice: each is in exactly one entry.
@@ -44,6 +49,8 @@
    value wins. A list's own separator isn't part of a value, even if it's invisible.
 9. Records merge, vetoes act and values win just as if the replacements of `strip` and `alias` had
    been made in the files by hand. The order of those statements doesn't matter.
+10. An inventory follows every `choose`, and they change nothing else in it: no merge, no other
+    field and no other entry. If one can't be followed, there's no inventory.
 
 ## Other rules
 - The invisible characters are Unicode's control and default-ignorable ones, other than its spaces.
@@ -90,6 +97,14 @@
 - `together` acts as the strongest match. If it contradicts a veto or an `apart`, it's a conflict.
 - A decision is refused if the comment after a bare id could be the rest of a record's id, as in
   `north:PC #2`. Quotes say which record is meant.
+- A choice is checked even where the records agree, or all have a gap. So one that the next export
+  leaves without its record or its value stops the run.
+- A mistake in a choice's value or record is reported where that's written. Any other is reported
+  where the choice names its field. If choices disagree, that's reported before a value of theirs
+  that no record has.
+- If several records have a value that lost to a choice, the last of them is named, as it is for a
+  preference.
+- Quotes can't hold a line break, so an `exact` value that has one inside it can't be chosen.
 - In CSV output, a value that a spreadsheet would run as a formula gets a `'` in front. So does
   such a part of a value, after a comma, semicolon, tab or line break. JSON has the exact text.
 - A CSV cell with several values or records separates them with `; `, and the "from" cell lists the

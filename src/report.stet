@@ -125,7 +125,7 @@ fn Names.field(self, choice: Choice) -> Field {
     disputed: choice.disputed.map(candidate => @supplied(candidate)),
     overruled: choice.overruled.map(loser => {
       Supplied { value, source, record, written } = @supplied(loser.candidate)
-      Overruled { value, source, record, by: @rules.preference_text(loser.preference), written }
+      Overruled { value, source, record, by: loser.reason.text(@rules), written }
     }),
   }
 }

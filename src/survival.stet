@@ -1,13 +1,15 @@
 // Chooses which of the values from an entry's records survive in each field.
 import ./records { Record }
-import ./rules { Field, Preference }
+import ./rules { Field, Preference, Rules }
 import ./values { Value }
 
 // A value, and the record that supplied it.
 pub data Candidate { record: Size, value: Value }
 
-// A value that lost, and the preference that it lost by.
-pub data Overruled { candidate: Candidate, preference: Preference }
+// What a value lost by: one of its field's preferences, or a person's `choose`.
+pub type Reason = preference(Preference) | person
+
+pub data Overruled { candidate: Candidate, reason: Reason }
 
 // At most one of `kept` and `disputed` has anything in it. A value that several records agree on
 // appears once.
@@ -194,7 +196,7 @@ fn narrow(
     if scores[at] == best {
       winners.push(candidate)
     } else {
-      losers.push(Overruled { candidate, preference })
+      losers.push(Overruled { candidate, reason: :preference(preference) })
     }
   }
 
@@ -218,7 +220,7 @@ fn distinct(candidates: [Candidate]) -> List<Candidate> {
   firsts
 }
 
-// Lists each value that didn't survive once, with the last preference that it lost by.
+// Lists each value that didn't survive once, with the last reason that it lost by.
 fn overruled_values(losers: [Overruled], survivors: [Candidate]) -> List<Overruled> {
   var overruled = List<Overruled>(), keys = Set.of(survivors.map(each => each.value.key))
   for loser in reverse losers {
@@ -226,6 +228,13 @@ fn overruled_values(losers: [Overruled], survivors: [Candidate]) -> List<Overrul
   }
 
   overruled.sorted_by(loser => loser.candidate.record)
+}
+
+pub fn Reason.text(self, rules: Rules) -> Text {
+  match self {
+    :preference(preference) => rules.preference_text(preference)
+    :person => "choose"
+  }
 }
 
 pub fn choose(declared: Field, field: Size, all: [Record], entry: [Size]) -> Choice {
@@ -247,4 +256,12 @@ pub fn choose(declared: Field, field: Size, all: [Record], entry: [Size]) -> Cho
   } else {
     Choice { field, kept: survivors, disputed: [], overruled }
   }
+}
+
+// Keeps the value that a person chose, as the first record has it. Returns none if no record does.
+pub fn keep_chosen(chosen: Value, field: Size, all: [Record], entry: [Size]) -> Choice? {
+  candidates = gather(all, entry, field)
+  kept: List<Candidate> = [try candidates.first_where(each => each.value.key == chosen.key)]
+  losers = candidates.map(candidate => Overruled { candidate, reason: :person })
+  Choice { field, kept, disputed: [], overruled: overruled_values(losers, kept) }
 }

@@ -2,17 +2,34 @@ import ./helpers
 
 const declarations = "field os\nfield seen: date\nfield size: number\nsource a\nsource b\n"
 
-// Puts all of the rows of both sources in one entry, and describes the choice of its os.
-fn outcome(keep: Str, a: Str, b: Str) -> Text {
-  (parsed, all) = helpers.load(declarations + keep, ["os,seen,size\n{a}", "os,seen,size\n{b}"])
-  field = rules.first_declared_field
-  choice = choose(parsed.fields[field], field, all, List<Size>.filled_by(all.size, at => at))
+const os = rules.first_declared_field
+
+fn load(keep: Str, a: Str, b: Str) -> (Rules, List<Record>) {
+  helpers.load(declarations + keep, ["os,seen,size\n{a}", "os,seen,size\n{b}"])
+}
+
+fn describe(choice: Choice, parsed: Rules, all: [Record]) -> Text {
   parts = choice.kept.map(each => "{each.value.text} {all[each.record].name}")
     + choice.disputed.map(each => "{each.value.text}?")
-    + choice.overruled.map(
-      each => "not {each.candidate.value.text} ({parsed.preference_text(each.preference)})"
-    )
+    + choice.overruled.map(each => "not {each.candidate.value.text} ({each.reason.text(parsed)})")
   parts.join(", ")
+}
+
+// Puts all of the rows of both sources in one entry, and describes the choice of its os.
+fn outcome(keep: Str, a: Str, b: Str) -> Text {
+  (parsed, all) = load(keep, a, b)
+  describe(
+    choose(parsed.fields[os], os, all, List<Size>.filled_by(all.size, at => at)),
+    parsed,
+    all,
+  )
+}
+
+// The same, if a person chose this value.
+fn chosen_outcome(text: Str, a: Str, b: Str) -> Text? {
+  (parsed, all) = load("", a, b)
+  chosen = parsed.fields[os].read_cell(text)[0]
+  describe(try keep_chosen(chosen, os, all, List<Size>.filled_by(all.size, at => at)), parsed, all)
 }
 
 test "values that agree need no rule, and ones that don't are disputed" {
@@ -61,4 +78,14 @@ test "longest doesn't count invisible characters, or the spaces that they hide a
   padded = each("Debian\u{200b}\u{200b}\u{2060}\u{200b}", "Debian    \u{200b}")
   expect outcome("keep os: longest", "Debian 12,,", "{padded},,")
     == "Debian 12 a:2, not {padded} (longest)"
+}
+
+test "a chosen value is kept as the first record has it, and each other value loses once" {
+  expect chosen_outcome("LINUX", "DOS,,\nLinux,,", "linux,,\nBSD,,\nbsd,,")
+    == "Linux a:3, not DOS (choose), not bsd (choose)"
+  expect chosen_outcome("linux", ",,1", "Linux,,") == "Linux b:2"
+}
+
+test "a value that no record has can't be kept" {
+  expect chosen_outcome("Linux", each("DOS,,", ",,1"), ",,2") is none
 }

@@ -1,4 +1,4 @@
-// Marks the records that a person's `together` and `apart` decisions name.
+// Checks the records that a person's decisions name, and marks those of `together` and `apart`.
 import ./conditions { cell_of, is_true_of }
 import ./records { Coverage, Record, has_unique_names }
 import ./rules { Decision, Reference, Rules, Test }
@@ -71,20 +71,34 @@ proof fn keys_differ(one: Decision, other: Decision) {
 
 // In `apart a:7, a:PC #2`, the #2 is a comment. If it could be the rest of an id, this refuses to
 // guess, or the decision would quietly apply to a:PC.
-fn check_comments(all: [Record], decisions: [Decision]) {
+fn check_comments(all: [Record], references: [Reference]) {
   var full_names = Map<Text, Text>()
   for record in all {
     if record.name.cut('#') is (start, some(_)) { full_names[start.trim()] = record.name }
   }
 
-  for decision in decisions {
-    for reference in decision.records {
-      if reference.may_be_cut_short and full_names.get(reference.name) is some(name) {
-        message = "put this id in quotes, since the # after it could be part of {name}"
-        fail RuleError { at: reference.at, message }
-      }
+  for reference in references {
+    if reference.may_be_cut_short and full_names.get(reference.name) is some(name) {
+      message = "put this id in quotes, since the # after it could be part of {name}"
+      fail RuleError { at: reference.at, message }
     }
   }
+}
+
+fn find_record(
+  positions: Map<Text, Size>,
+  reference: Reference,
+  rules: Rules,
+  coverage: [Coverage],
+) -> Size {
+  // After the next export, a line number would quietly name some other record.
+  if not coverage[reference.source].has_ids {
+    message = "{rules.sources[reference.source].name} needs an id column to be named here"
+    fail RuleError { at: reference.at, message }
+  }
+
+  positions.get(reference.name)
+    else fail RuleError { at: reference.at, message: "there's no record {reference.name}" }
 }
 
 pub fn mark(edit all: [Record], rules: Rules, coverage: [Coverage]) {
@@ -104,11 +118,14 @@ pub fn mark(edit all: [Record], rules: Rules, coverage: [Coverage]) {
     }
   }
 
-  check_comments(all, rules.decisions)
+  chosen_for = rules.chosen.map(chosen => chosen.record)
+  check_comments(all, rules.decisions.flat_map(decision => decision.records) + chosen_for)
   var positions = Map<Text, Size>()
   for position, record in all { positions[record.name] = position }
 
   prove every name, position in positions { position < all.size and all[position].name == name }
+  for reference in chosen_for { _ = find_record(positions, reference, rules, coverage) }
+
   prove every one in rules.decisions {
     every other in rules.decisions {
       if key_for(one.line) == key_for(other.line) { one.line == other.line }
@@ -135,14 +152,7 @@ pub fn mark(edit all: [Record], rules: Rules, coverage: [Coverage]) {
         }
       }
 
-      // After the next export, a line number would quietly name some other record.
-      if not coverage[reference.source].has_ids {
-        message = "{rules.sources[reference.source].name} needs an id column to be named here"
-        fail RuleError { at: reference.at, message }
-      }
-
-      position = positions.get(reference.name)
-        else fail RuleError { at: reference.at, message: "there's no record {reference.name}" }
+      position = find_record(positions, reference, rules, coverage)
       all[position].cells[decision.field].push(Value { text: label, key: label })
     }
   }

@@ -2,8 +2,9 @@
 import ./merging { Ambiguity, Blocked, Merge, leaves_no_match }
 import ./partition { holds_each_once, obeys }
 import ./records { Record }
-import ./rules { Rules, first_declared_field }
+import ./rules { Chosen, Field, Rules, first_declared_field }
 import ./survival { Choice, follows_preferences, is_faithful }
+import ./tokens { RuleError }
 
 // There's a choice for each declared field.
 pub data Entry { records: List<Size>, choices: List<Choice>, history: List<Merge> }
@@ -40,36 +41,85 @@ spec fn has_preferred_values(
   }
 }
 
-fn choose_values(rules: Rules, all: [Record], members: [Size]) -> List<Choice> {
-  claim has_faithful_fields(result, rules, all, members)
-  claim has_preferred_values(result, rules, all, members)
+// `chosen` is what a person chose for this entry, in the order that it's written.
+fn choose_value(
+  declared: Field,
+  field: Size,
+  all: [Record],
+  members: [Size],
+  chosen: [Chosen],
+) -> Choice {
+  first = chosen.first_where(each => each.field == field)
+    else return survival.choose(declared, field, all, members)
+
+  for later in chosen {
+    if later.field == field and later.value.key != first.value.key {
+      message = "line {first.at.line} already chooses \"{first.value.text}\" "
+        + "as the {declared.name} of this entry"
+      fail RuleError { at: later.at, message }
+    }
+  }
+
+  // Every value in the inventory has to name a record that supplied it.
+  survival.keep_chosen(first.value, field, all, members) else {
+    message = "no record in the entry of {first.record.name} has \"{first.value.text}\" "
+      + "as its {declared.name}, so no source supplies it"
+    fail RuleError { at: first.at, message }
+  }
+}
+
+fn choose_values(rules: Rules, all: [Record], members: [Size], chosen: [Chosen]) -> List<Choice> {
+  claim if succeeds { has_faithful_fields(result, rules, all, members) }
+  claim if succeeds { has_preferred_values(result, rules, all, members) }
 
   var choices = List<Choice>()
   for field in first_declared_field..rules.fields.size {
-    choices.push(survival.choose(rules.fields[field], field, all, members))
+    choices.push(choose_value(rules.fields[field], field, all, members, chosen))
   }
 
   choices
 }
 
+// Returns what a person chose for any of these records, in the order that it's written.
+fn chosen_for(by_record: Map<Text, List<Chosen>>, all: [Record], members: [Size]) -> List<Chosen> {
+  var found = List<Chosen>()
+  for member in members {
+    if by_record.get(all[member].name) is some(chosen) { found.extend(chosen) }
+  }
+
+  found.sorted_by(chosen => chosen.at.line)
+}
+
 pub fn build(rules: Rules, all: [Record]) -> Inventory {
-  claim holds_each_once(result.entries.map(entry => entry.records), all.size)
-  claim every entry in result.entries { obeys(rules.vetoes, all, entry.records) }
-  claim every entry in result.entries {
-    has_faithful_fields(entry.choices, rules, all, entry.records)
+  claim if succeeds {
+    holds_each_once(result.entries.map(entry => entry.records), all.size)
   }
 
-  claim every entry in result.entries {
-    has_preferred_values(entry.choices, rules, all, entry.records)
+  claim if succeeds {
+    every entry in result.entries { obeys(rules.vetoes, all, entry.records) }
   }
 
-  claim leaves_no_match(
-    result.entries.map(entry => entry.records),
-    result.blocked,
-    result.ambiguities,
-    rules,
-    all,
-  )
+  claim if succeeds {
+    every entry in result.entries {
+      has_faithful_fields(entry.choices, rules, all, entry.records)
+    }
+  }
+
+  claim if succeeds {
+    every entry in result.entries {
+      has_preferred_values(entry.choices, rules, all, entry.records)
+    }
+  }
+
+  claim if succeeds {
+    leaves_no_match(
+      result.entries.map(entry => entry.records),
+      result.blocked,
+      result.ambiguities,
+      rules,
+      all,
+    )
+  }
 
   outcome = merging.merge(rules, all)
   var entry_of = List<Size>.filled(all.size, 0)
@@ -80,9 +130,10 @@ pub fn build(rules: Rules, all: [Record]) -> Inventory {
   var histories = List.filled(outcome.entries.size, List<Merge>())
   for step in outcome.history { histories[entry_of[step.found.left.record]].push(step) }
 
+  by_record = rules.chosen.group_by(chosen => chosen.record.name)
   var entries = List<Entry>()
   for number, members in outcome.entries {
-    choices = choose_values(rules, all, members)
+    choices = choose_values(rules, all, members, chosen_for(by_record, all, members))
     entries.push(Entry { records: members, choices, history: histories[number] })
   }
 

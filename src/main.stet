@@ -77,7 +77,7 @@ fn reconcile(rules_file: cli.File, files: [cli.File]) -> Report {
   }
 
   decisions.mark(edit all, parsed, coverage) catch e { fail mistake_in(rules_file, e) }
-  report.build(parsed, all, coverage)
+  report.build(parsed, all, coverage) catch e { fail mistake_in(rules_file, e) }
 }
 
 fn render(whole: Report, format: Format) -> Text {

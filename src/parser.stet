@@ -1,8 +1,8 @@
 // Reads a rules file. README.md describes the language. A name is declared before it's used.
 import csv
 import ./rules {
-  Decision, Field, Preference, Reference, Rule, Rules, Source, Test, apart_field, apart_veto,
-  first_declared_field, source_field, together_field, together_match,
+  Chosen, Decision, Field, Preference, Reference, Rule, Rules, Source, Test, apart_field,
+  apart_veto, first_declared_field, source_field, together_field, together_match,
 }
 import ./spellings { Alias, End, Scope }
 import ./tokens { Position, RuleError, Statement, Token }
@@ -305,6 +305,25 @@ fn parse_decision(edit statement: Statement, rules: Rules, field: Size) -> Decis
   Decision { field, line: records[0].at.line, records }
 }
 
+// choose os "Ubuntu 24.04" for north:N-5
+fn parse_chosen(edit statement: Statement, rules: Rules) -> Chosen {
+  name = statement.word("a field")
+  field = find_declared_field(rules, name)
+  value = read_one_value(rules.fields[field], statement.string("a value"), "a choice")
+  statement.skip("for")
+  Chosen { field, value, record: parse_reference(edit statement, rules), at: name.start }
+}
+
+fn check_chosen_fields(rules: Rules) {
+  for chosen in rules.chosen {
+    declared = rules.fields[chosen.field]
+    if declared.keeps_all {
+      message = "{declared.name} keeps several values, so one can't be chosen"
+      fail RuleError { at: chosen.at, message }
+    }
+  }
+}
+
 // Says what a source's strips and aliases make of a value, unless it stays the same value.
 fn change_in(declared: Field, source: Size, value: Value) -> Text? {
   found = declared.read_cell(value.text, source) catch e {
@@ -378,12 +397,16 @@ fn parse_statement(edit statement: Statement, edit rules: Rules, edit kept_field
     rules.decisions.push(parse_decision(edit statement, rules, together_field))
   } else if statement.eat("apart") {
     rules.decisions.push(parse_decision(edit statement, rules, apart_field))
+  } else if statement.eat("choose") {
+    rules.chosen.push(parse_chosen(edit statement, rules))
   } else if statement.eat("strip") {
     parse_strip(edit statement, edit rules)
   } else if statement.eat("alias") {
     parse_alias(edit statement, edit rules)
   } else {
-    fail statement.expected("field, source, match, veto, keep, together, apart, strip or alias")
+    fail statement.expected(
+      "field, source, match, veto, keep, together, apart, choose, strip or alias"
+    )
   }
 
   statement.finish()
@@ -427,6 +450,7 @@ pub fn parse(text: Str) -> Rules {
   // This has to wait, since a strip, an alias or a source can come after the test.
   check_literals(rules, rules.matches)
   check_literals(rules, rules.vetoes)
+  check_chosen_fields(rules)  // So does this, since `keep` can come after the choice.
 
   spec as_written = rules
   prove decision_count(rules, together_field) == count_in(unread, "together")

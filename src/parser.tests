@@ -235,3 +235,32 @@ test "a test can be for a value that stays the same value" {
   )
   expect problem("veto \"a\": both serial is \"a1-\"\n{statement}") == "no problem"
 }
+
+test "mistakes in a choice" {
+  expect problem(`choose source "north" for north:1`)
+    == "8: source is built in, and can't be changed"
+  expect problem(`choose id "1" for north:1`) == "8: no field named id is declared above"
+  expect problem("choose os \"a\" for north:1\nfield os")
+    == "8: no field named os is declared above"
+  expect problem(`choose serial a for north:1`) == `15: expected a value in quotes, but found "a"`
+  expect problem(`choose serial "a" north:1`) == `19: expected "for", but found "north"`
+  expect problem(`choose serial "a" for south:1`) == "23: no source named south is declared above"
+  expect problem(`choose serial "a" for north:1, north:2`)
+    == `30: expected the end of the statement, but found ","`
+  expect problem(
+    "field os: ignore \"none\"\nchoose os \"{each("", " \u{200b}", "None")}\" for north:1"
+  ) == "11: this counts as a gap in os, so no record has it"
+  expect problem(`choose seen "soon" for north:1`).starts_with(`13: "soon" isn't a date`)
+  expect problem("field n: number\nstrip n: suffix \"GB\"\nchoose n \"16GB\" for north:1")
+    == `10: "16GB" isn't a whole number`
+}
+
+test "a value can't be chosen in a field that keeps several" {
+  choice = `choose os "a" for north:1`
+  lines = each(
+    "field os: split \";\"\n{choice}",
+    "field os\nkeep os: all\n{choice}",
+    "field os\n{choice}\nkeep seen, os: longest, all",
+  )
+  expect problem(lines) == "8: os keeps several values, so one can't be chosen"
+}

@@ -291,26 +291,30 @@ proof fn counts_by_name(names: [Text], members: [Size], all: [Record], record: I
 
 // Merges the records, and reports on them. The claims are SPEC.md's rules, by the printed names.
 pub fn build(rules: Rules, all: [Record], coverage: [Coverage]) -> Report {
-  claim if has_unique_names(all) {
+  claim if succeeds and has_unique_names(all) {
     every record in all {
       result.entries.sum(entry => times_listed(entry, record.name)) == 1
     }
   }
 
-  claim every entry in result.entries {
-    every name in entry.records {
-      any record in all { record.name == name }
+  claim if succeeds {
+    every entry in result.entries {
+      every name in entry.records {
+        any record in all { record.name == name }
+      }
     }
   }
 
-  claim if has_unique_names(all) {
+  claim if succeeds and has_unique_names(all) {
     every entry in result.entries { lists_no_vetoed_pair(entry, rules, all) }
   }
 
-  claim every entry in result.entries { names_its_suppliers(entry, rules, all) }
+  claim if succeeds {
+    every entry in result.entries { names_its_suppliers(entry, rules, all) }
+  }
 
   // This carries the inventory's other claims over to the report.
-  claim if inventory.build(rules, all) returns merged {
+  claim if succeeds and inventory.build(rules, all) returns merged {
     shows_inventory(result, merged, rules, all)
   }
 

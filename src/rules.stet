@@ -181,12 +181,16 @@ pub data Reference {
 // A person's answer to a conflict: these records are one thing, or are all different things.
 pub data Decision { field: Size, line: Int, records: List<Reference> }
 
+// A person's `choose`: the entry that ends up with this record keeps this value in this field.
+pub data Chosen { field: Size, value: Value, record: Reference, at: Position }
+
 pub data Rules {
   fields: List<Field>,
   sources: List<Source> = [],
   matches: List<Rule> = [],  // the strongest first
   vetoes: List<Rule> = [],
   decisions: List<Decision> = [],
+  chosen: List<Chosen> = [],
 }
 
 pub fn Rules.new() -> Rules {

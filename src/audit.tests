@@ -29,6 +29,15 @@ fn candidates(world: World, field: Size, entry: Entry) -> List<Candidate> {
     }
   }
 
+  // A choice takes the place of all the preferences.
+  if model.choices_for(world, field, entry).first() is some(choice) {
+    for edit each in found {
+      each.scores = [if each.value.meaning == choice.meaning { 1 } else { 0 }]
+    }
+
+    return found
+  }
+
   for preference in world.fields[field].preferences {
     before = copy found
     for edit each in found {
@@ -82,7 +91,9 @@ fn check_field(world: World, field: Size, entry: Entry, printed: report.Field) {
     named = offered.first_where(each => supplied(world, each) == wanted) else panic("it's made up")
     lost_at =
       List.filled_by(best.size, at => named.scores[at] == best[at]).find(false) else panic("it won")
-    expect loser.by == world.preference_text(declared.preferences[lost_at])
+    is_chosen = not model.choices_for(world, field, entry).is_empty()
+    expect loser.by
+      == if is_chosen { "choose" } else { world.preference_text(declared.preferences[lost_at]) }
     expect not offered.any(
       each => each.value.meaning == named.value.meaning
         and each.scores[..lost_at + 1] == best[..lost_at + 1]

@@ -4,6 +4,7 @@ import tasks
 import server/scenarios { CommandResult, run_command, start_command, write_file }
 import ./audit
 import ./formats
+import ./model
 import ./worlds { World, for_worlds, shuffled_range }
 
 const example_rules: [u8] = embed "../example/machines.rules"
@@ -289,21 +290,71 @@ fn write_world(world: World, edit rng: random.Rng) -> Text {
   command
 }
 
+// Checks all three formats against the world, and returns the report.
+fn audited_report(world: World, command: Str) -> Report {
+  result = run_command("{command} --format json")
+  expect result.stderr == ""
+  whole = json.decode<Report>(result.stdout)
+  audit.check(world, whole)
+  expect result.exit_code == min(whole.conflicts.size, 1)
+
+  as_csv = run_command("{command} --format csv")
+  as_text = run_command(command)
+  formats.check_csv(whole, as_csv.stdout)
+  formats.check_text(whole, as_text.stdout)
+  expect as_csv.exit_code == result.exit_code and as_text.exit_code == result.exit_code
+  whole
+}
+
 test "the command's report is true of generated rules and files" (seed: u64) with scenarios {
   scenarios.run(main, autostart: false, () => {
-    for_worlds(seed, (world, rng) => {
-      command = write_world(world, edit rng)
-      result = run_command("{command} --format json")
-      expect result.stderr == ""
-      whole = json.decode<Report>(result.stdout)
-      audit.check(world, whole)
-      expect result.exit_code == min(whole.conflicts.size, 1)
+    for_worlds(seed, (world, rng) => { _ = audited_report(world, write_world(world, edit rng)) })
+  })
+}
 
-      as_csv = run_command("{command} --format csv")
-      as_text = run_command(command)
-      formats.check_csv(whole, as_csv.stdout)
-      formats.check_text(whole, as_text.stdout)
-      expect as_csv.exit_code == result.exit_code and as_text.exit_code == result.exit_code
+// Leaves out each field that a choice is about, and any dispute over it.
+fn apart_from_choices(world: World, take whole: Report) -> Report {
+  for choice in world.choices {
+    name = world.fields[choice.field].name
+    edit entry = whole.entries.first_where(entry => entry.records.has(world.name(choice.row)))
+      else panic("each record has an entry")
+    entry.fields.retain(field => field.name != name)
+    number = entry.number
+    whole.conflicts.retain(
+      conflict => not (conflict is :disputed(each) and each.entry == number and each.field == name)
+    )
+  }
+
+  whole
+}
+
+test "choices are followed and change nothing else, or one is refused" (seed: u64) with scenarios {
+  scenarios.run(main, autostart: false, () => {
+    for_worlds(seed, (plain, rng) => {
+      choices = worlds.random_choices(edit rng, plain, model.expected_entries(plain))
+      world = World { ..plain, choices }
+      command = write_world(world, edit rng)
+      mistakes = model.mistaken_choices(world)
+      if not mistakes.is_empty() {
+        result = run_command("{command} --format {Format.all[rng.below(3)].name}")
+        expect result.exit_code == 2 and result.stdout == ""
+        ["reconcile", " rules", line, _, message, ..] =
+          result.stderr.split(':').list() else panic("it gives a place in the rules")
+        earlier = message.strip_prefix(" line ")?.cut(' ').0.to_int()
+        expect mistakes.has(model.Mistake {
+          line: line.to_int() else panic("it's a line"),
+          earlier,
+        })
+
+        return
+      }
+
+      whole = audited_report(world, command)
+
+      // As comments, the choices leave the other decisions on their lines.
+      write_file("rules", world.rules_text().replace("\nchoose ", "\n# choose "))
+      without = json.decode<Report>(run_command("{command} --format json").stdout)
+      expect apart_from_choices(world, whole) == apart_from_choices(world, without)
     })
   })
 }

@@ -2,7 +2,7 @@
 // README.md, and shares no code with the program.
 import ./helpers
 import ./merging { Outcome }
-import ./worlds { Decision, Rule, Test, Word, World, for_worlds, shuffled_range }
+import ./worlds { Choice, Decision, Rule, Test, Word, World, for_worlds, shuffled_range }
 
 pub type Entry = List<Size>
 
@@ -89,6 +89,39 @@ pub fn expected_entries(world: World) -> List<Entry> {
   var entries = List<Entry>.filled_by(world.rows.size, row => [row])
   while after_round(world, entries) is some(next) { entries = next }
   entries
+}
+
+pub fn choices_for(world: World, field: Size, entry: Entry) -> List<Choice> {
+  world.choices.filter(choice => choice.field == field and entry.has(choice.row))
+}
+
+// A choice that can't be used, and the line of an earlier one if that's why.
+pub data Mistake { line: Int, earlier: Int? = none }
+
+pub fn mistaken_choices(world: World) -> List<Mistake> {
+  var mistakes = List<Mistake>(), written = List<(Int, Choice)>()
+  entries = expected_entries(world)
+  for at, text in world.rules_text().lines() {
+    choice = world.choices.first_where(each => world.choice_text(each) == text) else continue
+    entry = entries.first_where(each => each.has(choice.row)) else panic("each row has an entry")
+    declared = world.fields[choice.field]
+    if declared.is_list
+        or declared.ends_with_all
+        or not world.sources[world.rows[choice.row].source].has_ids
+        or not meanings(world, choice.field, entry).has(choice.meaning) {
+      mistakes.push(Mistake { line: at + 1 })
+    }
+
+    for (earlier, other) in written {
+      if choices_for(world, choice.field, entry).has(other) and other.meaning != choice.meaning {
+        mistakes.push(Mistake { line: at + 1, earlier })
+      }
+    }
+
+    written.push((at + 1, choice))
+  }
+
+  mistakes
 }
 
 test "the entries are the model's" (seed: u64) {

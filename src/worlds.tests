@@ -10,6 +10,9 @@ pub data Test { word: Word, field: Int = 0, value: Int = 0 }
 pub data Rule { name: Text, tests: List<Test> }
 pub data Decision { word: Word, rows: List<Size> }
 
+// `place` says where it goes among the statements that follow the declarations.
+pub data Choice { field: Size, row: Size, meaning: Int, text: Text, place: Int }
+
 pub type Preference = from(Size) | latest | earliest | highest | lowest | longest | commonest
 
 // These are for one source, or for all of them if they have none.
@@ -50,6 +53,7 @@ pub data World {
   matches: List<Rule>,
   vetoes: List<Rule>,
   decisions: List<Decision>,
+  choices: List<Choice> = [],
   mark: Text,  // an invisible character to put in values and column names, or nothing
 }
 
@@ -250,6 +254,31 @@ pub fn random_world(edit rng: random.Rng) -> World {
   World { fields, sources, rows, matches, vetoes, decisions, mark }
 }
 
+// Most of these are for a value that one of the entry's records has, in a field that keeps one.
+pub fn random_choices(edit rng: random.Rng, world: World, entries: [List<Size>]) -> List<Choice> {
+  var choices = List<Choice>()
+  if entries.is_empty() { return choices }
+  for _ in 0..1 + rng.below(8) {
+    is_careless = rng.below(20) == 0
+    entry =
+      entries.first_where(each => each.size > 1 and rng.below(2) == 0) else pick(edit rng, entries)
+    row = pick(edit rng, entry)
+    field = field_count - 1 - rng.below(if is_careless { 4 } else { 3 })
+    cell = world.rows[pick(edit rng, entry)].cells[field]
+    is_allowed =
+      world.sources[world.rows[row].source].has_ids and not world.fields[field].ends_with_all
+    if not is_careless and (cell.is_empty() or not is_allowed) { continue }
+
+    // 20 is a spelling of some aliases, and no record has it as a value.
+    meaning = cell.first()?.meaning else pick(edit rng, [0, 1, 20])
+    spelled = pick(edit rng, spellings(world.fields[field].kind, meaning))
+    text = marked(spelled, world.mark, rng.below(100))
+    choices.push(Choice { field, row, meaning, text, place: rng.below(1000) })
+  }
+
+  choices
+}
+
 // Runs a check on several worlds for each seed, since each is quick.
 pub fn for_worlds(seed: u64, check: fn(World, edit random.Rng)) {
   var rng = random.new(seed)
@@ -331,6 +360,11 @@ pub fn World.cleaned_by_hand(self) -> World {
   cleaned
 }
 
+pub fn World.choice_text(self, choice: Choice) -> Text {
+  text = choice.text.replace(`"`, `\"`)
+  "choose {@fields[choice.field].name} \"{text}\" for {@name(choice.row)}"
+}
+
 pub fn World.rules_text(self) -> Text {
   var lines = List<Text>()
   for field in @fields[1..] {
@@ -346,6 +380,7 @@ pub fn World.rules_text(self) -> Text {
     lines.push("source {source.name} split \"{source.separator}\"{columns}")
   }
 
+  declared = lines.size
   spelling_lines = @spelling_lines()
   lines.extend(spelling_lines[..spelling_lines.size / 2])
   for rule in @matches { lines.push("match {@rule_text(rule)}") }
@@ -361,6 +396,10 @@ pub fn World.rules_text(self) -> Text {
   }
 
   lines.extend(spelling_lines[spelling_lines.size / 2..])
+  for choice in @choices {
+    lines.insert(declared + choice.place % (lines.size - declared + 1), @choice_text(choice))
+  }
+
   lines.join("\n")
 }
 

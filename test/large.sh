@@ -61,3 +61,26 @@ expect_summary 'for (i = 0; i < 100000; i++) printf "%d,corp/h%d,\n%d,,User %d\n
   '0: 300,000 records became 100,000 entries. 0 conflicts need a person.'
 [ "$(grep -c '^  owner  *u[0-9]*  *list:[0-9]* (written "User [0-9]*")$' out)" -eq 100000 ]
 expect_other_formats
+
+# Each machine has two owners, and a choice picks the later. One more entry has 3,000, and 50,000
+# choices that agree.
+cat > rules <<'END'
+field serial: code
+field owner
+source list
+match "serial": same serial
+END
+awk 'BEGIN {
+  print "id,serial,owner"
+  for (i = 0; i < 300000; i++) printf "%d,%d,u%d\n", i + 2, i / 3, (i % 3 > 0)
+  for (i = 0; i < 3000; i++) printf "%d,shared,v%d\n", i + 300002, i
+}' > list.csv
+awk 'BEGIN {
+  for (i = 0; i < 100000; i++) printf "choose owner \"U1\" for list:%d\n", 3 * i + 2 + i % 3
+  for (i = 0; i < 50000; i++) printf "choose owner \"v7\" for list:%d\n", i % 3000 + 300002
+}' >> rules
+"$PROGRAM" rules list.csv > out
+[ "$(tail -n 1 out)" = '303,000 records became 100,001 entries. 0 conflicts need a person.' ]
+[ "$(grep -c '^  owner  *u1  *list:' out)" -eq 100000 ]
+[ "$(grep -c 'by "choose"$' out)" -eq 102999 ]
+expect_other_formats

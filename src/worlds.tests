@@ -274,6 +274,17 @@ pub fn random_choices(edit rng: random.Rng, world: World, entries: [List<Size>])
     spelled = pick(edit rng, spellings(world.fields[field].kind, meaning))
     text = marked(spelled, world.mark, rng.below(100))
     choices.push(Choice { field, row, meaning, text, place: rng.below(1000) })
+
+    // A second choice for the same field of the entry may agree or not.
+    if world.rows[pick(edit rng, entry)].cells[field] is [other] and rng.below(3) == 0 {
+      choices.push(Choice {
+        field,
+        row: pick(edit rng, entry),
+        meaning: other.meaning,
+        text: other.text,
+        place: rng.below(1000),
+      })
+    }
   }
 
   choices

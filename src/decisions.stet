@@ -104,6 +104,13 @@ fn find_record(
 pub fn mark(edit all: [Record], rules: Rules, coverage: [Coverage]) {
   claim keeps_data(all, old all, rules.decisions)
 
+  // No choice is passed over because its record is missing.
+  claim if succeeds {
+    every chosen in rules.chosen {
+      any record in all { record.name == chosen.record.name }
+    }
+  }
+
   // `together` and `apart` take effect on exactly the pairs that one such decision names.
   claim if succeeds and has_unique_names(old all) and are_on_separate_lines(rules.decisions) {
     every field: Size {

@@ -3,7 +3,7 @@ import ./merging { Ambiguity, Blocked, Merge, leaves_no_match }
 import ./partition { holds_each_once, obeys }
 import ./records { Record }
 import ./rules { Chosen, Field, Rules, first_declared_field }
-import ./survival { Choice, follows_preferences, is_faithful }
+import ./survival { Choice, first_with, follows_person, follows_preferences, is_faithful }
 import ./tokens { RuleError }
 
 // There's a choice for each declared field.
@@ -29,6 +29,21 @@ spec fn has_faithful_fields(
     }
 }
 
+spec fn names_one_of(chosen: Chosen, all: [Record], members: [Size]) -> Bool {
+  any member in members {
+    all.get(member) is some(record) and record.name == chosen.record.name
+  }
+}
+
+// All that a person chose for any of these records.
+spec fn is_chosen_for(chosen: [Chosen], rules: Rules, all: [Record], members: [Size]) -> Bool {
+  (every each in chosen { rules.chosen.has(each) and names_one_of(each, all, members) })
+    and every each in rules.chosen {
+      if names_one_of(each, all, members) { chosen.has(each) }
+    }
+}
+
+// The preferences decide every field, unless a person chose that very field of this very entry.
 spec fn has_preferred_values(
   choices: [Choice],
   rules: Rules,
@@ -36,9 +51,34 @@ spec fn has_preferred_values(
   members: [Size],
 ) -> Bool {
   every choice in choices {
-    rules.fields.get(choice.field) is some(declared)
-      and follows_preferences(choice, declared, all, members)
+    (any each in rules.chosen {
+      each.field == choice.field and names_one_of(each, all, members)
+    })
+      or (rules.fields.get(choice.field) is some(declared)
+        and follows_preferences(choice, declared, all, members))
   }
+}
+
+spec fn has_chosen_values(choices: [Choice], rules: Rules, all: [Record], members: [Size]) -> Bool {
+  every choice in choices {
+    every each in rules.chosen {
+      if each.field == choice.field and names_one_of(each, all, members) {
+        follows_person(choice, each.value, all, members)
+      }
+    }
+  }
+}
+
+// No record of the entry has the value, or a person chose another one for the same field.
+spec fn is_unusable(one: Chosen, chosen: [Chosen], all: [Record], members: [Size]) -> Bool {
+  first_with(one.value, all, members, one.field) is none or any other in chosen {
+    other.field == one.field and other.value.key != one.value.key
+  }
+}
+
+spec fn has_unusable_choice(rules: Rules, all: [Record], members: [Size]) -> Bool {
+  chosen = rules.chosen.filter(each => names_one_of(each, all, members))
+  any each in chosen { is_unusable(each, chosen, all, members) }
 }
 
 // `chosen` is what a person chose for this entry, in the order that it's written.
@@ -49,6 +89,21 @@ fn choose_value(
   members: [Size],
   chosen: [Chosen],
 ) -> Choice {
+  claim if fails {
+    any each in chosen { is_unusable(each, chosen, all, members) }
+  }
+
+  claim if succeeds { result.field == field and is_faithful(result, all, members) }
+  claim if succeeds {
+    every each in chosen {
+      if each.field == field { follows_person(result, each.value, all, members) }
+    }
+  }
+
+  claim if succeeds and every each in chosen { each.field != field } {
+    follows_preferences(result, declared, all, members)
+  }
+
   first = chosen.first_where(each => each.field == field)
     else return survival.choose(declared, field, all, members)
 
@@ -69,6 +124,9 @@ fn choose_value(
 }
 
 fn choose_values(rules: Rules, all: [Record], members: [Size], chosen: [Chosen]) -> List<Choice> {
+  proved require is_chosen_for(chosen, rules, all, members)
+  claim if fails { has_unusable_choice(rules, all, members) }
+  claim if succeeds { has_chosen_values(result, rules, all, members) }
   claim if succeeds { has_faithful_fields(result, rules, all, members) }
   claim if succeeds { has_preferred_values(result, rules, all, members) }
 
@@ -82,6 +140,12 @@ fn choose_values(rules: Rules, all: [Record], members: [Size], chosen: [Chosen])
 
 // Returns what a person chose for any of these records, in the order that it's written.
 fn chosen_for(by_record: Map<Text, List<Chosen>>, all: [Record], members: [Size]) -> List<Chosen> {
+  claim every each: Chosen {
+    result.has(each) == any member in members {
+      all.get(member) is some(record) and by_record.get(record.name) is some(own) and own.has(each)
+    }
+  }
+
   var found = List<Chosen>()
   for member in members {
     if by_record.get(all[member].name) is some(chosen) { found.extend(chosen) }
@@ -108,6 +172,19 @@ pub fn build(rules: Rules, all: [Record]) -> Inventory {
   claim if succeeds {
     every entry in result.entries {
       has_preferred_values(entry.choices, rules, all, entry.records)
+    }
+  }
+
+  claim if succeeds {
+    every entry in result.entries { has_chosen_values(entry.choices, rules, all, entry.records) }
+  }
+
+  // The entries are those of merging, and there's an inventory unless a choice can't be used.
+  claim if merging.merge(rules, all) returns merged {
+    if succeeds {
+      result.entries.map(entry => entry.records) == merged.entries
+    } else {
+      any members in merged.entries { has_unusable_choice(rules, all, members) }
     }
   }
 

@@ -381,6 +381,7 @@ fn parse_statement(edit statement: Statement, edit rules: Rules, edit kept_field
         == decision_count(old rules, together_field) + count_in([old statement], "together")
       and decision_count(rules, apart_field)
         == decision_count(old rules, apart_field) + count_in([old statement], "apart")
+      and rules.chosen.size == (old rules).chosen.size + count_in([old statement], "choose")
   }
 
   if statement.eat("field") {
@@ -424,6 +425,7 @@ spec fn has_every_statement(rules: Rules, written: [Statement]) -> Bool {
       == names_in(written, "veto")
     and decision_count(rules, together_field) == together_count
     and decision_count(rules, apart_field) == apart_count
+    and rules.chosen.size == count_in(written, "choose")
 }
 
 pub fn parse(text: Str) -> Rules {
@@ -439,6 +441,7 @@ pub fn parse(text: Str) -> Rules {
     invariant names_of(rules.vetoes) == names_in(unread[..at], "veto")
     invariant decision_count(rules, together_field) == count_in(unread[..at], "together")
     invariant decision_count(rules, apart_field) == count_in(unread[..at], "apart")
+    invariant rules.chosen.size == count_in(unread[..at], "choose")
 
     parse_statement(edit statement, edit rules, edit kept_fields)
   }

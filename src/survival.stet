@@ -127,6 +127,19 @@ pub spec fn follows_preferences(
   }
 }
 
+// The first of the entry's records that has this value in the field, with its spelling of it.
+pub spec fn first_with(value: Value, all: [Record], entry: [Size], field: Int) -> Candidate? {
+  offered(all, entry, field).first_where(each => each.value.key == value.key)
+}
+
+// Just the value that a person chose is kept, and there's no dispute.
+pub spec fn follows_person(choice: Choice, chosen: Value, all: [Record], entry: [Size]) -> Bool {
+  choice.disputed.size == 0
+    and choice.kept is [only]
+    and only.value.key == chosen.key
+    and first_with(chosen, all, entry, choice.field) == only
+}
+
 fn gather(all: [Record], entry: [Size], field: Size) -> List<Candidate> {
   claim every candidate in result { is_supplied(candidate, all, entry, field) }
   claim (result.size > 0) == is_known(all, entry, field)
@@ -260,6 +273,13 @@ pub fn choose(declared: Field, field: Size, all: [Record], entry: [Size]) -> Cho
 
 // Keeps the value that a person chose, as the first record has it. Returns none if no record does.
 pub fn keep_chosen(chosen: Value, field: Size, all: [Record], entry: [Size]) -> Choice? {
+  claim (result is none) == (first_with(chosen, all, entry, field) is none)
+  claim if result is some(choice) {
+    choice.field == field
+      and is_faithful(choice, all, entry)
+      and follows_person(choice, chosen, all, entry)
+  }
+
   candidates = gather(all, entry, field)
   kept: List<Candidate> = [try candidates.first_where(each => each.value.key == chosen.key)]
   losers = candidates.map(candidate => Overruled { candidate, reason: :person })

@@ -155,17 +155,35 @@ If different values remain, the field is disputed and gets none of them. To keep
 |-|-|
 | entries are linked by matches, but can't all be one | say which are `together`, or `apart` |
 | entries match, but a veto keeps them apart | confirm it with `apart`, or correct the record or the veto |
-| no rule decides a field | add a preference, or correct the record |
+| no rule decides a field | `choose` the value, add a preference, or correct the record |
 
 Decisions go in the rules file and name records by id. They never overrule a veto. These settle the
-example's first three conflicts:
+example's four conflicts:
 
     together north:N-3, south:104
     apart north:N-3, north:N-4
     apart north:N-5, south:106
+    choose os "Ubuntu 24.04" for north:N-5
 
 Put an id in quotes if it has anything but ASCII letters, digits, `_`, `-` and `.`, as in
 `north:"PC #2"`.
+
+With `choose`, the entry that ends up with that record keeps that value in that field, whatever the
+preferences say. Any record of the entry may be named. Write the value as the inventory shows it,
+since strips and aliases don't apply to it. Its field's kind says what's the same value. It's
+printed as the first record with that value has it, and each other value is listed as having lost:
+
+      os        Ubuntu 24.04       south:105
+                                   over "Ubuntu 22.04" of north:N-5, by "choose"
+
+A choice changes no merge, no other field and no other entry, so choosing a date doesn't affect
+`latest`. Choices can come in any order, and repeating one is harmless. These stop the run:
+- a built-in or undeclared field, or one that keeps several values, by `split` or `all`
+- a gap, or a bad number or date
+- a record that doesn't exist, or whose source has no ids
+- different values for one field of one entry
+- a value that no record of the entry has, since every value has to name its source. To use a new
+  value, put it in a row of a source of your own, and say that the row is `together` with the entry
 
 ## What's proved, and what's tested
 ### Proved
@@ -176,15 +194,16 @@ three formats are printed from. The first two suppose that no two records have t
 - Every kept or disputed value names a record of its entry that has that value in that field, and
   names that record's source. It keeps any note of how that record wrote it.
 - If any record of an entry has a value in a field, that field has a kept or a disputed value.
-- The values that survive are exactly those that the field's preferences leave, taken in order, each
-  shown once. They're disputed just when there are several and the field doesn't keep them all.
-  Counting a value's characters for `longest` is only tested.
+- The entry that has a choice's record keeps just the chosen value in that field, with no dispute.
+- In every other field and entry, the values that survive are exactly those that the field's
+  preferences leave, taken in order, each shown once. They're disputed just when there are several
+  and the field doesn't keep them all. Counting a value's characters for `longest` is only tested.
 
 These are proved of single stages:
-- **Parsing** drops no match, veto or decision, and keeps the matches and the vetoes in order. A
-  `together` or an `apart` adds the match or the veto that enforces it. This covers the names of the
-  rules and the number of decisions. Splitting the file into statements, and what's inside each,
-  are only tested.
+- **Parsing** drops no match, veto, decision or choice, and keeps the matches and the vetoes in
+  order. A `together` or an `apart` adds the match or the veto that enforces it. This covers the
+  names of the rules and the number of decisions and choices. Splitting the file into statements,
+  and what's inside each, are only tested.
 - **A file's header** is only accepted if each declared field that a veto tests has been given one
   of its columns, or is `absent`. That it's the right column, and that a good header is
   accepted, are only tested.
@@ -196,9 +215,12 @@ These are proved of single stages:
 - **A cell** gives each value once. An item's value either is what the item says, apart from space
   at either end, or differs from that and has it as a note. That it's the value that the three steps
   give is only tested.
-- **A decision** applies to exactly the pairs of records that it names, and changes no other field.
-  That supposes that names are unique, that each decision has a line of its own, and that records
-  are read with no decision on them.
+- **A `together` or an `apart`** applies to exactly the pairs of records that it names, and changes
+  no other field. That supposes that names are unique, that each decision has a line of its own, and
+  that records are read with no decision on them.
+- **A choice** is only accepted if its record exists. After merging, a choice is only refused if no
+  record of its entry has the value, or if another chooses a different one for that field. Which
+  line is reported, and that choices change no merge, are only tested.
 - **No match goes unnoticed.** If two final entries still match and no veto separates them, one
   conflict lists them both. If a veto does, each is in a conflict, unless they've been set `apart`.
   The report is proved to have as many conflicts as merging found, plus one for each disputed field.
@@ -216,15 +238,16 @@ or that it doesn't crash.
 
 ### Only tested
 The whole command runs on generated rules and files, with up to four sources and 15 records, every
-kind of field, test and preference, decisions, strips, aliases, missing columns and invisible
-characters. Its JSON is checked against a separate slow model, and its text and CSV against the
-JSON. Beyond what's proved, that and the other generated tests cover:
+kind of field, test and preference, decisions, choices, strips, aliases, missing columns and
+invisible characters. Its JSON is checked against a separate slow model, and its text and CSV
+against the JSON. Beyond what's proved, that and the other generated tests cover:
 - reading the rules and the files, and passing them from one stage to the next
 - which cells and items of a list are gaps, which spellings are the same value, and the order of
   numbers and dates
 - what strips and aliases make of a value, in any order, and which of them and of the values after
   `is` are mistakes
 - that the inventory is the same if those replacements are made in the files by hand
+- that the rest of the report is the same without the choices, and which choices are mistakes
 - that a run stops just when a veto lacks a column that isn't `absent`, and prints no inventory
 - that invisible characters change no value, column name, merge or winner
 - that the right entries merge, whatever the order of the rows and the files
@@ -234,7 +257,7 @@ JSON. Beyond what's proved, that and the other generated tests cover:
 
 Examples test the error messages, exit codes 2 and 3, the layout and the escaping. A script checks
 that each format lists every record once, for 300,000 records, with and without 10,000 aliases, and
-for one entry of 3,000.
+for one entry of 3,000. It also runs 150,000 choices.
 
 ## Speed
 300,000 records take about 2 seconds and 800 MB. The time grows with the square of the number of
@@ -246,4 +269,5 @@ matches them. That's usually a few rounds. But 1,000 of them, beside an entry th
 in each of 1,000 rounds, took 16 seconds.
 
 10,000 aliases add almost nothing to a run of 300,000 records. Every value of a field is tried
-against each of its prefixes and suffixes, so 1,000 of those on one field added 2 seconds.
+against each of its prefixes and suffixes, so 1,000 of those on one field added 2 seconds. 150,000
+choices added 0.2 seconds.

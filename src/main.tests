@@ -66,6 +66,24 @@ test "decisions settle the example's matches" with scenarios {
   })
 }
 
+test "a choice settles the example's last conflict" with scenarios {
+  with_example(() => {
+    answers = """
+      together north:N-3, south:104
+      apart north:N-3, north:N-4
+      apart north:N-5, south:106
+      choose os "Ubuntu 24.04" for north:N-5
+      """
+    write_file("rules", concat([example_rules, answers]))
+    result = run_command("rules north.csv in/south.csv")
+    expect result.exit_code == 0
+      and result.stdout.contains(
+        "  os        Ubuntu 24.04       south:105\n"
+          + "                               over \"Ubuntu 22.04\" of north:N-5, by \"choose\"\n"
+      )
+  })
+}
+
 test "the report shows missing columns, and evidence in which one record has a gap" with scenarios {
   with_example(() => {
     write_file(

@@ -187,48 +187,48 @@ A choice changes no merge, no other field and no other entry, so choosing a date
 
 ## What's proved, and what's tested
 ### Proved
-These hold for any rules and records once they've been read. They're proved of the report that all
-three formats are printed from. The first two suppose that no two records have the same name.
+These hold for any rules and records, once they've been read. They're proved of the report that all
+three formats are printed from. The first two rely on ids being unique, which every run checks.
 - Every record is listed in exactly one entry, and nothing else is listed.
 - No entry lists two records that a veto covers, whatever chain of matches links them.
 - Every kept or disputed value names a record of its entry that has that value in that field, and
-  names that record's source. It keeps any note of how that record wrote it.
+  names that record's source. If a strip or an alias changed it, the "written" note stays with it.
 - If any record of an entry has a value in a field, that field has a kept or a disputed value.
-- The entry that has a choice's record keeps just the chosen value in that field, with no dispute.
-- In every other field and entry, the values that survive are exactly those that the field's
-  preferences leave, taken in order, each shown once. They're disputed just when there are several
-  and the field doesn't keep them all. Counting a value's characters for `longest` is only tested.
+- After `choose`, the entry with that record keeps just the chosen value in that field, with no
+  dispute.
+- Everywhere else, the values that survive are exactly those that the field's preferences leave,
+  taken in order, each shown once. They're disputed just when there are several and the field
+  doesn't keep them all. Counting a value's characters for `longest` is only tested.
 
-These are proved of single stages:
-- **Parsing** drops no match, veto, decision or choice, and keeps the matches and the vetoes in
-  order. A `together` or an `apart` adds the match or the veto that enforces it. This covers the
-  names of the rules and the number of decisions and choices. Splitting the file into statements,
-  and what's inside each, are only tested.
-- **A file's header** is only accepted if each declared field that a veto tests has been given one
-  of its columns, or is `absent`. That it's the right column, and that a good header is
-  accepted, are only tested.
-- **Adding an alias's spelling** adds it in just that alias's sources and loses no other, and no
-  spelling ever has two names in one source. That good aliases are accepted, and looking a value up
-  among them, are only tested.
+The rest are each proved of one stage of a run. Passing one stage's result to the next is only
+tested. So is that good rules and files are accepted, apart from what's said here about choices.
+- **Reading the rules** drops no match, veto, `together`, `apart` or `choose`, and keeps the matches
+  and the vetoes in order. A `together` or an `apart` adds the match or the veto that enforces it.
+  Finding where each statement starts, and reading what it says, are only tested.
+- **A file's header** is only accepted if each declared field that a veto tests has a column, or is
+  `absent`. That it's the right column is only tested.
+- **An alias** adds its spellings in just its own sources, and removes no other alias's. No spelling
+  ever has two names in one source. Looking a value up among the aliases is only tested.
 - **A strip** finds the longest of its source's prefixes or suffixes that fits. Leaving out case and
   invisible characters, and removing what was found, are only tested.
-- **A cell** gives each value once. An item's value either is what the item says, apart from space
-  at either end, or differs from that and has it as a note. That it's the value that the three steps
-  give is only tested.
-- **A `together` or an `apart`** applies to exactly the pairs of records that it names, and changes
-  no other field. That supposes that names are unique, that each decision has a line of its own, and
-  that records are read with no decision on them.
-- **A choice** is only accepted if its record exists. After merging, a choice is only refused if no
-  record of its entry has the value, or if another chooses a different one for that field. Which
+- **A cell** never gives the same value twice, and a value that was changed has a note of what was
+  written. Splitting a list, losing none of its values, and changing them in the right way are only
+  tested.
+- **A `together` or an `apart`** acts as a match or a veto on exactly the pairs of records that it
+  names, and changes none of their values. That relies on unique ids, on each decision having a line
+  of its own, and on reading a file adding no decision. That a `together` is reported when an
+  `apart` contradicts it is only tested.
+- **A choice** is only accepted if its record exists. After merging, a choice only stops the run if
+  no record of its entry has the value, or if another chooses a different one for that field. Which
   line is reported, and that choices change no merge, are only tested.
-- **No match goes unnoticed.** If two final entries still match and no veto separates them, one
-  conflict lists them both. If a veto does, each is in a conflict, unless they've been set `apart`.
-  The report is proved to have as many conflicts as merging found, plus one for each disputed field.
-  What it says in them is only tested.
+- **Merging** leaves no match unnoticed. If two final entries still match and no veto separates
+  them, one conflict lists them both. If a veto does, each is in some conflict, not always the same
+  one, unless they've been set `apart`. The report has as many conflicts as merging found, plus one
+  for each disputed field. What it says in them is only tested.
 
-No proof says that the records of an entry really match, or that a file's values were read
-correctly. A veto can't act on a value that was misread. Nor does any proof say that a run finishes,
-or that it doesn't crash.
+No proof says that the records of an entry really match, that a file's values were read correctly,
+or that the right spellings count as the same value. A veto can't act on a value that was misread.
+Nor does any proof say that a run finishes, or that it doesn't crash.
 
 ### Checked on every run
 - Merging has gone on until nothing more joins. A last search, which is proved to miss no match,

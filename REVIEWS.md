@@ -87,3 +87,87 @@ Each of these was seen. They're documented or may be deliberate, but could hurt 
   veto on it doesn't act.
 - Two columns with the same name stop the run even if neither is used. The message doesn't name them.
 - 30,000 records that share a value took 65 s, and 50,000 records of 100 fields took 2 GB.
+
+## 2027-01-09, a second review, at bc0be97
+The code is the same as above. This looked where that review didn't, and doesn't repeat its findings.
+
+### What was tried
+- 1,500 random worlds of up to 60 records, each settled as README.md advises, by adding `apart` and
+  `choose` until the exit code was 0. At each step, every piece of evidence was checked against the
+  file, and every history was replayed. All were true, and every world could be settled.
+- 8,000 random fields with odd separators, placeholders, strips and aliases, each run again with
+  invisible characters added and its strips and aliases reversed. No entry or value changed.
+- 20,000 damaged copies of the example's rules. None crashed, and none that was refused printed an
+  inventory.
+- Labels with no value, commented-out rules, ditto marks, line numbers after cells of several lines,
+  leap seconds, Turkish and Greek case, odd file names, and formulas inside CSV lists.
+- Other large shapes: repeated scans, one record that matches 10,000, long notes beside long lists,
+  2,000 sources, 200 matches, 1,225 vetoes and 179,700 `apart`s.
+
+### Bugs, worst first
+**5. A prefix that ends in a space isn't removed if no value follows it, so unrelated machines merge
+on the label.**
+
+    field mac: code, split ";"
+    source a
+    strip mac: prefix "eth0: ", prefix "wlan0: "
+    match "mac": same mac
+
+with the file from `printf 'id,mac\n1,eth0: aa-01;wlan0: \n2,eth0: bb-02;wlan0: \n' > a.csv`, in
+which neither machine has a wireless card.
+
+Right: two entries. The item `wlan0: ` is exactly the prefix, space and all, so removing it by hand
+leaves a gap (rule 9 of NOTES.md). Seen: one entry, matched on the address `wlan0:`, with "0
+conflicts need a person" and exit code 0. It needs no list: `prefix "SN: "` merges cells that hold
+`SN: `, though `prefix "SN:"` makes them gaps. So does `suffix " (south)"` with ` (south)`.
+README.md's "ignoring ... the space around the value" can be read as allowing this, but it's hard to
+see an owner wanting it.
+
+**6. Repeated scans of 1,000 machines take four minutes if their addresses get reused.**
+
+    python3 -c 'import random; random.seed(1); print("serial,ip")
+    for day in range(300):
+      for m, n in enumerate(random.sample(range(65000), 1000)): print(f"S{m},10.0.{n >> 8}.{n & 255}")' > a.csv
+
+with these rules:
+
+    field serial
+    field ip: host
+    source a
+    match "serial": same serial
+    match "address": same ip
+    veto "two serials": different serial
+    keep ip: all
+
+Right: seconds. README.md gives 2 s for 300,000 records, and only warns of thousands that share one
+value or one entry. Here an entry has 300 records, and no address is in more than 17. Seen: 246 s,
+to list 999 conflicts. Without the match "address", it takes 2 s. Unlike in bug 3, each match has
+just one test.
+
+### For the owner to decide
+Each of these was seen. They're documented or may be deliberate, but could hurt a user.
+- Commenting out just the first line of a veto gives its indented lines to the veto above. With the
+  lines below, two laptops of one source that match are merged, with exit code 0.
+
+      veto "one list": same source
+      # veto "kinds": either kind is "laptop"
+        and either kind is "server"
+
+- Ditto marks can swallow a record. The rows `2,b,"` and `3,c,"` are valid CSV for one row, so
+  record 3 is in no entry. If that column isn't used, only the count of records shows it.
+- Inside a list, a placeholder that spans items has to be spelled with the separator. With
+  `code, split "/", ignore "n.a."`, the cell `N/A` is a gap, but `a1/N/A` and `b2/N/A` merge on `N`.
+- The check of a value after `is` only tries the spelling in the rules. With `prefix "SN-"` on a
+  code, a veto on `either serial is "SN123"` is accepted, and misses a record that has `SN-123`.
+- Each conflict repeats the whole of a list. One switch that lists the addresses of 10,000 laptops,
+  and is vetoed from them, turns a file of 0.4 MB into 1.9 GB of text, and takes 5.8 GB of memory.
+  CSV output, which prints no conflicts, still takes 4 GB.
+- Text pads each line of an entry to its longest value. 5,000 records, each with a note of 2,100
+  characters and a list of 300 packages, gave 3.2 GB of text, against 86 MB of JSON.
+- Setting 600 records that share a value `apart`, a pair on each line, took 156 s. One `apart` that
+  names them all takes under a second.
+- Text shows a tab or a line break in a value or an id as U+FFFD, though README.md says that a value
+  is printed as it's written. No decision can name an id that has a line break.
+- As text, the Turkish `Işık` and `IŞIK` are different, though they differ only in case.
+- With the columns `Host Name` and `host_name`, and `label from "Host Name"`, the field `host_name`
+  stops the run as having two columns, though the first is given to another field.

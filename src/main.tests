@@ -970,3 +970,96 @@ test "a choice can't name a record by its line, or by an id that a comment may c
     expect run_with_choices(`choose os "DOS" for a:"PC" #2`) == run_with_choices("")
   })
 }
+
+test "a veto sees each line of a list that's split at spaces" with scenarios {
+  with_example(() => {
+    rules_text = """
+      field host
+      field tags: split " "
+      source a
+      match "name": same host
+      veto "laptop or server": either tags is "server" and either tags is "laptop"
+      """
+    a = "id,host,tags\n1,build,\"server\nlinux\"\n2,build,laptop\n"
+    result = run_on(rules_text, [("a.csv", a)])
+    expect result.exit_code == 1 and result.stdout == """
+      Sources
+        a: 2 records
+
+      Entry 1: a:1
+        host  build   a:1
+        tags  server  a:1
+              linux   a:1
+
+      Entry 2: a:2
+        host  build   a:2
+        tags  laptop  a:2
+
+      Conflict 1: entries 1 and 2 match, but a veto keeps them apart
+        match "name": a:1 + a:2
+          same host: a:1 has "build" and a:2 has "build"
+        veto "laptop or server"
+          either tags is "server": a:1 has "server", "linux" and a:2 has "laptop"
+          either tags is "laptop": a:1 has "server", "linux" and a:2 has "laptop"
+
+      2 records became 2 entries. 1 conflict needs a person.
+
+      """
+  })
+}
+
+test "a space in a separator fits any one space, but a tab only a tab" with scenarios {
+  with_example(() => {
+    rules_text = """
+      field mac: code, split " ", ignore "not set"
+      field apps: split ", "
+      field users: split "\\t"
+      source a
+      match "card": same mac
+      """
+    a = """
+      id,mac,apps,users
+      1,aa-01\taa-02,"vim,\r\ngit",Ann Lee\tBo
+      2,"aa-02\r\naa-03","a,b",
+      3,aa-04\u{a0}aa-03,,
+      4,"bb-01 not
+      set",,
+      5,"cc-01
+      not\tset",,
+      """
+    result = run_on(rules_text, [("a.csv", a)], "csv")
+    expect result.exit_code == 0 and result.stdout == """
+      entry number,source records,mac,mac from,apps,apps from,users,users from,disputed fields
+      "1","a:1; a:2; a:3","aa-01; aa-02; aa-03; aa-04","a:1; a:1; a:2; a:3","vim; git; a,b","a:1; a:1; a:2","Ann Lee; Bo","a:1; a:1",""
+      2,a:4,bb-01,a:4,,,,,
+      3,a:5,cc-01,a:5,,,,,
+
+      """
+  })
+}
+
+test "a space in a prefix or a suffix fits any one space" with scenarios {
+  with_example(() => {
+    rules_text = """
+      field name
+      field os
+      source a
+      strip name: suffix " (old)"
+      strip os: prefix "Microsoft Windows "
+      match "name": same name
+      """
+    a = """
+      id,name,os
+      1,db\t(old),Microsoft\u{a0}Windows 11
+      2,db,"Microsoft\r\nWindows\t11"
+      3,db(old),
+      """
+    result = run_on(rules_text, [("a.csv", a)], "csv")
+    expect result.exit_code == 0 and result.stdout == """
+      entry number,source records,name,name from,os,os from,disputed fields
+      "1","a:1; a:2","db","a:1","11","a:1",""
+      2,a:3,db(old),a:3,,,
+
+      """
+  })
+}

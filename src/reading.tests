@@ -1,6 +1,7 @@
 // Compares strips and aliases with a slow model, on texts so short that they often collide. The
 // model is written from README.md, and shares no code with the program.
 import random
+import unicode
 import ./parser
 import ./rules { first_declared_field }
 
@@ -17,11 +18,25 @@ data Model { kind: Kind, ignored: Text, statements: List<Statement> }
 
 type Outcome = gap | bad | value(Text)
 
-fn seen(text: Str) -> Text { text.replace(mark, "").trim() }
+// Each of these is one space.
+const spaces: List<Text> = [" ", "\t", "\r\n", "\u{a0}"]
+
+fn seen(text: Str) -> Text { unicode.trim(text.replace(mark, "")) }
+
+fn plainly_spaced(text: Str) -> Text {
+  var plain: Text = text
+  for space in spaces { plain = plain.replace(space, " ") }
+  plain
+}
+
+// Returns the characters, with CR LF as one.
+fn characters(text: Str) -> List<Text> {
+  text.replace("\r\n", "\n").char_list().map(char => "{char}".replace("\n", "\r\n"))
+}
 
 // Returns what two values share if they're the same, or none for a bad number.
 fn Model.key(self, text: Str) -> Text? {
-  lower = seen(text).lower_ascii()
+  lower = plainly_spaced(seen(text)).lower_ascii()
   match @kind {
     :text => lower.words().list().join(" ")
     :exact => seen(text)
@@ -36,7 +51,7 @@ fn Model.are_same(self, left: Str, right: Str) -> Bool {
 
 fn Model.plainly(self, text: Str) -> Outcome {
   if @are_same(text, "") or @are_same(text, @ignored) { return :gap }
-  if @key(text) is none { :bad } else { :value(text.trim()) }
+  if @key(text) is none { :bad } else { :value(unicode.trim(text)) }
 }
 
 fn Model.applying(self, word: Word, source: Int) -> List<Statement> {
@@ -48,25 +63,29 @@ fn Model.is_spelling(self, alias: Statement, text: Str) -> Bool {
 }
 
 fn Model.name_for(self, source: Int, text: Str) -> Text? {
-  (try @applying(:alias, source).first_where(alias => @is_spelling(alias, text))).name.trim()
+  unicode.trim((try @applying(:alias, source).first_where(alias => @is_spelling(alias, text))).name)
+}
+
+// Returns whether a piece of a value is this prefix or suffix.
+fn Model.fits(self, affix: Str, piece: Str) -> Bool {
+  (wanted, found) = (characters(affix.replace(mark, "")), characters(piece))
+  if wanted.size != found.size { return false }
+  for at, char in wanted {
+    is_same = if @kind is :exact { char == found[at] } else { char.equals_no_case_ascii(found[at]) }
+    if not (is_same or (char == " " and spaces.has(found[at]))) { return false }
+  }
+
+  true
 }
 
 // Tries every way to cut the text, from the longest piece down.
 fn Model.without(self, word: Word, source: Int, text: Str) -> Text {
-  for size in reverse 1..=text.size {
-    cut = if word is :prefix { size } else { text.size - size }
-    (piece, rest) = if word is :prefix {
-      (text[..cut], text[cut..])
-    } else {
-      (text[cut..], text[..cut])
-    }
-
-    for each in @applying(word, source) {
-      affix = each.text.replace(mark, "")
-      if affix == piece or (@kind is not :exact and affix.equals_no_case_ascii(piece)) {
-        return rest
-      }
-    }
+  chars = characters(text)
+  for size in reverse 1..=chars.size {
+    cut = if word is :prefix { size } else { chars.size - size }
+    (before, after) = (chars[..cut].join(""), chars[cut..].join(""))
+    (piece, rest) = if word is :prefix { (before, after) } else { (after, before) }
+    if @applying(word, source).any(each => @fits(each.text, piece)) { return rest }
   }
 
   text
@@ -124,8 +143,15 @@ fn Model.rules_text(self, edit rng: random.Rng, others: [Text]) -> Text {
 }
 
 fn random_text(edit rng: random.Rng, max_size: Int) -> Text {
-  pieces = ["1", "1", "1", "2", "2", "0", "a", "A", "-", " ", mark]
+  pieces = ["1", "1", "1", "2", "2", "0", "a", "A", "-", " ", " ", "\t", mark]
   List.filled_by(1 + rng.below(max_size), _ => pieces[rng.below(pieces.size)]).join("")
+}
+
+// A cell can have a line break too, which the rules can't.
+fn random_cell(edit rng: random.Rng) -> Text {
+  characters(random_text(edit rng, 5))
+    .map(char => if char == " " { spaces[rng.below(spaces.size)] } else { char })
+    .join("")
 }
 
 fn random_model(edit rng: random.Rng) -> Model {
@@ -162,7 +188,7 @@ test "a value is read as the model reads it, in any order of the statements" (se
     if model.has_mistake() { continue }
     field = parser.parse(model.rules_text(edit rng, [])).fields[first_declared_field]
     for _ in 0..50 {
-      (source, cell) = (rng.below(source_count), random_text(edit rng, 5))
+      (source, cell) = (rng.below(source_count), random_cell(edit rng))
       found = field.read_cell(cell, source) catch _ {
         expect model.read(source, cell) == :bad
         continue
@@ -170,7 +196,7 @@ test "a value is read as the model reads it, in any order of the statements" (se
 
       match model.read(source, cell) {
         :value(text) => {
-          written: Text? = if text == cell.trim() { none } else { cell.trim() }
+          written: Text? = if text == unicode.trim(cell) { none } else { unicode.trim(cell) }
           expect found.map(value => (value.text, value.written)) == [(text, written)]
         }
         :gap => expect found.is_empty()

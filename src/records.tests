@@ -188,6 +188,45 @@ test "a cell reads the same wherever it has invisible characters" (picks: List<u
   }
 }
 
+// Each of these is one space.
+const spaces: List<Text> = [" ", "\t", "\n", "\r\n", "\r\u{ad}\n", "\u{a0}", "\u{2028}", "\u{3000}"]
+
+// Writes each space of a text as any kind of space.
+fn respaced(edit rng: random.Rng, text: Str) -> Text {
+  text.char_list()
+    .map(char => if char == ' ' { spaces[rng.below(spaces.size)] } else { "{char}" })
+    .join("")
+}
+
+test "a list has the same items whichever kind of space its separators have" (seed: u64) {
+  pieces = ["1", "1,", "2026-03-01", "00:00:00Z", "x.y", "not", "known", "none", "so far", ""]
+  ignored = placeholders + ["2026-03-01", "1, 1, "]
+  var rng = random.new(seed)
+  for kind in Kind.all {
+    for separator in [" ", "  ", ", ", " / ", "\t "] {
+      field = Field { name: "a", kind, separator, placeholders: ignored }
+      items = List.filled_by(1 + rng.below(4), _ => pieces[rng.below(pieces.size)])
+      var written: Text = items[0]
+      for item in items[1..] { written.add(respaced(edit rng, separator) + item) }
+      expected = field.read_cell(items.join(separator)) catch _ {
+        expect field.read_cell(written) fails values.InvalidValue { .. }
+        continue
+      }
+
+      expect field.read_cell(written) == expected
+    }
+  }
+}
+
+test "a separator needs as many spaces as it has, and any other character fits only itself" {
+  space = each(spaces)
+  expect values.split("a{space}b", "  ").size == 1
+  expect values.split("a,b", ", ").size == 1
+  for separator in ["\t", "\u{a0}", ";"] {
+    expect values.split("a{space}b", separator).size == if space == separator { 2 } else { 1 }
+  }
+}
+
 test "a column is found wherever its name has invisible characters" (seed: u64) {
   var rng = random.new(seed)
   [id, other_id, serial, seen, named] = ["id", "_id", "Serial", "Last  Seen", "_id"].map(

@@ -102,9 +102,9 @@ pub fn Spellings.add_affix(edit self, kind: Kind, scope: Scope, end: End, text: 
 
 spec fn Affix.fits(self, source: Int, end: End, chars: [Char]) -> Bool {
   if @end != end or not applies(@scope, source) or @chars.size > chars.size { return false }
-  match end {
-    :prefix => chars[..@chars.size] == @chars
-    :suffix => chars[chars.size - @chars.size..] == @chars
+  edge = if end is :prefix { chars[..@chars.size] } else { chars[chars.size - @chars.size..] }
+  every at, wanted in @chars {
+    edge[at] == wanted or (wanted == ' ' and edge[at].is_space())
   }
 }
 

@@ -51,11 +51,15 @@
    been made in the files by hand. The order of those statements doesn't matter.
 10. An inventory follows every `choose`, and they change nothing else in it: no merge, no other
     field and no other entry. If one can't be followed, there's no inventory.
+11. Where a separator has a space, matches and vetoes see the same items, whichever kind of space
+    the cell has there.
 
 ## Other rules
 - The invisible characters are Unicode's control and default-ignorable ones, other than its spaces.
   A cell is blank if it has only spaces and invisible characters.
 - An invisible character in the middle of a list's separator doesn't hide it, and isn't printed.
+- Only a plain space in a separator, a prefix or a suffix fits other kinds of space. A no-break
+  space there fits only itself, as a tab does.
 - A row whose cells are all blank isn't a record. One with too few or too many cells stops the run,
   even if it's a line of spaces.
 - A repeated or blank id, or a malformed number or date, stops the run. Skipping it could turn off a

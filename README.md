@@ -50,6 +50,10 @@ write `\"`, `\\` and `\t` for a quote, a backslash and a tab.
 
 `split` lets a cell list several values. A blank, or a value that's listed with `ignore`, is a gap.
 
+A space in a separator fits any one space in the cell, in every kind of field. That includes a tab,
+a no-break space and a line break, and CR LF counts as one. So `split " "` also reads a list that
+has one value on each line, while `split "\t"` splits only at tabs.
+
 Invisible characters, such as a zero-width space, a soft hyphen or NUL, are read as if they weren't
 there. That goes for values of every kind, for those after `is` and `ignore`, and for the names of
 columns, but not for ids. Tabs and line breaks are spaces. A value is still printed as it's written,
@@ -88,8 +92,8 @@ read under the statements that apply to its source:
    name, and is done. The name counts as a spelling too.
 2. Otherwise the longest prefix that fits is removed, then the longest suffix that fits the rest,
    once each. They fit character by character, ignoring invisible ones, the space around the value
-   and, except in an `exact` field, case. A stripped value also loses its invisible characters and
-   the space at either end.
+   and, except in an `exact` field, case. A space fits any one space, as it does in a separator. A
+   stripped value also loses its invisible characters and the space at either end.
 3. What's left is a gap if it's blank or ignored. Otherwise step 1 is tried once more.
 
 Only then can a bad number or date stop the run, so `suffix "GB"` lets `16 GB` be a number. Matches,

@@ -36,7 +36,6 @@ fn split_list(text: Str, separator: Str) -> List<Str> {
 fn Field.placeholder_length(self, items: [Str], separator: Str) -> Size {
   var longest: Size = if @is_placeholder(items[0]) { 1 } else { 0 }
   for placeholder in @placeholders {
-    if not (placeholder.contains(separator) or values.has_invisible(placeholder)) { continue }
     pieces = split_list(placeholder, separator)
     var count = 0
     while count < min(pieces.size, items.size)
@@ -73,9 +72,10 @@ fn Field.items(self, cell: Str, source: Size?) -> List<Str> {
   // list of hosts can't be read as one host, since all after its first dot would be the domain. And
   // only a code ignores its separators, so an invisible one mustn't turn 1 and 2 into 12.
   is_read_whole = @kind is :code or not (@kind is :host or values.has_invisible(separator))
-  if is_read_whole and @is_placeholder(cell) { return [] }
+  parts = values.split(cell, separator)
+  if is_read_whole and @is_placeholder(parts.join(separator)) { return [] }
 
-  listed = split_list(cell, separator)
+  listed = parts.filter(item => not values.is_blank(item))
 
   // Replacing can uncover a placeholder that takes up several items, as in "eth:N/A".
   texts = @replaced_list(listed, source)

@@ -1,6 +1,6 @@
 // What the `strip` and `alias` statements say about one field.
 import unicode
-import ./values { Kind }
+import ./values { Kind, Placed }
 
 // The sources that a statement applies to.
 pub type Scope = everywhere | only(source: Size)
@@ -87,17 +87,12 @@ pub fn Spellings.aliased(self, kind: Kind, source: Size, text: Str) -> Text? {
 }
 
 // Returns the characters as they're compared. Each stays one character, and so keeps its position.
-fn folded(kind: Kind, text: Str) -> List<Char> {
-  var chars = text.char_list()
-  if kind is not :exact {
-    for edit char in chars { char = unicode.fold_char(char) }
-  }
-
-  chars
+fn folded(kind: Kind, placed: [Placed]) -> List<Char> {
+  placed.map(each => if kind is :exact { each.char } else { unicode.fold_char(each.char) })
 }
 
 pub fn Spellings.add_affix(edit self, kind: Kind, scope: Scope, end: End, text: Str) {
-  @affixes.push(Affix { scope, end, chars: folded(kind, values.visible(text)) })
+  @affixes.push(Affix { scope, end, chars: folded(kind, values.characters(text)) })
 }
 
 spec fn Affix.fits(self, source: Int, end: End, chars: [Char]) -> Bool {
@@ -123,7 +118,7 @@ fn Spellings.longest_fit(self, source: Size, end: End, chars: [Char]) -> Size {
     size = affix.chars.size
     if affix.end != end or not affix.scope.covers(source) or size <= longest { continue }
     edge = if end is :prefix { chars.first_items(size) } else { chars.last_items(size) }
-    if edge == affix.chars { longest = size }
+    if values.fits(affix.chars, edge) { longest = size }
   }
 
   longest
@@ -134,12 +129,10 @@ pub fn Spellings.stripped(self, kind: Kind, source: Size, text: Str) -> Text? {
   if @affixes.is_empty() { return none }
   cleaned = values.visible(text)
   seen = unicode.trim(cleaned)
-  chars = folded(kind, seen)
+  placed = values.characters(seen)
+  chars = folded(kind, placed)
   start = @longest_fit(source, :prefix, chars)
   end = chars.size - @longest_fit(source, :suffix, chars[start..])
   if start == 0 and end == chars.size { return none }
-
-  var rest = ""
-  for char in seen.char_list()[start..end] { rest.push_char(char) }
-  unicode.trim(rest)
+  if start == end { "" } else { unicode.trim(seen[placed[start].start..placed[end - 1].end]) }
 }

@@ -57,22 +57,56 @@ pub fn is_blank(text: Str) -> Bool {
 // Counts the characters that the value was read from.
 pub fn Value.length(self) -> Int { unicode.trim(visible(@text)).char_count() }
 
+// A character as a separator, a prefix or a suffix sees it, and the bytes that it takes up.
+pub data Placed { char: Char, start: Size, end: Size }
+
+// Returns a text's characters, without the invisible ones that aren't in `kept`. CR LF is one.
+pub fn characters(text: Str, kept: Str = "") -> List<Placed> {
+  var placed = List<Placed>(), previous: Char? = none
+  for (start, char) in unicode.char_indices(text) {
+    if is_invisible(char) and not kept.chars.any(each => each == char) { continue }
+    end = start + char.utf8_size()
+    if previous == '\r' and char == '\n' {
+      placed[placed.size - 1].end = end
+    } else {
+      placed.push(Placed { char, start, end })
+    }
+
+    previous = char
+  }
+
+  placed
+}
+
+// Returns whether characters are those of a separator, a prefix or a suffix. A plain space there
+// fits any one space.
+pub fn fits(wanted: [Char], found: [Char]) -> Bool {
+  if wanted.size != found.size { return false }
+  for at, char in wanted {
+    if found[at] != char and not (char == ' ' and found[at].is_space()) { return false }
+  }
+
+  true
+}
+
 // Splits a text as if its invisible characters weren't there, apart from any that the separator
 // has. The parts are as they were written.
 pub fn split(text: Str, separator: Str) -> List<Str> {
-  if not has_invisible(text) { return text.split_text(separator) }
-  var searched = "", offsets = List<Int>()  // where each byte of `searched` is in `text`
-  for (offset, char) in unicode.char_indices(text) {
-    if is_invisible(char) and not separator.chars.any(each => each == char) { continue }
-    searched.push_char(char)
-    for byte in 0..char.utf8_size() { offsets.push(offset + byte) }
-  }
+  may_be_respaced = separator.has(' ') and text.chars.any(char => char != ' ' and char.is_space())
+  if not (may_be_respaced or has_invisible(text)) { return text.split_text(separator) }
+  wanted = separator.char_list()
+  placed = characters(text, kept: separator)
+  chars = placed.map(each => each.char)
 
   var parts = List<Str>(), start = 0, at = 0
-  while searched[at..].find_bytes(separator) is some(skipped) {
-    parts.push(text[start..offsets[at + skipped]])
-    at += skipped + separator.size
-    start = offsets[at - 1] + 1
+  while at < chars.size {
+    if fits(wanted, chars[at..].first_items(wanted.size)) {
+      parts.push(text[start..placed[at].start])
+      at += wanted.size
+      start = placed[at - 1].end
+    } else {
+      at += 1
+    }
   }
 
   parts.push(text[start..])

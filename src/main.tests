@@ -1063,3 +1063,66 @@ test "a space in a prefix or a suffix fits any one space" with scenarios {
       """
   })
 }
+
+test "machines with no wireless card don't merge on its label" with scenarios {
+  with_example(() => {
+    rules_text = """
+      field mac: code, split ";"
+      source a
+      strip mac: prefix "eth0: ", prefix "wlan0: "
+      match "mac": same mac
+      """
+    a = "id,mac\n1,eth0: aa-01;wlan0: \n2,eth0: bb-02;wlan0: \n3,wlan0:;eth0: bb-02\n"
+    result = run_on(rules_text, [("a.csv", a)])
+    expect result.exit_code == 0 and result.stdout == """
+      Sources
+        a: 3 records
+
+      Entry 1: a:1
+        mac  aa-01  a:1 (written "eth0: aa-01")
+
+      Entry 2: a:2, a:3
+        mac  bb-02  a:2 (written "eth0: bb-02")
+        round 1, match "mac": a:2 + a:3
+          same mac: a:2 has "bb-02" (written "eth0: bb-02") and a:3 has "bb-02" (written "eth0: bb-02")
+
+      3 records became 2 entries. 0 conflicts need a person.
+
+      """
+  })
+}
+
+test "labels alone are a gap, but beside a value they still need their space" with scenarios {
+  with_example(() => {
+    rules_text = """
+      field serial
+      field os
+      source a
+      strip serial: prefix "SN: ", suffix " (south)"
+      match "serial": same serial
+      """
+    a = """
+      id,serial,os
+      1,SN: ,a
+      2,sn:,b
+      3, (south),c
+      4,SN: (south),d
+      5,SN: 7 (south),e
+      6,7,e
+      7,SN:7,f
+      8,7(south),g
+      """
+    result = run_on(rules_text, [("a.csv", a)], "csv")
+    expect result.exit_code == 0 and result.stdout == """
+      entry number,source records,serial,serial from,os,os from,disputed fields
+      1,a:1,,,a,a:1,
+      2,a:2,,,b,a:2,
+      3,a:3,,,c,a:3,
+      4,a:4,,,d,a:4,
+      "5","a:5; a:6","7","a:5","e","a:5",""
+      6,a:7,SN:7,a:7,f,a:7,
+      7,a:8,7(south),a:8,g,a:8,
+
+      """
+  })
+}

@@ -91,9 +91,38 @@ fn Model.without(self, word: Word, source: Int, text: Str) -> Text {
   text
 }
 
+// Returns the source's prefixes or suffixes. One with a space at its outer end fits no value.
+fn Model.labels(self, word: Word, source: Int) -> List<Text> {
+  @applying(word, source)
+    .map(each => each.text.replace(mark, ""))
+    .filter(text => if word is :prefix {
+      text.trim_start() == text
+    } else {
+      text.trim_end() == text
+    })
+}
+
+// Returns whether a text is one label, or a prefix and a suffix that the rules put a space between.
+fn Model.has_no_value(self, source: Int, text: Str) -> Bool {
+  (prefixes, suffixes) = (@labels(:prefix, source), @labels(:suffix, source))
+  if (prefixes + suffixes).any(label => @fits(seen(label), text)) { return true }
+  chars = characters(text)
+  for cut in 0..=chars.size {
+    (before, after) = (seen(chars[..cut].join("")), seen(chars[cut..].join("")))
+    for prefix in prefixes.filter(label => @fits(seen(label), before)) {
+      for suffix in suffixes.filter(label => @fits(seen(label), after)) {
+        if prefix + suffix != seen(prefix) + seen(suffix) { return true }
+      }
+    }
+  }
+
+  false
+}
+
 fn Model.read(self, source: Int, text: Str) -> Outcome {
   if @plainly(text) is :gap { return :gap }
   if @name_for(source, text) is some(name) { return :value(name) }
+  if @has_no_value(source, seen(text)) { return :gap }
   rest = @without(:suffix, source, @without(:prefix, source, seen(text)))
   if rest == seen(text) { return @plainly(text) }
   if @plainly(rest) is :gap { return :gap }
@@ -201,6 +230,24 @@ test "a value is read as the model reads it, in any order of the statements" (se
         }
         :gap => expect found.is_empty()
         :bad => panic("a bad number was accepted")
+      }
+    }
+  }
+}
+
+// This asks nothing of how a strip works: it only writes the rules' own labels into a cell.
+test "a label with no value beside it gives nothing to match on" (seed: u64) {
+  var rng = random.new(seed)
+  for _ in 0..20 {
+    var model = random_model(edit rng)
+    model.statements.retain(each => each.word is not :alias)
+    if model.has_mistake() { continue }
+    field = parser.parse(model.rules_text(edit rng, [])).fields[first_declared_field]
+    source = rng.below(source_count)
+    for label in model.labels(:prefix, source) + model.labels(:suffix, source) {
+      space = spaces[rng.below(spaces.size)]
+      for cell in [label, seen(label), space + seen(label) + space, label.replace(" ", space)] {
+        expect field.read_cell(cell, source).is_empty()
       }
     }
   }

@@ -53,6 +53,7 @@
     field and no other entry. If one can't be followed, there's no inventory.
 11. Where a separator has a space, matches and vetoes see the same items, whichever kind of space
     the cell has there.
+12. A label that's stripped, with no value beside it, never joins two records.
 
 ## Other rules
 - The invisible characters are Unicode's control and default-ignorable ones, other than its spaces.
@@ -85,10 +86,15 @@
   value a, and `"16 GB"` is a bad number. Names that differ only in space aren't written alike.
 - A `strip` needs at least one prefix or suffix, and an `alias` at least one spelling. Without `in`,
   they also apply to sources that are declared later.
-- A space in a prefix or a suffix has to be there in the value, so `suffix " GB"` doesn't fit
-  `16GB`. What's left is only trimmed once both are removed. One character fits one character, so
-  `ß` doesn't fit `ss`, nor `é` an `e` with a combining accent.
+- Beside a value, a space in a prefix or a suffix has to be there, so `suffix " GB"` doesn't fit
+  `16GB`. What's left is only trimmed once both are removed. Apart from CR LF, one character fits
+  one character, so `ß` doesn't fit `ss`, nor `é` an `e` with a combining accent.
+- A value that's just a suffix is a gap even if a prefix fits its start, as `S` does in `south`. So
+  is a prefix and then a suffix, with any amount of space between them or none, if the rules give
+  either a space there. If they don't, the longest prefix still goes first.
+- A prefix that starts with a space, or a suffix that ends with one, never fits.
 - A list is split before it's stripped, so a prefix or a suffix with the separator in it never fits.
+  But with `split " "`, the label of `prefix "wlan0: "` is an item by itself, and so a gap.
 - `strip` and `alias` never change an id, even if its column is also a field's. A row whose values
   are all stripped away is still a record.
 - If a stripped value is a bad number or date, the message shows it both ways.

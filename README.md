@@ -96,6 +96,10 @@ read under the statements that apply to its source:
    stripped value also loses its invisible characters and the space at either end.
 3. What's left is a gap if it's blank or ignored. Otherwise step 1 is tried once more.
 
+The space that ends a prefix, or starts a suffix, needn't be there if nothing else of the value is
+left. So under `prefix "SN: "` and `suffix " (south)"`, the values `SN:`, `(south)` and
+`SN: (south)` are gaps, while `SN:7` and `7(south)` stay as they are.
+
 Only then can a bad number or date stop the run, so `suffix "GB"` lets `16 GB` be a number. Matches,
 vetoes and preferences see only the result. Items of one cell that become one value count once, as
 the first.

@@ -30,8 +30,11 @@ pub data Taken { name: Text, line: Int }
 
 pub type End = prefix | suffix
 
-// Text to remove from one end of a value. It has no invisible characters, and is folded.
-type Affix { scope: Scope, end: End, chars: List<Char> }
+// Text to remove from one end of a value. It has no invisible characters, and is folded. `label` is
+// the same without any space that comes between it and the value.
+type Affix { scope: Scope, end: End, chars: List<Char>, label: List<Char> }
+
+fn Affix.has_space(self) -> Bool { @label.size < @chars.size }
 
 pub type Spellings {
   affixes: List<Affix> = [],
@@ -91,8 +94,18 @@ fn folded(kind: Kind, placed: [Placed]) -> List<Char> {
   placed.map(each => if kind is :exact { each.char } else { unicode.fold_char(each.char) })
 }
 
+fn trim_start(chars: [Char]) -> [Char] {
+  chars[(chars.find_where(char => not char.is_space()) else chars.size)..]
+}
+
 pub fn Spellings.add_affix(edit self, kind: Kind, scope: Scope, end: End, text: Str) {
-  @affixes.push(Affix { scope, end, chars: folded(kind, values.characters(text)) })
+  chars = folded(kind, values.characters(text))
+  label: List<Char> = match end {
+    :prefix => trim_start(chars.reversed()).reversed()
+    :suffix => trim_start(chars)
+  }
+
+  @affixes.push(Affix { scope, end, chars, label })
 }
 
 spec fn Affix.fits(self, source: Int, end: End, chars: [Char]) -> Bool {
@@ -124,6 +137,27 @@ fn Spellings.longest_fit(self, source: Size, end: End, chars: [Char]) -> Size {
   longest
 }
 
+// Returns whether there's no value here: just one of the source's labels, or a prefix's and then a
+// suffix's. Two that have no space between them could overlap others, so `longest_fit` decides.
+fn Spellings.is_only_labels(self, source: Size, chars: [Char]) -> Bool {
+  for first in @affixes {
+    size = first.label.size
+    if not (first.scope.covers(source) and values.fits(first.label, chars.first_items(size))) {
+      continue
+    }
+
+    rest = trim_start(chars[size..])
+    if rest.is_empty() { return true }
+    if first.end is :suffix { continue }
+    for last in @affixes {
+      if last.end is :prefix or not last.scope.covers(source) { continue }
+      if (first.has_space() or last.has_space()) and values.fits(last.label, rest) { return true }
+    }
+  }
+
+  false
+}
+
 // Returns what's left of a text in this source, if a prefix or a suffix fits it.
 pub fn Spellings.stripped(self, kind: Kind, source: Size, text: Str) -> Text? {
   if @affixes.is_empty() { return none }
@@ -131,6 +165,7 @@ pub fn Spellings.stripped(self, kind: Kind, source: Size, text: Str) -> Text? {
   seen = unicode.trim(cleaned)
   placed = values.characters(seen)
   chars = folded(kind, placed)
+  if @is_only_labels(source, chars) { return "" }
   start = @longest_fit(source, :prefix, chars)
   end = chars.size - @longest_fit(source, :suffix, chars[start..])
   if start == 0 and end == chars.size { return none }

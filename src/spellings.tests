@@ -67,6 +67,17 @@ test "a prefix fits character by character, whatever the field's kind" {
   expect read("text", `strip x: prefix "a", suffix " b"`, "a b").is_empty()
 }
 
+test "a label by itself is a gap, even if another strip fits part of it" {
+  strips = `strip x: prefix "S", prefix "SN:\t ", suffix " south", suffix "SE"`
+  cell = each("SN:", "south", "SN:south", "SN: \r\n south", "SN:SE", "SE")
+  expect read(each("text", "number"), strips, cell).is_empty()
+  expect read(`split " "`, `strip x: prefix "wlan0: "`, "wlan0: aa wlan0: ") == ["aa"]
+}
+
+test "the longest prefix still comes first where no space is missing" {
+  expect read("text", `strip x: prefix "SN", prefix "SN-", suffix "-R"`, "SN-R") == ["R"]
+}
+
 test "case only counts in an exact field" {
   expect read("exact", `strip x: prefix "T-"`, "t-8") == ["t-8"]
   expect read("exact", `strip x: prefix "T-"`, "T-8") == ["8"]

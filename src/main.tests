@@ -1126,3 +1126,23 @@ test "labels alone are a gap, but beside a value they still need their space" wi
       """
   })
 }
+
+test "a host that's a number and a final dot is compared before the dot" with scenarios {
+  with_example(() => {
+    rules_text = """
+      field name: host
+      source a
+      match "name": same name
+      """
+    a = "id,name\n1,77\n2,77.\n3,77.north\n4,77.1\n5,10.0.0.1\n6,10.0.0.2\n"
+    result = run_on(rules_text, [("a.csv", a)], "csv")
+    expect result.exit_code == 0 and result.stdout == """
+      entry number,source records,name,name from,disputed fields
+      "1","a:1; a:2; a:3","77","a:1",""
+      2,a:4,77.1,a:4,
+      3,a:5,10.0.0.1,a:5,
+      4,a:6,10.0.0.2,a:6,
+
+      """
+  })
+}

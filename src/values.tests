@@ -29,6 +29,12 @@ test "a host that's named by a number isn't an address" {
   expect not are_same(:host, ".north", ".south")
 }
 
+test "a host is compared before its first dot, unless it starts with two numbers" {
+  (name, next) = (each("77", "db2"), each("", "1", "north", "1a"))
+  host = "{name}.{next}{each("", ".", ".2", ".example")}"
+  expect are_same(:host, host, name) == not (name == "77" and next == "1")
+}
+
 test "numbers and dates compare by what they mean" {
   expect are_same(:number, "016", "16")
   expect rank(:number, "9") < rank(:number, "16")

@@ -75,7 +75,6 @@
 - A file that has no column for any declared field stops the run, even if they're all `absent`.
 - A `code` with no letters or digits is a gap. Raised digits and combining signs, such as the vowel
   signs of Hindi, aren't counted as either.
-- A `host` that's a number and a final dot, as in `40172.`, is compared whole.
 - A value that a cell lists twice counts once.
 - A placeholder is a gap anywhere in a list, even if it has the separator in it. So with `split "/"`
   and `ignore "N/A"`, the cell `a1/N/A` holds just a1. A whole cell that spells one is a gap too.

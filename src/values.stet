@@ -128,13 +128,15 @@ fn code_key(text: Str) -> Text {
   key
 }
 
-fn is_digits(text: Str) -> Bool { text.bytes.all(byte => byte.is_digit()) }
+fn is_number(text: Str) -> Bool {
+  not text.is_empty() and text.bytes.all(byte => byte.is_digit())
+}
 
 // Drops the domain. An IP address is kept whole, or every 10.x.x.x would be the same host.
 fn host_key(text: Str) -> Text {
   (name, domain) = text.cut('.')
   (next, _) = (domain else "").cut('.')
-  is_address = name.has(':') or (is_digits(name) and is_digits(next))
+  is_address = name.has(':') or (is_number(name) and is_number(next))
   words_key(if is_address or name.is_empty() { text } else { name })
 }
 

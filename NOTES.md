@@ -1,11 +1,7 @@
 # Notes
 
 ## Open questions about the spec
-- **May a person choose a value that no record of the entry has?** A machine's owner may well give
-  one, and the ticket doesn't list it as a mistake. But the spec says that each chosen value names
-  the source that supplied it (rule 3), and here none did. So the run stops at that choice. To use
-  such a value, put it in a record, such as a row of a small source of your own that's `together`
-  with the entry.
+None.
 
 ## Questions that the owner has settled
 - **Who gets a record that could go either way?** If B matches both A and C, and a veto separates A
@@ -31,6 +27,8 @@
   `split "/"`, `ignore "N/A"` and `prefix "eth:"`, the cell `eth:N/A` has two items, and neither is
   ignored by itself. It's a gap, as it would be with the prefix removed by hand. Otherwise all such
   records would match on `N` and on `A`.
+- **May a person choose a value that no record of the entry has?** No. The run stops at that choice,
+  since every value names its source (rule 3).
 
 ## Rules that must always hold
 1. No record is lost or counted twice: each is in exactly one entry.

@@ -1,0 +1,27 @@
+#!/bin/sh
+# Ignoring many values takes no longer than ignoring a few.
+. "$(dirname "$0")/timing"
+
+# Writes the rules for a field with these options and 1,000 placeholders of this form.
+write_rules() {
+  awk -v options="$1" -v form="$2" 'BEGIN {
+    printf "field mac: %s", options
+    for (i = 0; i < 1000; i++) printf ",\n  ignore \"" form "\"", i
+    print "\nsource a\nmatch \"mac\": same mac"
+  }' > rules
+}
+
+# Writes two records for each machine in the first form, but every hundredth has a dock's address.
+write_records() {
+  awk -v own="$1" -v dock="$2" 'BEGIN {
+    print "mac"
+    for (i = 0; i < 300000; i++) printf (i % 100 ? own : dock) "\n", (i % 100 ? i / 2 : i / 100 % 1000)
+  }' > a.csv
+}
+
+summary='0: 300,000 records became 153,000 entries. 0 conflicts need a person.'
+
+write_records 'b4-96-91-%06x' '00:E0:4C-%06x'
+write_rules 'code, split ";"' '00-e0-4c-%06x'
+expect_quick 'a list' "$summary"
+expect_checksum '1322992463 27824590'

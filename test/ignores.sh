@@ -25,3 +25,22 @@ write_records 'b4-96-91-%06x' '00:E0:4C-%06x'
 write_rules 'code, split ";"' '00-e0-4c-%06x'
 expect_quick 'a list' "$summary"
 expect_checksum '1322992463 27824590'
+
+write_rules 'code' '00-e0-4c-%06x'
+expect_quick 'one value' "$summary"
+
+# Each of these takes up several items of the list, and they all start alike.
+write_records 'b49691%06x' '00 E0 4C %06x'
+write_rules 'code, split " "' '00 e0 4c %06x'
+expect_quick 'several items' "$summary"
+
+# The list is searched again once it's stripped.
+write_records 'eth:b49691%06x none' 'eth:00 E0 4C %06x'
+write_rules 'split " ", ignore "none"' '00 e0 4c %06x'
+echo 'strip mac: prefix "eth:"' >> rules
+expect_quick 'a stripped list' "$summary"
+
+# These aren't values of the field's kind, so they're compared as text.
+write_records '%d' 'DOCK %d'
+write_rules 'number' 'dock %d'
+expect_quick 'bad numbers' "$summary"

@@ -1146,3 +1146,29 @@ test "a host that's a number and a final dot is compared before the dot" with sc
       """
   })
 }
+
+test "a placeholder is found in any spelling, and across a list's items" with scenarios {
+  with_example(() => {
+    rules_text = """
+      field mac: code, split "/", ignore "00-E0-4C-01", ignore "N/A", ignore "--"
+      field seen: date, ignore "never", ignore "1970-01-01"
+      source a
+      match "card": same mac
+      """
+    a = """
+      id,mac,seen
+      1,a1/00e04c01/N/A,NEVER
+      2,00:e0:4c:01/b2/n/a,1970-01-01T00:00:00Z
+      3,na,
+      4,B-2,2026-03-01
+      """
+    result = run_on(rules_text, [("a.csv", a)], "csv")
+    expect result.exit_code == 0 and result.stdout == """
+      entry number,source records,mac,mac from,seen,seen from,disputed fields
+      1,a:1,a1,a:1,,,
+      "2","a:2; a:4","b2","a:2","2026-03-01","a:4",""
+      3,a:3,,,,,
+
+      """
+  })
+}

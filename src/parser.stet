@@ -1,5 +1,6 @@
 // Reads a rules file. README.md describes the language. A name is declared before it's used.
 import csv
+import ./placeholders { Placeholders }
 import ./rules {
   Chosen, Decision, Field, Preference, Reference, Rule, Rules, Source, Test, apart_field,
   apart_veto, first_declared_field, source_field, together_field, together_match,
@@ -28,9 +29,7 @@ fn find_source(rules: Rules, name: Token) -> Size {
 }
 
 fn parse_field_option(edit statement: Statement, edit field: Field, edit has_kind: Bool) {
-  if statement.eat("ignore") {
-    field.placeholders.push(statement.string("a value").text)
-  } else if statement.eat("split") {
+  if statement.eat("split") {
     separator = statement.string("a separator")
     if separator.text.is_empty() { fail separator.error("a separator can't be empty") }
     if field.separator is not none { fail separator.error("this field already has a separator") }
@@ -52,13 +51,20 @@ fn parse_field(edit statement: Statement, rules: Rules) -> Field {
     fail name.error("the name {name.text} is already in use")
   }
 
-  var field = Field { name: name.text }, has_kind = false
+  var field = Field { name: name.text }, has_kind = false, ignored = List<Text>()
   var has_more = statement.eat(":")
   while has_more {
-    parse_field_option(edit statement, edit field, edit has_kind)
+    if statement.eat("ignore") {
+      ignored.push(statement.string("a value").text)
+    } else {
+      parse_field_option(edit statement, edit field, edit has_kind)
+    }
+
     has_more = statement.eat(",")
   }
 
+  // This has to wait, since the kind and the separator can come after a placeholder.
+  field.placeholders = Placeholders(field.kind, field.separator, ignored)
   field
 }
 

@@ -10,8 +10,19 @@ test "a field has a kind, a separator and placeholders" {
   rules = parse("field owner\nfield mac: code, split \";\", ignore \"n/a\", ignore \"?\"\nsource a")
   expect rules.fields[first_declared_field..] == [
     Field { name: "owner", kind: :text },
-    Field { name: "mac", kind: :code, separator: ";", placeholders: ["n/a", "?"], keeps_all: true },
+    Field {
+      name: "mac",
+      kind: :code,
+      separator: ";",
+      placeholders: Placeholders(:code, ";", ["n/a", "?"]),
+      keeps_all: true,
+    },
   ]
+}
+
+test "a field's options can come in any order" {
+  expect parse("field mac: ignore \"n/a\", split \"/\", code\nsource a")
+    == parse("field mac: code, split \"/\", ignore \"n/a\"\nsource a")
 }
 
 test "a source has a file, a separator and columns" {

@@ -1,5 +1,6 @@
 import random
 import ./parser
+import ./placeholders { Placeholders }
 import ./values { Kind }
 
 const fields = """
@@ -120,7 +121,11 @@ test "a whole cell can be another spelling of a placeholder" {
 }
 
 // Some of these have a separator in them, and one is the start of another.
-const placeholders: List<Text> = ["none", "N/A", "not known", "none, so far"]
+const ignored: List<Text> = ["none", "N/A", "not known", "none, so far"]
+
+fn field_with(kind: Kind, separator: Text?, texts: [Text]) -> Field {
+  Field { name: "a", kind, separator, placeholders: Placeholders(kind, separator, texts) }
+}
 
 type Item = value(u8) | placeholder(u8) | respelled(u8) | blank
 
@@ -131,8 +136,8 @@ fn Item.written(self, kind: Kind) -> Text {
     :value(0) => "N"  // This is only part of a placeholder.
     :value(n) => "v{n}.example"
     :respelled(0) if kind is :host => "none.example"
-    :respelled(n) if kind is not :exact => placeholders[n % 4].upper_ascii()
-    :placeholder(n) | :respelled(n) => placeholders[n % 4]
+    :respelled(n) if kind is not :exact => ignored[n % 4].upper_ascii()
+    :placeholder(n) | :respelled(n) => ignored[n % 4]
     :blank => " "
   }
 }
@@ -143,7 +148,7 @@ test "a list gives just its values, wherever its placeholders are" (items: List<
     for item in items.filter(item => item is :value(_)) { expected.push_unique(item.written(kind)) }
     for separator in [";", "/", " ", ", "] {
       cell = items.map(item => item.written(kind)).join(separator)
-      field = Field { name: "list", kind, separator, placeholders }
+      field = field_with(kind, separator, ignored)
       expect field.read_cell(cell).map(value => value.text) == expected
     }
   }
@@ -173,8 +178,8 @@ test "a cell reads the same wherever it has invisible characters" (picks: List<u
   var rng = random.new(seed)
   for kind in Kind.all {
     for separator in [none, some(";"), some("/"), some(" "), some(", "), some("--")] {
-      plain = Field { name: "a", kind, separator: separator.map(text => "{text}"), placeholders }
-      field = Field { ..plain, placeholders: placeholders.map(each => marked(edit rng, each)) }
+      plain = field_with(kind, separator.map(text => "{text}"), ignored)
+      field = field_with(kind, plain.separator, ignored.map(each => marked(edit rng, each)))
       written = marked(edit rng, cell)
       expected = plain.read_cell(cell) catch _ {
         expect field.read_cell(written) fails values.InvalidValue { .. }
@@ -200,11 +205,10 @@ fn respaced(edit rng: random.Rng, text: Str) -> Text {
 
 test "a list has the same items whichever kind of space its separators have" (seed: u64) {
   pieces = ["1", "1,", "2026-03-01", "00:00:00Z", "x.y", "not", "known", "none", "so far", ""]
-  ignored = placeholders + ["2026-03-01", "1, 1, "]
   var rng = random.new(seed)
   for kind in Kind.all {
     for separator in [" ", "  ", ", ", " / ", "\t "] {
-      field = Field { name: "a", kind, separator, placeholders: ignored }
+      field = field_with(kind, separator, ignored + ["2026-03-01", "1, 1, "])
       items = List.filled_by(1 + rng.below(4), _ => pieces[rng.below(pieces.size)])
       var written: Text = items[0]
       for item in items[1..] { written.add(respaced(edit rng, separator) + item) }

@@ -1,6 +1,7 @@
 // What a rules file says. Fields and sources are referred to by their positions in `Rules`.
 import csv
 import unicode
+import ./placeholders { Placeholders }
 import ./spellings { Spellings }
 import ./tokens { Position }
 import ./values { InvalidValue, Kind, Value }
@@ -17,36 +18,10 @@ pub data Field {
   name: Text,
   kind: Kind = :text,
   separator: Text? = none,             // splits a cell that lists several values
-  placeholders: List<Text> = [],       // values such as "N/A", which count as gaps
   preferences: List<Preference> = [],  // Each one breaks the ties that those before it leave.
   keeps_all: Bool = false,             // whether the field can end up with several values
+  placeholders: Placeholders = Placeholders(:text, none, []),
   spellings: Spellings = Spellings(),
-}
-
-fn Field.is_placeholder(self, text: Str) -> Bool {
-  @placeholders.any(placeholder => values.spells(@kind, text, placeholder))
-}
-
-fn split_list(text: Str, separator: Str) -> List<Str> {
-  values.split(text, separator).filter(item => not values.is_blank(item))
-}
-
-// Returns how many items the longest placeholder at the start of a list takes up, or 0 if there's
-// none. A placeholder that has the separator in it, as "N/A" has "/", takes up several.
-fn Field.placeholder_length(self, items: [Str], separator: Str) -> Size {
-  var longest: Size = if @is_placeholder(items[0]) { 1 } else { 0 }
-  for placeholder in @placeholders {
-    pieces = split_list(placeholder, separator)
-    var count = 0
-    while count < min(pieces.size, items.size)
-        and values.spells(@kind, items[count], pieces[count]) {
-      count += 1
-    }
-
-    if count == pieces.size { longest = max(longest, count) }
-  }
-
-  longest
 }
 
 // Returns what the source's aliases and strips make of an item, or none if they leave it alone.
@@ -54,7 +29,7 @@ fn Field.replacement(self, item: Str, from: Size?) -> Text? {
   source = try from
   if @spellings.aliased(@kind, source, item) is some(name) { return name }
   rest = try @spellings.stripped(@kind, source, item)
-  if @is_placeholder(rest) { rest } else { @spellings.aliased(@kind, source, rest) else rest }
+  if @placeholders.has(rest) { rest } else { @spellings.aliased(@kind, source, rest) else rest }
 }
 
 // Returns a list's items with their replacements made, or no items if that can't uncover anything.
@@ -66,30 +41,28 @@ fn Field.replaced_list(self, items: [Str], source: Size?) -> List<Text> {
 
 // Returns the parts of a cell that are to be read as values, which leaves out its placeholders.
 fn Field.items(self, cell: Str, source: Size?) -> List<Str> {
-  separator = @separator else return if @is_placeholder(cell) { [] } else { [cell] }
+  separator = @separator else return if @placeholders.has(cell) { [] } else { [cell] }
 
   // The whole cell may be another spelling of a placeholder, as "N/A" is of the code "NA". But a
   // list of hosts can't be read as one host, since all after its first dot would be the domain. And
   // only a code ignores its separators, so an invisible one mustn't turn 1 and 2 into 12.
   is_read_whole = @kind is :code or not (@kind is :host or values.has_invisible(separator))
   parts = values.split(cell, separator)
-  if is_read_whole and @is_placeholder(parts.join(separator)) { return [] }
+  if is_read_whole and @placeholders.has(parts.join(separator)) { return [] }
 
   listed = parts.filter(item => not values.is_blank(item))
 
   // Replacing can uncover a placeholder that takes up several items, as in "eth:N/A".
   texts = @replaced_list(listed, source)
   replaced = texts.map(text => text[..])
-  if is_read_whole and not replaced.is_empty() and @is_placeholder(replaced.join(separator)) {
+  if is_read_whole and not replaced.is_empty() and @placeholders.has(replaced.join(separator)) {
     return []
   }
 
   var items = List<Str>(), at = 0
   while at < listed.size {
-    var length = @placeholder_length(listed[at..], separator)
-    if length == 0 and not replaced.is_empty() {
-      length = @placeholder_length(replaced[at..], separator)
-    }
+    var length = @placeholders.length_at(listed[at..])
+    if length == 0 and not replaced.is_empty() { length = @placeholders.length_at(replaced[at..]) }
 
     if length == 0 { items.push(listed[at]) }
     at += max(length, 1)
@@ -105,7 +78,7 @@ fn Field.read_item(self, item: Str, source: Size?) -> Value? {
   }
 
   text = @replacement(item, source) else return values.read_value(@kind, item)
-  if @is_placeholder(text) { return none }
+  if @placeholders.has(text) { return none }
   written: Text = unicode.trim(item)
   value = try (values.read_value(@kind, text) catch e { fail InvalidValue { ..e, written } })
   if value.text == written { value } else { Value { ..value, written } }

@@ -167,12 +167,3 @@ pub fn read_value(kind: Kind, written: Str) -> Value? {
 
   if value.key.is_empty() { none } else { value }
 }
-
-// Returns whether `text` is a way to write a placeholder. That needn't be a valid value, as with
-// "unknown" for a date.
-pub fn spells(kind: Kind, text: Str, placeholder: Str) -> Bool {
-  match (read_value(kind, placeholder) catch _ { none }) {
-    some(value) => (read_value(kind, text) catch _ { none })?.key == value.key
-    none => text_key(text) == text_key(placeholder)
-  }
-}

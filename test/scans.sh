@@ -1,0 +1,32 @@
+#!/bin/sh
+# Entries of hundreds of records, which nearly all share a value, are quick to compare.
+. "$(dirname "$0")/timing"
+
+# Writes 300 scans of 1,000 machines, each with a random address. The other columns are an awk
+# expression in `machine` and `day`.
+write_scans() {
+  awk "BEGIN {
+    print \"$1,ip\"
+    seed = 1
+    for (i = 0; i < 300000; i++) {
+      machine = i % 1000; day = int(i / 1000)
+      seed = seed * 16807 % 2147483647; n = seed % 65000
+      printf \"%s,10.0.%d.%d\\n\", $2, n / 256, n % 256
+    }
+  }" > a.csv
+}
+
+conflicts='1: 300,000 records became 1,000 entries. 999 conflicts need a person.'
+
+write_scans serial '"S" machine'
+cat > rules <<'END'
+field serial
+field ip: host
+source a
+match "serial": same serial
+match "address": same ip
+veto "two serials": different serial
+keep ip: all
+END
+expect_quick 'reused addresses' "$conflicts"
+expect_checksum '2446369702 43130094'

@@ -30,3 +30,35 @@ keep ip: all
 END
 expect_quick 'reused addresses' "$conflicts"
 expect_checksum '2446369702 43130094'
+
+# Only the last scan has serials, so most pairs of records aren't vetoed.
+write_scans mac,serial,owner,kind '"M" machine "," (day == 299 ? "S" machine : "") ",u" machine % 100 ",laptop"'
+write_rules() {
+  cat > rules <<END
+field mac
+field serial
+field owner
+field kind
+field ip: host
+source a
+match "card": same mac
+$1
+veto "two serials": different serial
+keep ip: all
+END
+}
+
+write_rules 'match "address": same ip'
+expect_quick 'a late veto' "$conflicts"
+
+# Each pair is looked at again, to see whether it's listed under a stronger match.
+write_rules 'match "laptop": same ip and both kind is "laptop"
+match "address": same ip'
+expect_quick 'two matches' "$conflicts"
+
+# Most entries that share an address fail another test, which no pair of their records passes.
+write_rules 'match "owner": same ip and same owner'
+expect_quick 'a second field' '1: 300,000 records became 1,000 entries. 900 conflicts need a person.'
+
+write_rules 'match "server": same ip and either kind is "server"'
+expect_quick 'a value that none has' '0: 300,000 records became 1,000 entries. 0 conflicts need a person.'

@@ -122,12 +122,9 @@ fn find_pair(test: Test, all: [Record], left: [Size], right: [Size]) -> Pair? {
   none
 }
 
-// Returns whether two entries match. Unlike a veto's, each test may be passed by a different pair
-// of their records, which is how one merge can reveal another.
-pub fn is_match(rule: Rule, all: [Record], left: [Size], right: [Size]) -> Bool {
-  claim result == do_match(rule, all, left, right)
-
-  rule.tests.all(test => find_pair(test, all, left, right) is not none)
+// Returns whether any of these records has the value.
+pub fn any_has(all: [Record], entry: [Size], field: Size, wanted: Value) -> Bool {
+  entry.any(record => has_value(all[record].cells[field], wanted))
 }
 
 // Returns the records that passed each test, for two entries that match.

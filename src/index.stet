@@ -1,10 +1,11 @@
-// Finds the records that share a value with an entry, so that the rest needn't be compared with it.
-import ./conditions { cell_of, is_true_of }
+// Finds the entries that share a value, without going through their records.
+import ./conditions { cell_of, is_true_of_any }
 import ./records { Record }
 import ./rules { Rule, Test }
 
-// A bucket lists the records that have one value in one field.
-type FieldIndex { buckets: List<List<Size>>, buckets_of_record: List<List<Size>> }
+// A bucket lists the records that have one value in one field. An entry's buckets are those of all
+// its records, in ascending order.
+type FieldIndex { buckets: List<List<Size>>, buckets_of_entry: List<List<Size>> }
 
 spec fn share_a_value(left: Record, right: Record, field: Int) -> Bool {
   any ours in cell_of(left, field) {
@@ -12,15 +13,32 @@ spec fn share_a_value(left: Record, right: Record, field: Int) -> Bool {
   }
 }
 
-// Any two records that share a value have a bucket in common.
-spec fn FieldIndex.is_complete(self, all: [Record], field: Int) -> Bool {
-  @buckets_of_record.size == all.size and every ours in 0..all.size {
+// Two records have a bucket in common just if they share a value.
+spec fn are_exact(buckets: [List<Size>], all: [Record], field: Int) -> Bool {
+  (every ours in 0..all.size {
     every theirs in 0..all.size {
       if ours != theirs and share_a_value(all[ours], all[theirs], field) {
-        any bucket in @buckets_of_record[ours] {
-          bucket < @buckets.size and @buckets[bucket].has(theirs)
+        any bucket in buckets { bucket.has(ours) and bucket.has(theirs) }
+      }
+    }
+  })
+    and every bucket in buckets {
+      every ours in bucket {
+        every theirs in bucket {
+          ours < all.size and theirs < all.size and share_a_value(all[ours], all[theirs], field)
         }
       }
+    }
+}
+
+spec fn is_in_bucket(buckets: [List<Size>], bucket: Size, entry: [Size]) -> Bool {
+  bucket < buckets.size and any record in entry { buckets[bucket].has(record) }
+}
+
+spec fn FieldIndex.is_for(self, members: [List<Size>]) -> Bool {
+  @buckets_of_entry.size == members.size and every entry, own in @buckets_of_entry {
+    own.is_sorted() and every bucket: Size {
+      own.has(bucket) == is_in_bucket(@buckets, bucket, members[entry])
     }
   }
 }
@@ -31,13 +49,7 @@ spec fn is_holder(holders: Map<Text, List<Size>>, key: Text, record: Int) -> Boo
 
 // Returns a bucket for each value that several records have.
 fn shared_values(all: [Record], field: Size) -> List<List<Size>> {
-  claim every ours in 0..all.size {
-    every theirs in 0..all.size {
-      if ours != theirs and share_a_value(all[ours], all[theirs], field) {
-        any bucket in result { bucket.has(ours) and bucket.has(theirs) }
-      }
-    }
-  }
+  claim are_exact(result, all, field)
 
   var holders = Map<Text, List<Size>>()
   for number, record in all {
@@ -60,70 +72,54 @@ fn shared_values(all: [Record], field: Size) -> List<List<Size>> {
   holders.values().filter(bucket => bucket.size > 1)
 }
 
-spec fn are_listed(buckets: [List<Size>], buckets_of_record: [List<Size>]) -> Bool {
-  every number, bucket in buckets {
-    every record in bucket {
-      buckets_of_record.get(record) is some(own) and own.has(number)
-    }
-  }
-}
-
+// Each record starts as an entry with its own number.
 fn FieldIndex.new(all: [Record], field: Size) -> FieldIndex {
-  claim result.is_complete(all, field)
-
   buckets = shared_values(all, field)
-  var buckets_of_record = List.filled(all.size, List<Size>())
+  var buckets_of_entry = List.filled(all.size, List<Size>())
   for number, bucket in buckets {
-    invariant are_listed(buckets[..number], buckets_of_record)
-
-    for at, record in bucket {
-      invariant are_listed(buckets[..number], buckets_of_record)
-      invariant every done in bucket[..at] {
-        buckets_of_record.get(done) is some(own) and own.has(number)
-      }
-
-      buckets_of_record[record].push(number)
-    }
+    for record in bucket { buckets_of_entry[record].push(number) }
   }
 
-  FieldIndex { buckets, buckets_of_record }
+  FieldIndex { buckets, buckets_of_entry }
 }
 
-spec fn FieldIndex.has_buckets_of(self, found: [Size], entry: [Size]) -> Bool {
-  every record in entry {
-    @buckets_of_record.get(record) is some(own) and every bucket in own { found.has(bucket) }
-  }
+fn FieldIndex.join(edit self, entries: [Size]) {
+  var joined = List<Size>()
+  for entry in entries { joined.append(replace(edit @buckets_of_entry[entry], [])) }
+  joined.sort()
+  joined.dedup()
+  @buckets_of_entry[entries[0]] = joined
 }
 
-fn FieldIndex.buckets_of(self, entry: [Size]) -> List<Size> {
-  claim @has_buckets_of(result, entry)
+fn have_one_in_common(left: [Size], right: [Size]) -> Bool {
+  proved require left.is_sorted() and right.is_sorted()
+  claim result == any each in left { right.has(each) }
 
-  var found = List<Size>()
-  for record in entry { found.extend(@buckets_of_record[record]) }
-  found.sort()
-  found.dedup()
-  found
-}
-
-fn FieldIndex.records_in(self, buckets: [Size]) -> List<Size> {
-  claim every bucket in buckets {
-    @buckets.get(bucket) is some(holders) and every record in holders { result.has(record) }
+  var ours = 0, theirs = 0
+  while ours < left.size and theirs < right.size {
+    if left[ours] == right[theirs] { return true }
+    if left[ours] < right[theirs] { ours += 1 } else { theirs += 1 }
   }
 
-  var found = List<Size>()
-  for bucket in buckets { found.extend(@buckets[bucket]) }
-  found
+  false
 }
 
-pub type Index { fields: Map<Int, FieldIndex>, pub readonly all: ProofOnly<List<Record>> }
-  claim every field, index in @fields { index.is_complete(@all, field) }
+pub type Index {
+  fields: Map<Int, FieldIndex>,
+  pub readonly all: ProofOnly<List<Record>>,
+  pub readonly members: ProofOnly<List<List<Size>>>,
+}
+  claim every field, index in @fields {
+    are_exact(index.buckets, @all, field) and index.is_for(@members)
+  }
 
-// Indexes each field that a match tests with `same`.
-pub fn Index.new(all: [Record], matches: [Rule]) -> Index {
-  claim identical(result.all, all)
+// Indexes each field that one of the rules tests with `same`.
+pub fn Index.new(all: [Record], members: [List<Size>], rules: [Rule]) -> Index {
+  proved require members.size == all.size and every record, entry in members { entry == [record] }
+  claim identical(result.all, all) and result.members == members
 
   var fields = Map<Int, FieldIndex>()
-  for rule in matches {
+  for rule in rules {
     for test in rule.tests {
       if test.check is :same and not fields.has(test.field) {
         fields[test.field] = FieldIndex.new(all, test.field)
@@ -131,36 +127,61 @@ pub fn Index.new(all: [Record], matches: [Rule]) -> Index {
     }
   }
 
-  Index { fields, all: proof_only(all) }
+  Index { fields, all: proof_only(all), members: proof_only(members) }
 }
 
-// Every record that passes the test with some other record of the entry is among those found.
-pub spec fn has_all_that_pass(found: [Size], test: Test, all: [Record], entry: [Size]) -> Bool {
-  every ours in entry {
-    every theirs in 0..all.size {
-      if ours < all.size and ours != theirs and is_true_of(test, all[ours], all[theirs]) {
-        found.has(theirs)
+// The first of these entries has taken the records of the rest, and nothing else has changed.
+pub spec fn are_joined(before: [List<Size>], after: [List<Size>], entries: [Size]) -> Bool {
+  entries.size > 0 and after.size == before.size and every entry, records in after {
+    if entry == entries[0] {
+      every record: Size {
+        records.has(record)
+          == any each in entries { each < before.size and before[each].has(record) }
       }
+    } else {
+      records == if entries.has(entry) { [] } else { before[entry] }
     }
   }
 }
 
+// `members` is what the entries have become.
+pub fn Index.join(edit self, entries: [Size], members: [List<Size>]) {
+  proved require are_joined(@members, members, entries)
+  claim identical(@all, old @all) and @members == members
+
+  for _, edit index in @fields { index.join(entries) }
+  @members = proof_only(members)
+}
+
+pub spec fn Index.are_same_in(self, field: Size, left: Size, right: Size) -> Bool {
+  left < @members.size
+    and right < @members.size
+    and is_true_of_any(Test { field, check: :same }, @all, @members[left], @members[right])
+}
+
+// Returns whether two entries have a value in common.
+pub fn Index.share_a_value(self, field: Size, left: Size, right: Size) -> Bool {
+  claim if result { @are_same_in(field, left, right) }
+  claim if @are_same_in(field, left, right) {
+    result or any record in @members[left] { @members[right].has(record) }
+  }
+
+  index = @fields[field]
+  have_one_in_common(index.buckets_of_entry[left], index.buckets_of_entry[right])
+}
+
 // Returns at least one record of every other entry that matches this one by `rule`. Any of the
 // rule's `same` fields would do, so it uses the one that gives the fewest.
-pub fn Index.candidates(self, rule: Rule, entry: [Size]) -> List<Size> {
-  claim any test in rule.tests { has_all_that_pass(result, test, @all, entry) }
-
+pub fn Index.candidates(self, rule: Rule, entry: Size) -> List<Size> {
   options = rule.tests.filter_map(test => {
     if test.check is not :same { return none }
     index = @fields[test.field]
-    buckets = index.buckets_of(entry)
-    some((buckets.sum(bucket => index.buckets[bucket].size), test.field, buckets))
+    some((index.buckets_of_entry[entry].sum(bucket => index.buckets[bucket].size), test.field))
   })
 
-  (_, field, buckets) = options.min_by(option => option.0) else panic("a match has a `same` test")
-
-  found = @fields[field].records_in(buckets)
-  prove @fields[field].has_buckets_of(buckets, entry) and @fields[field].is_complete(@all, field)
-  prove has_all_that_pass(found, Test { field, check: :same }, @all, entry)
+  (_, field) = options.min_by(option => option.0) else panic("a match has a `same` test")
+  index = @fields[field]
+  var found = List<Size>()
+  for bucket in index.buckets_of_entry[entry] { found.extend(index.buckets[bucket]) }
   found
 }

@@ -130,9 +130,6 @@ fn apply_rule(
   rule: Size,
   starts: [Size],
 ) -> List<Match> {
-  proved require finder.is_for(state)
-  claim finder.is_for(state)
-
   var merged = List<Match>()
   for group in finder.groups(state, rules.matches[rule], starts, link => is_allowed(state, link)) {
     matches = group.links.map(link => describe(state, rules, rule, link))
@@ -166,15 +163,12 @@ fn needs_a_person(state: Partition, rules: Rules, rule: Size, link: Link) -> Boo
   }
 
   if is_allowed(state, link) { return false }
-  left = state.members[link.left]
-  right = state.members[link.right]
-  if rules.matches[..rule].any(stronger => conditions.is_match(stronger, state.all, left, right)) {
+  if rules.matches[..rule].any(stronger => state.is_match(stronger, link.left, link.right)) {
     return false  // It's listed under that one.
   }
 
   // Setting entries apart answers the question, unless someone also put them together.
-  not conditions.is_match(apart_veto, state.all, left, right)
-    or rules.matches[rule] == together_match
+  not state.is_match(apart_veto, link.left, link.right) or rules.matches[rule] == together_match
 }
 
 spec fn lists_blocked(blocked: [Blocked], state: Partition, rule: Rule) -> Bool {
@@ -195,8 +189,6 @@ spec fn lists_blocked(blocked: [Blocked], state: Partition, rule: Rule) -> Bool 
 
 // Among n entries that all match and are all vetoed, this lists n - 1 pairs and not every pair.
 fn find_blocked(state: Partition, edit finder: Search, rules: Rules) -> List<Blocked> {
-  proved require finder.is_for(state)
-  claim finder.is_for(state)
   claim every rule in rules.matches { lists_blocked(result, state, rule) }
 
   var blocked = List<Blocked>()
@@ -274,12 +266,10 @@ spec fn lists_group(ambiguities: [Ambiguity], state: Partition, entries: [Size])
 }
 
 fn find_ambiguities(state: Partition, edit finder: Search, rules: Rules) -> List<Ambiguity> {
-  proved require finder.is_for(state)
   claim every rule in rules.matches { lists_ambiguities(result, state, rule) }
 
   var ambiguities = List<Ambiguity>(), listed = Set<List<Size>>()
   for number, rule in rules.matches {
-    invariant finder.is_for(state)
     invariant every done in rules.matches[..number] { lists_ambiguities(ambiguities, state, done) }
     invariant every entries in listed { lists_group(ambiguities, state, entries) }
 
@@ -317,8 +307,8 @@ pub fn merge(rules: Rules, all: [Record]) -> Outcome {
   claim every entry in result.entries { entry.size > 0 and obeys(rules.vetoes, all, entry) }
   claim leaves_no_match(result.entries, result.blocked, result.ambiguities, rules, all)
 
-  var state = Partition.new(all, rules.vetoes), finder = Search.new(state, rules.matches)
-  var history = List<Merge>(), round = 0
+  var state = Partition.new(all, rules.vetoes, rules.matches + [apart_veto])
+  var finder = Search.new(all.size), history = List<Merge>(), round = 0
 
   // For each rule, a record of each entry that has changed since the rule was last applied.
   var changed = List.filled(rules.matches.size, every_record(state))

@@ -1,6 +1,7 @@
 // Which records are together. Only this module can move a record, and it never loses one or puts
 // two that a veto covers together, whatever the search for matches asks of it.
-import ./conditions { Clash, is_vetoed }
+import ./conditions { Clash, any_has, do_match, is_vetoed }
+import ./index { Index }
 import ./records { Record }
 import ./rules { Rule }
 
@@ -31,14 +32,17 @@ pub type Partition {
   pub readonly vetoes: [Rule],
   pub readonly members: List<List<Size>>,
   pub readonly entry_of: List<Size>,  // for looking up a record in `members`
+  pub readonly index: Index,
 }
+  claim identical(@index.all, @all) and @index.members == @members
   claim holds_each_once(@members, @all.size)
   claim every entry in @members { obeys(@vetoes, @all, entry) }
   claim every entry, records in @members {
     every record in records { @entry_of.get(record) == entry }
   }
 
-pub fn Partition.new(all: [Record], vetoes: [Rule]) -> Partition {
+// `matches` has each rule that `is_match` will be asked about.
+pub fn Partition.new(all: [Record], vetoes: [Rule], matches: [Rule]) -> Partition {
   claim identical(result.all, all) and identical(result.vetoes, vetoes)
 
   var members = List<List<Size>>(), entry_of = List<Size>()
@@ -49,7 +53,23 @@ pub fn Partition.new(all: [Record], vetoes: [Rule]) -> Partition {
     entry_of.push(record)
   }
 
-  Partition { all, vetoes, members, entry_of }
+  index = Index.new(all, members, matches)
+  Partition { all, vetoes, members, entry_of, index }
+}
+
+// Returns whether two entries match. Unlike a veto's, each test may be passed by a different pair
+// of their records, which is how one merge can reveal another.
+pub fn Partition.is_match(self, rule: Rule, left: Size, right: Size) -> Bool {
+  claim if left != right and @members[left].size > 0 and @members[right].size > 0 {
+    result == do_match(rule, @all, @members[left], @members[right])
+  }
+
+  rule.tests.all(test => match test.check {
+    :same => @index.share_a_value(test.field, left, right)
+    :both(value) => [left, right].all(entry => any_has(@all, @members[entry], test.field, value))
+    :either(value) => [left, right].any(entry => any_has(@all, @members[entry], test.field, value))
+    :different => panic("only a veto can test for a difference")
+  })
 }
 
 // Returns a veto that keeps two entries apart.
@@ -102,6 +122,7 @@ pub fn Partition.join(edit self, entries: [Size]) -> Clash? {
   }
 
   @members[entries[0]] = joined.sorted()
+  @index.join(entries, @members)
   none
 }
 

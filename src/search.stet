@@ -1,5 +1,4 @@
 // Finds the groups of entries that a rule's matches connect.
-import ./index { Index, has_all_that_pass }
 import ./partition { Partition }
 import ./conditions { do_match }
 import ./rules { Rule }
@@ -34,9 +33,7 @@ pub data Link { left: Size, right: Size }
 // Two or more entries, in ascending order, with just enough links to connect them.
 pub data Group { entries: List<Size>, links: List<Link> }
 
-pub type Search { index: Index, queued: Marks, visited: Marks, compared: Marks }
-
-pub spec fn Search.is_for(self, state: Partition) -> Bool { identical(@index.all, state.all) }
+pub type Search { queued: Marks, visited: Marks, compared: Marks }
 
 // These are two entries, and they match.
 pub spec fn is_matching_pair(state: Partition, rule: Rule, one: Size, other: Size) -> Bool {
@@ -73,21 +70,12 @@ pub spec fn are_grouped(groups: [Group], one: Size, other: Size) -> Bool {
   any group in groups { group.entries.has(one) and group.entries.has(other) }
 }
 
-pub fn Search.new(state: Partition, matches: [Rule]) -> Search {
-  claim result.is_for(state)
-
-  count = state.all.size
-  Search {
-    index: Index.new(state.all, matches),
-    queued: Marks.new(count),
-    visited: Marks.new(count),
-    compared: Marks.new(count),
-  }
+pub fn Search.new(count: Size) -> Search {
+  Search { queued: Marks.new(count), visited: Marks.new(count), compared: Marks.new(count) }
 }
 
 // Returns the entries that match this one, apart from those that were already visited.
 fn Search.unvisited_matches(edit self, state: Partition, rule: Rule, entry: Size) -> List<Size> {
-  proved require @is_for(state)
   claim identical(self, Search { ..old self, compared: @compared })
   claim every other in result { not @visited.holds(other) }
   claim every other: Size {
@@ -96,7 +84,7 @@ fn Search.unvisited_matches(edit self, state: Partition, rule: Rule, entry: Size
 
   @compared.clear()
   var found = List<Size>()
-  candidates = @index.candidates(rule, state.members[entry])
+  candidates = state.index.candidates(rule, entry)
 
   for at, record in candidates {
     invariant every each: Size {
@@ -109,9 +97,7 @@ fn Search.unvisited_matches(edit self, state: Partition, rule: Rule, entry: Size
 
     other = state.entry_of[record]
     if @visited.has(other) or not @compared.add(other) { continue }
-    if conditions.is_match(rule, state.all, state.members[entry], state.members[other]) {
-      found.push(other)
-    }
+    if state.is_match(rule, entry, other) { found.push(other) }
   }
 
   found
@@ -139,8 +125,7 @@ fn Search.grow(
   edit queue: Deque<Size>,
   accepts: fn(Link) -> Bool,
 ) -> Group {
-  proved require @is_for(state) and @visited.holds(start)
-  claim @is_for(state)
+  proved require @visited.holds(start)
   claim result.entries.has(start)
   claim every each: Size {
     @visited.holds(each) == ((old self).visited.holds(each) or result.entries.has(each))
@@ -215,8 +200,6 @@ pub fn Search.groups(
   starts: [Size],
   accepts: fn(Link) -> Bool,
 ) -> List<Group> {
-  proved require @is_for(state)
-  claim @is_for(state)
   claim every group in result {
     every entry in group.entries { has_link_to(group.links, entry) }
   }

@@ -4,6 +4,7 @@ import ./conditions { Clash, any_has, do_match, is_vetoed }
 import ./index { Index }
 import ./records { Record }
 import ./rules { Rule }
+import ./samples { sample, sampled_fields }
 
 pub spec fn times_in(entry: [Size], record: Int) -> Int { entry.count(each => each == record) }
 
@@ -33,6 +34,8 @@ pub type Partition {
   pub readonly members: List<List<Size>>,
   pub readonly entry_of: List<Size>,  // for looking up a record in `members`
   pub readonly index: Index,
+  sampled: List<Size>,  // the fields in which an entry's samples stand for all its records
+  samples: List<List<Size>>,
 }
   claim identical(@index.all, @all) and @index.members == @members
   claim holds_each_once(@members, @all.size)
@@ -54,7 +57,15 @@ pub fn Partition.new(all: [Record], vetoes: [Rule], matches: [Rule]) -> Partitio
   }
 
   index = Index.new(all, members, matches)
-  Partition { all, vetoes, members, entry_of, index }
+  Partition {
+    all,
+    vetoes,
+    members,
+    entry_of,
+    index,
+    sampled: sampled_fields(vetoes, matches),
+    samples: members,
+  }
 }
 
 // Returns whether two entries match. Unlike a veto's, each test may be passed by a different pair
@@ -66,15 +77,15 @@ pub fn Partition.is_match(self, rule: Rule, left: Size, right: Size) -> Bool {
 
   rule.tests.all(test => match test.check {
     :same => @index.share_a_value(test.field, left, right)
-    :both(value) => [left, right].all(entry => any_has(@all, @members[entry], test.field, value))
-    :either(value) => [left, right].any(entry => any_has(@all, @members[entry], test.field, value))
+    :both(value) => [left, right].all(entry => any_has(@all, @samples[entry], test.field, value))
+    :either(value) => [left, right].any(entry => any_has(@all, @samples[entry], test.field, value))
     :different => panic("only a veto can test for a difference")
   })
 }
 
 // Returns a veto that keeps two entries apart.
 pub fn Partition.clash(self, left: Size, right: Size) -> Clash? {
-  conditions.find_clash(@vetoes, @all, @members[left], @members[right])
+  conditions.find_clash(@vetoes, @all, @samples[left], @samples[right])
 }
 
 // Merges these entries into the first of them. If a veto covers two of their records, it changes
@@ -123,6 +134,7 @@ pub fn Partition.join(edit self, entries: [Size]) -> Clash? {
 
   @members[entries[0]] = joined.sorted()
   @index.join(entries, @members)
+  for entry in entries { @samples[entry] = sample(@sampled, @all, @members[entry]) }
   none
 }
 

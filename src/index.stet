@@ -170,9 +170,17 @@ pub fn Index.share_a_value(self, field: Size, left: Size, right: Size) -> Bool {
   have_one_in_common(index.buckets_of_entry[left], index.buckets_of_entry[right])
 }
 
-// Returns at least one record of every other entry that matches this one by `rule`. Any of the
-// rule's `same` fields would do, so it uses the one that gives the fewest.
-pub fn Index.candidates(self, rule: Rule, entry: Size) -> List<Size> {
+pub fn Index.buckets_of(self, field: Size, entry: Size) -> [Size] {
+  @fields[field].buckets_of_entry[entry]
+}
+
+pub fn Index.records_in(self, field: Size, bucket: Size) -> [Size] {
+  @fields[field].buckets[bucket]
+}
+
+// Returns the field, of those that the rule tests with `same`, in which the entry's buckets hold
+// the fewest records.
+pub fn Index.narrowest_field(self, rule: Rule, entry: Size) -> Size {
   options = rule.tests.filter_map(test => {
     if test.check is not :same { return none }
     index = @fields[test.field]
@@ -180,8 +188,5 @@ pub fn Index.candidates(self, rule: Rule, entry: Size) -> List<Size> {
   })
 
   (_, field) = options.min_by(option => option.0) else panic("a match has a `same` test")
-  index = @fields[field]
-  var found = List<Size>()
-  for bucket in index.buckets_of_entry[entry] { found.extend(index.buckets[bucket]) }
-  found
+  field
 }

@@ -1172,3 +1172,68 @@ test "a placeholder is found in any spelling, and across a list's items" with sc
       """
   })
 }
+
+test "a match on two fields uses the values of all of an entry's records" with scenarios {
+  with_example(() => {
+    rules_text = """
+      field serial
+      field site
+      field rack
+      field ip: host
+      source a
+      match "serial": same serial
+      match "place": same site and same rack
+      match "address": same ip
+      veto "two serials": different serial
+      keep ip: all
+      """
+    a = """
+      id,serial,site,rack,ip
+      1,S1,north,,10.0.0.1
+      2,S1,,4,10.0.0.2
+      3,,north,4,
+      4,S2,north,5,10.0.0.3
+      5,S2,,,10.0.0.1
+      6,,south,4,
+      """
+    result = run_on(rules_text, [("a.csv", a)])
+    expect result.exit_code == 1 and result.stdout == """
+      Sources
+        a: 6 records
+
+      Entry 1: a:1, a:2, a:3
+        serial  S1        a:1
+        site    north     a:1
+        rack    4         a:2
+        ip      10.0.0.1  a:1
+                10.0.0.2  a:2
+        round 1, match "serial": a:1 + a:2
+          same serial: a:1 has "S1" and a:2 has "S1"
+        round 2, match "place": a:1 (with 1 more) + a:3
+          same site: a:1 has "north" and a:3 has "north"
+          same rack: a:2 has "4" and a:3 has "4"
+
+      Entry 2: a:4, a:5
+        serial  S2        a:4
+        site    north     a:4
+        rack    5         a:4
+        ip      10.0.0.3  a:4
+                10.0.0.1  a:5
+        round 1, match "serial": a:4 + a:5
+          same serial: a:4 has "S2" and a:5 has "S2"
+
+      Entry 3: a:6
+        site  south  a:6
+        rack  4      a:6
+
+      Conflict 1: entries 1 and 2 match, but a veto keeps them apart
+        match "address": a:1 (with 2 more) + a:4 (with 1 more)
+          same ip: a:1 has "10.0.0.1" and a:5 has "10.0.0.1"
+        veto "two serials"
+          different serial: a:1 has "S1" and a:4 has "S2"
+
+      6 records became 3 entries. 1 conflict needs a person.
+
+      """
+  })
+}

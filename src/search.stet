@@ -2,6 +2,7 @@
 import ./partition { Partition }
 import ./conditions { do_match }
 import ./rules { Rule }
+import ./sieve { Sieve }
 
 // A set of entries that takes no time to clear.
 type Marks { stamps: List<Int>, current: Int = 1 }
@@ -75,7 +76,13 @@ pub fn Search.new(count: Size) -> Search {
 }
 
 // Returns the entries that match this one, apart from those that were already visited.
-fn Search.unvisited_matches(edit self, state: Partition, rule: Rule, entry: Size) -> List<Size> {
+fn Search.unvisited_matches(
+  edit self,
+  state: Partition,
+  rule: Rule,
+  edit sieve: Sieve,
+  entry: Size,
+) -> List<Size> {
   claim identical(self, Search { ..old self, compared: @compared })
   claim every other in result { not @visited.holds(other) }
   claim every other: Size {
@@ -83,23 +90,21 @@ fn Search.unvisited_matches(edit self, state: Partition, rule: Rule, entry: Size
   }
 
   @compared.clear()
-  var found = List<Size>()
-  candidates = state.index.candidates(rule, entry)
+  var found = List<Size>(), misses = 0
+  candidates = sieve.candidates(entry)
 
-  for at, record in candidates {
+  for at, other in candidates {
     invariant every each: Size {
       if @compared.holds(each) and is_matching_pair(state, rule, entry, each) { found.has(each) }
     }
 
-    invariant every done in candidates[..at] {
-      state.entry_of.get(done) is some(each) and (@visited.holds(each) or @compared.holds(each))
-    }
+    invariant every each in candidates[..at] { @visited.holds(each) or @compared.holds(each) }
 
-    other = state.entry_of[record]
     if @visited.has(other) or not @compared.add(other) { continue }
-    if state.is_match(rule, entry, other) { found.push(other) }
+    if state.is_match(rule, entry, other) { found.push(other) } else { misses += 1 }
   }
 
+  sieve.note_misses(entry, misses)
   found
 }
 
@@ -121,6 +126,7 @@ fn Search.grow(
   edit self,
   state: Partition,
   rule: Rule,
+  edit sieve: Sieve,
   start: Size,
   edit queue: Deque<Size>,
   accepts: fn(Link) -> Bool,
@@ -158,7 +164,7 @@ fn Search.grow(
     invariant every each in (old queue).items() { queue.items().has(each) }
 
     entry = entries[next]
-    matches = @unvisited_matches(state, rule, entry)
+    matches = @unvisited_matches(state, rule, edit sieve, entry)
     for at, other in matches {
       invariant every each: Size {
         @visited.holds(each) == ((old self).visited.holds(each) or entries.has(each))
@@ -211,7 +217,7 @@ pub fn Search.groups(
 
   @queued.clear()
   @visited.clear()
-  var queue = Deque<Size>(), groups = List<Group>()
+  var queue = Deque<Size>(), groups = List<Group>(), sieve = Sieve(state, rule)
   for at, record in starts {
     invariant every each: Size {
       if @queued.holds(each) { queue.items().has(each) }
@@ -239,7 +245,7 @@ pub fn Search.groups(
     }
 
     if not @visited.add(start) { continue }
-    var group = @grow(state, rule, start, edit queue, accepts)
+    var group = @grow(state, rule, edit sieve, start, edit queue, accepts)
     prove every one in group.entries {
       every other: Size {
         if is_linked(state, rule, accepts, one, other) {

@@ -30,11 +30,16 @@ pub data Taken { name: Text, line: Int }
 
 pub type End = prefix | suffix
 
-// Text to remove from one end of a value. It has no invisible characters, and is folded. `label` is
-// the same without any space that comes between it and the value.
-type Affix { scope: Scope, end: End, chars: List<Char>, label: List<Char> }
+// Text to remove from one end of a value. It has no invisible characters, and is folded. Its label
+// is all of it but any space that comes between it and the value.
+type Affix { scope: Scope, end: End, chars: List<Char>, label_size: Size }
+  claim @label_size <= @chars.size
 
-fn Affix.has_space(self) -> Bool { @label.size < @chars.size }
+fn End.edge(self, chars: [Char], size: Size) -> [Char] {
+  if self is :prefix { chars.first_items(size) } else { chars.last_items(size) }
+}
+
+fn Affix.has_space(self) -> Bool { @label_size < @chars.size }
 
 pub type Spellings {
   affixes: List<Affix> = [],
@@ -94,18 +99,15 @@ fn folded(kind: Kind, placed: [Placed]) -> List<Char> {
   placed.map(each => if kind is :exact { each.char } else { unicode.fold_char(each.char) })
 }
 
-fn trim_start(chars: [Char]) -> [Char] {
-  chars[(chars.find_where(char => not char.is_space()) else chars.size)..]
+fn leading_spaces(chars: [Char]) -> Size {
+  chars.find_where(char => not char.is_space()) else chars.size
 }
 
 pub fn Spellings.add_affix(edit self, kind: Kind, scope: Scope, end: End, text: Str) {
   chars = folded(kind, values.characters(text))
-  label: List<Char> = match end {
-    :prefix => trim_start(chars.reversed()).reversed()
-    :suffix => trim_start(chars)
-  }
-
-  @affixes.push(Affix { scope, end, chars, label })
+  spaces = if end is :prefix { leading_spaces(chars.reversed()) } else { leading_spaces(chars) }
+  label_size = chars.size - spaces
+  @affixes.push(Affix { scope, end, chars, label_size })
 }
 
 spec fn Affix.fits(self, source: Int, end: End, chars: [Char]) -> Bool {
@@ -116,46 +118,69 @@ spec fn Affix.fits(self, source: Int, end: End, chars: [Char]) -> Bool {
   }
 }
 
-// Returns the size of the source's longest prefix or suffix that fits, or 0 if none does.
-fn Spellings.longest_fit(self, source: Size, end: End, chars: [Char]) -> Size {
-  claim every affix in @affixes {
-    if affix.fits(source, end, chars) { affix.chars.size <= result }
-  }
+// This is the size of the source's longest prefix or suffix that fits, or 0 if none does.
+spec fn is_longest_fit(affixes: [Affix], source: Int, end: End, chars: [Char], size: Int) -> Bool {
+  (every affix in affixes {
+    if affix.fits(source, end, chars) { affix.chars.size <= size }
+  })
+    and (size == 0
+      or any affix in affixes { affix.fits(source, end, chars) and affix.chars.size == size })
+}
 
-  claim result == 0 or any affix in @affixes {
-    affix.fits(source, end, chars) and affix.chars.size == result
-  }
+fn longest_fit(affixes: [Affix], source: Size, end: End, chars: [Char]) -> Size {
+  claim is_longest_fit(affixes, source, end, chars, result)
 
   var longest: Size = 0
-  for affix in @affixes {
+  for affix in affixes {
     size = affix.chars.size
     if affix.end != end or not affix.scope.covers(source) or size <= longest { continue }
-    edge = if end is :prefix { chars.first_items(size) } else { chars.last_items(size) }
-    if values.fits(affix.chars, edge) { longest = size }
+    if values.fits(affix.chars, end.edge(chars, size)) { longest = size }
   }
 
   longest
 }
 
-// Returns whether there's no value here: just one of the source's labels, or a prefix's and then a
-// suffix's. Two that have no space between them could overlap others, so `longest_fit` decides.
-fn Spellings.is_only_labels(self, source: Size, chars: [Char]) -> Bool {
-  for first in @affixes {
-    size = first.label.size
-    if not (first.scope.covers(source) and values.fits(first.label, chars.first_items(size))) {
-      continue
-    }
+// Returns whether the label is at its end of a value, as it has to be for the affix to fit.
+fn Affix.has_label_in(self, source: Size, chars: [Char]) -> Bool {
+  claim if @fits(source, @end, chars) { result }
+  claim every start in 0..=chars.size {
+    if @fits(source, :suffix, chars[start..]) { result }
+  }
 
-    rest = trim_start(chars[size..])
+  @scope.covers(source)
+    and values.fits(@end.edge(@chars, @label_size), @end.edge(chars, @label_size))
+}
+
+// Returns whether a value is just one label, or a prefix's and a suffix's, given the affixes whose
+// labels fit it. Two with no space between them could overlap others, so `longest_fit` decides.
+fn is_only_labels(found: [Affix], chars: [Char]) -> Bool {
+  for first in found {
+    rest = chars[first.label_size..]
     if rest.is_empty() { return true }
     if first.end is :suffix { continue }
-    for last in @affixes {
-      if last.end is :prefix or not last.scope.covers(source) { continue }
-      if (first.has_space() or last.has_space()) and values.fits(last.label, rest) { return true }
+    size = rest.size - leading_spaces(rest)
+    for last in found {
+      is_spaced = first.has_space() or last.has_space()
+      if last.end is :suffix and last.label_size == size and is_spaced { return true }
     }
   }
 
   false
+}
+
+// Returns the sizes of the prefix and the suffix to remove, or none if there's no value beside
+// them.
+fn Spellings.sizes_to_strip(self, source: Size, chars: [Char]) -> (Size, Size)? {
+  claim if result is some((prefix, suffix)) {
+    prefix <= chars.size
+      and is_longest_fit(@affixes, source, :prefix, chars, prefix)
+      and is_longest_fit(@affixes, source, :suffix, chars[prefix..], suffix)
+  }
+
+  found = @affixes.filter(affix => affix.has_label_in(source, chars))
+  if is_only_labels(found, chars) { return none }
+  prefix = longest_fit(found, source, :prefix, chars)
+  (prefix, longest_fit(found, source, :suffix, chars[prefix..]))
 }
 
 // Returns what's left of a text in this source, if a prefix or a suffix fits it.
@@ -164,10 +189,8 @@ pub fn Spellings.stripped(self, kind: Kind, source: Size, text: Str) -> Text? {
   cleaned = values.visible(text)
   seen = unicode.trim(cleaned)
   placed = values.characters(seen)
-  chars = folded(kind, placed)
-  if @is_only_labels(source, chars) { return "" }
-  start = @longest_fit(source, :prefix, chars)
-  end = chars.size - @longest_fit(source, :suffix, chars[start..])
-  if start == 0 and end == chars.size { return none }
-  if start == end { "" } else { unicode.trim(seen[placed[start].start..placed[end - 1].end]) }
+  (prefix, suffix) = @sizes_to_strip(source, folded(kind, placed)) else return ""
+  if prefix == 0 and suffix == 0 { return none }
+  rest = placed[prefix..placed.size - suffix]
+  if rest.is_empty() { "" } else { unicode.trim(seen[rest[0].start..rest[rest.size - 1].end]) }
 }

@@ -5,7 +5,7 @@ import ./values { Value }
 
 pub spec fn cell_of(record: Record, field: Int) -> [Value] { record.cells.get(field) else [] }
 
-spec fn holds(record: Record, field: Int, wanted: Value) -> Bool {
+pub spec fn holds(record: Record, field: Int, wanted: Value) -> Bool {
   any value in cell_of(record, field) { value.key == wanted.key }
 }
 

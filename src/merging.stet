@@ -7,7 +7,8 @@ import ./conditions { Clash, Pair, are_vetoed, do_match }
 import ./partition { Partition, holds_each_once, obeys }
 import ./records { Record }
 import ./rules { Rule, Rules, apart_veto, together_match }
-import ./search { Link, Search, has_link_to, is_matching_pair }
+import ./search { Link, Search, has_link_to }
+import ./sieve { is_matching_pair }
 
 // An entry as it was at the time: its first record, and how many it had.
 pub data Side { record: Size, size: Size }

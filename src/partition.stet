@@ -1,10 +1,11 @@
 // Which records are together. Only this module can move a record, and it never loses one or puts
 // two that a veto covers together, whatever the search for matches asks of it.
-import ./conditions { Clash, any_has, do_match, is_vetoed }
-import ./index { Index }
+import ./conditions { Clash, any_has, are_vetoed, do_match, is_true_of_any, is_vetoed }
+import ./index { Index, is_union, shared_value_has_bucket }
 import ./records { Record }
-import ./rules { Rule }
-import ./samples { sample, sampled_fields }
+import ./rules { Rule, Test }
+import ./samples { are_samples, has_vetoed_fields, sample, sampled_fields, samples_are_vetoed }
+import ./values { Value }
 
 pub spec fn times_in(entry: [Size], record: Int) -> Int { entry.count(each => each == record) }
 
@@ -37,12 +38,14 @@ pub type Partition {
   sampled: List<Size>,  // the fields in which an entry's samples stand for all its records
   samples: List<List<Size>>,
 }
-  claim identical(@index.all, @all) and @index.members == @members
   claim holds_each_once(@members, @all.size)
   claim every entry in @members { obeys(@vetoes, @all, entry) }
   claim every entry, records in @members {
     every record in records { @entry_of.get(record) == entry }
   }
+  claim identical(@index.all, @all) and @index.members == @members
+  claim has_vetoed_fields(@sampled, @vetoes) and @samples.size == @members.size
+  claim every entry, records in @members { are_samples(@sampled, @all, @samples[entry], records) }
 
 // `matches` has each rule that `is_match` will be asked about.
 pub fn Partition.new(all: [Record], vetoes: [Rule], matches: [Rule]) -> Partition {
@@ -68,24 +71,58 @@ pub fn Partition.new(all: [Record], vetoes: [Rule], matches: [Rule]) -> Partitio
   }
 }
 
+fn Partition.has_value(self, entry: Size, field: Size, wanted: Value) -> Bool {
+  require @sampled.has(field)
+  claim result == any record in @members[entry] { conditions.holds(@all[record], field, wanted) }
+
+  any_has(@all, @samples[entry], field, wanted)
+}
+
+pub spec fn Partition.has_entry(self, entry: Size) -> Bool {
+  entry < @members.size and @members[entry].size > 0
+}
+
+fn Partition.passes(self, test: Test, left: Size, right: Size) -> Bool {
+  claim if @has_entry(left) and @has_entry(right) and (result or left != right) {
+    result == is_true_of_any(test, @all, @members[left], @members[right])
+  }
+
+  prove if left != right
+      and @index.has_field(test.field)
+      and @index.are_same_in(test.field, left, right) {
+    @index.common_bucket(test.field, left, right) is not none
+  } by {
+    shared_value_has_bucket(@index, test.field, left, right)
+  }
+
+  match test.check {
+    :same => @index.share_a_value(test.field, left, right)
+    :both(value) => @has_value(left, test.field, value) and @has_value(right, test.field, value)
+    :either(value) => @has_value(left, test.field, value) or @has_value(right, test.field, value)
+    :different => panic("only a veto can test for a difference")
+  }
+}
+
 // Returns whether two entries match. Unlike a veto's, each test may be passed by a different pair
 // of their records, which is how one merge can reveal another.
 pub fn Partition.is_match(self, rule: Rule, left: Size, right: Size) -> Bool {
-  claim if left != right and @members[left].size > 0 and @members[right].size > 0 {
+  claim if @has_entry(left) and @has_entry(right) and (result or left != right) {
     result == do_match(rule, @all, @members[left], @members[right])
   }
 
-  rule.tests.all(test => match test.check {
-    :same => @index.share_a_value(test.field, left, right)
-    :both(value) => [left, right].all(entry => any_has(@all, @samples[entry], test.field, value))
-    :either(value) => [left, right].any(entry => any_has(@all, @samples[entry], test.field, value))
-    :different => panic("only a veto can test for a difference")
-  })
+  rule.tests.all(test => @passes(test, left, right))
 }
 
 // Returns a veto that keeps two entries apart.
 pub fn Partition.clash(self, left: Size, right: Size) -> Clash? {
-  conditions.find_clash(@vetoes, @all, @samples[left], @samples[right])
+  claim (result is none) == not are_vetoed(@vetoes, @all, @members[left], @members[right])
+  claim result is none or (@has_entry(left) and @has_entry(right))
+
+  ours = @samples[left]
+  theirs = @samples[right]
+  proof samples_are_vetoed(@vetoes, @sampled, @all, ours, @members[left], @members[right])
+  proof samples_are_vetoed(@vetoes, @sampled, @all, theirs, @members[right], ours)
+  conditions.find_clash(@vetoes, @all, ours, theirs)
 }
 
 // Merges these entries into the first of them. If a veto covers two of their records, it changes
@@ -98,7 +135,7 @@ pub fn Partition.join(edit self, entries: [Size]) -> Clash? {
   spec before = @members
   var joined = List<Size>()
   for at, entry in entries {
-    invariant obeys(@vetoes, @all, joined)
+    invariant obeys(@vetoes, @all, joined) and is_union(joined, before, entries[..at])
     invariant every record in joined { @entry_of.get(record) is some(own) and entries.has(own) }
     invariant every record in 0..@all.size {
       times_in(joined, record) == entries[..at].sum(done => times_in(before[done], record))
@@ -134,7 +171,14 @@ pub fn Partition.join(edit self, entries: [Size]) -> Clash? {
 
   @members[entries[0]] = joined.sorted()
   @index.join(entries, @members)
-  for entry in entries { @samples[entry] = sample(@sampled, @all, @members[entry]) }
+  for at, entry in entries {
+    invariant @samples.size == @members.size and every other, records in @members {
+      entries[at..].has(other) or are_samples(@sampled, @all, @samples[other], records)
+    }
+
+    @samples[entry] = sample(@sampled, @all, @members[entry])
+  }
+
   none
 }
 

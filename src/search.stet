@@ -1,8 +1,7 @@
 // Finds the groups of entries that a rule's matches connect.
 import ./partition { Partition }
-import ./conditions { do_match }
 import ./rules { Rule }
-import ./sieve { Sieve }
+import ./sieve { Sieve, is_matching_pair }
 
 // A set of entries that takes no time to clear.
 type Marks { stamps: List<Int>, current: Int = 1 }
@@ -35,16 +34,6 @@ pub data Link { left: Size, right: Size }
 pub data Group { entries: List<Size>, links: List<Link> }
 
 pub type Search { queued: Marks, visited: Marks, compared: Marks }
-
-// These are two entries, and they match.
-pub spec fn is_matching_pair(state: Partition, rule: Rule, one: Size, other: Size) -> Bool {
-  one != other
-    and one < state.members.size
-    and other < state.members.size
-    and state.members[one].size > 0
-    and state.members[other].size > 0
-    and do_match(rule, state.all, state.members[one], state.members[other])
-}
 
 pub spec fn link_between(one: Size, other: Size) -> Link {
   Link { left: min(one, other), right: max(one, other) }
@@ -83,6 +72,8 @@ fn Search.unvisited_matches(
   edit sieve: Sieve,
   entry: Size,
 ) -> List<Size> {
+  proved require sieve.is_for(state, rule)
+  claim sieve.is_for(state, rule)
   claim identical(self, Search { ..old self, compared: @compared })
   claim every other in result { not @visited.holds(other) }
   claim every other: Size {
@@ -131,7 +122,8 @@ fn Search.grow(
   edit queue: Deque<Size>,
   accepts: fn(Link) -> Bool,
 ) -> Group {
-  proved require @visited.holds(start)
+  proved require sieve.is_for(state, rule) and @visited.holds(start)
+  claim sieve.is_for(state, rule)
   claim result.entries.has(start)
   claim every each: Size {
     @visited.holds(each) == ((old self).visited.holds(each) or result.entries.has(each))

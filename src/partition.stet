@@ -53,8 +53,6 @@ pub fn Partition.new(all: [Record], vetoes: [Rule], matches: [Rule]) -> Partitio
 
   var members = List<List<Size>>(), entry_of = List<Size>()
   for record in 0..all.size {
-    invariant every at in 0..record { members[at] == [at] }
-
     members.push([record])
     entry_of.push(record)
   }

@@ -147,6 +147,8 @@ fn Search.grow(
 
     invariant every each in entries { each == start or not (old self).visited.holds(each) }
     invariant every each in entries { entries.size == 1 or has_link_to(links, each) }
+
+    // Every link from an entry before `next` has been followed.
     invariant every done in 0..next {
       every each: Size {
         if is_linked(state, rule, accepts, entries[done], each) { @visited.holds(each) }

@@ -57,3 +57,8 @@ match "all": same a and same b and same c and same d and same e
 write_machines 150000 a,b,c,d,e,f,g,h,i \
   'for (i = 0; i < 18; i++) printf "%d%s", m / 4 ^ (i % 9) % 4, (i % 9 < 8 ? "," : "\n")'
 expect_quick 'nine fields' "$pairs"
+
+# Each site has 7,500 records, but only its two switches match.
+printf 'field site\nfield kind\nsource a\nmatch "switch": same site and both kind is "switch"\n' > rules
+write_machines 150000 site,kind 'for (i = 0; i < 2; i++) print m % 40, (m < 40 ? "switch" : "laptop")'
+expect_quick 'a given value' '0: 300,000 records became 299,960 entries. 0 conflicts need a person.'

@@ -111,6 +111,16 @@ pub fn Partition.is_match(self, rule: Rule, left: Size, right: Size) -> Bool {
   rule.tests.all(test => @passes(test, left, right))
 }
 
+// Returns whether an entry lacks a value that the rule wants both to have, and so can match
+// nothing.
+pub fn Partition.is_ruled_out(self, rule: Rule, entry: Size) -> Bool {
+  claim if result {
+    every other in @members { not do_match(rule, @all, @members[entry], other) }
+  }
+
+  rule.tests.any(test => test.check is :both(value) and not @has_value(entry, test.field, value))
+}
+
 // Returns a veto that keeps two entries apart.
 pub fn Partition.clash(self, left: Size, right: Size) -> Clash? {
   claim (result is none) == not are_vetoed(@vetoes, @all, @members[left], @members[right])

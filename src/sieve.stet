@@ -235,6 +235,7 @@ pub fn Sieve.candidates(self, entry: Size) -> List<Size> {
     if is_matching_pair(@state, @rule, entry, other) { result.has(other) }
   }
 
+  if @state.is_ruled_out(@rule, entry) { return [] }
   field = @state.index.narrowest_field(@rule, entry)
   buckets = @state.index.buckets_of(field, entry)
   prove every other: Size {

@@ -1,7 +1,10 @@
 # Notes
 
 ## Open questions about the spec
-None.
+- **Should a label be stripped if it has the list's separator inside it?** With `split " "` and
+  `prefix "Wireless LAN: "`, the list is split first, so that prefix never fits. Records then match
+  on the item `Wireless`, with or without a value, which rule 12 could be read to forbid. For now,
+  add `ignore "Wireless LAN:"`, which does span items.
 
 ## Questions that the owner has settled
 - **Who gets a record that could go either way?** If B matches both A and C, and a veto separates A

@@ -217,8 +217,10 @@ tested. So is that good rules and files are accepted, apart from what's said her
   `absent`. That it's the right column is only tested.
 - **An alias** adds its spellings in just its own sources, and removes no other alias's. No spelling
   ever has two names in one source. Looking a value up among the aliases is only tested.
-- **A strip** finds the longest of its source's prefixes or suffixes that fits. Leaving out case and
-  invisible characters, and removing what was found, are only tested.
+- **A strip** finds the longest of its source's prefixes that fits, and then the longest suffix that
+  fits the rest, unless it takes the value for a label by itself. When it does that is only tested.
+  So are leaving out case and invisible characters, reading CR LF as one space, and removing what
+  was found.
 - **A cell** never gives the same value twice, and a value that was changed has a note of what was
   written. Splitting a list, losing none of its values, and changing them in the right way are only
   tested.
@@ -254,28 +256,46 @@ against the JSON. Beyond what's proved, that and the other generated tests cover
   numbers and dates
 - what strips and aliases make of a value, in any order, and which of them and of the values after
   `is` are mistakes
+- that a list has the same items whichever spaces its separators are written with, and that a label
+  with no value beside it is a gap
 - that the inventory is the same if those replacements are made in the files by hand
 - that the rest of the report is the same without the choices, and which choices are mistakes
 - that a run stops just when a veto lacks a column that isn't `absent`, and prints no inventory
 - that invisible characters change no value, column name, merge or winner
 - that the right entries merge, whatever the order of the rows and the files
 - that the history is true and complete, and that each conflict is true and needed
+- that the search's shortcuts don't change the order of matches, or which vetoed records are shown
 - which record's spelling is shown, and the values that lost
 - printing, and exit codes 0 and 1
 
 Examples test the error messages, exit codes 2 and 3, the layout and the escaping. A script checks
 that each format lists every record once, for 300,000 records, with and without 10,000 aliases, and
-for one entry of 3,000. It also runs 150,000 choices.
+for one entry of 3,000. It also runs 150,000 choices. Three more limit the time of runs with many
+`ignore`s, with repeated scans, and with matches on several fields.
 
 ## Speed
-300,000 records take about 2 seconds and 800 MB. The time grows with the square of the number of
-records that share one matched value or one entry. 10,000 such records took 1 to 6 seconds and
-30,000 up to a minute, so `ignore` a placeholder that's more common than that.
+300,000 records take about 2 seconds and 800 MB. These take a few seconds too:
+- 1,000 `ignore`s, 10,000 aliases or 150,000 choices, which add almost nothing
+- 300 scans of 1,000 machines whose addresses get reused
+- a match on several fields, even if thousands of records share each single value
 
-If a veto keeps such records apart, that work is repeated in each round that changes an entry which
-matches them. That's usually a few rounds. But 1,000 of them, beside an entry that gained one record
-in each of 1,000 rounds, took 16 seconds.
-
-10,000 aliases add almost nothing to a run of 300,000 records. Every value of a field is tried
-against each of its prefixes and suffixes, so 1,000 of those on one field added 2 seconds. 150,000
-choices added 0.2 seconds.
+These are still slow:
+- **Thousands of records that all match one another,** whether or not a veto keeps them apart. The
+  time grows with the square of their number. 10,000 took 1 to 6 seconds and 30,000 up to a minute,
+  so `ignore` a placeholder that's more common than that.
+- **Entries of thousands of records,** for the same reason. 100 entries of 3,000 took 24 seconds.
+- **Many rounds beside vetoed records.** Their work is repeated in each round that changes an entry
+  which matches them. 1,000 of them, beside an entry that gained one record in each of 1,000 rounds,
+  took 16 seconds.
+- **Thousands that pass all of a match's `same` tests,** and are only told apart by `either`. Each
+  is compared with all the others.
+- **A match on several fields, where entries have many common values in each.** An entry is compared
+  with all that share its rarest field if the other fields give it over 64 combinations of values.
+  20,000 such records took 4 seconds, and that grows with the square.
+- **Many large entries that match, under a veto that few of their records set off,** if it tests a
+  field that differs from record to record. With `same day and different serial`, and serials in
+  just the last of 100 scans of 1,000 machines, a run took 27 seconds.
+- **Setting hundreds of records `apart` a pair at a time.** 600 that share a value take minutes. One
+  `apart` that names them all is quick.
+- **Many prefixes and suffixes,** since each is tried on every value of its field. 1,000 of them add
+  1 or 2 seconds to 300,000 records.

@@ -1,37 +1,11 @@
 # Notes
 
 ## Open questions about the spec
-- **Should a label be stripped if it has the list's separator inside it?** With `split " "` and
-  `prefix "Wireless LAN: "`, the list is split first, so that prefix never fits. Records then match
-  on the item `Wireless`, with or without a value, which rule 12 could be read to forbid. For now,
-  add `ignore "Wireless LAN:"`, which does span items.
-
-## Questions that the owner has settled
-- **Who gets a record that could go either way?** If B matches both A and C, and a veto separates A
-  from C, the spec only says that A and C stay apart. Giving B to whichever row came first would be
-  a guess, so that rule merges none of the three, and they're listed for a person. Another rule can
-  still settle it.
-- **What does a field hold when the trust rules can't choose?** Nothing. It's marked as disputed,
-  and its candidates are listed for a person.
-- **Does a merged entry match on its chosen values, or on all that its records have?** On all of
-  them, so a value that loses to a more trusted one still counts as evidence.
-- **Does a veto look at records or at merged entries?** At records, as the spec says: one pair has
-  to pass all of its tests. So `different serial and same vendor` doesn't cover a record that has no
-  vendor, even once it has merged with one that does.
-- **Whose votes does `commonest` count?** Those of the records that the earlier preferences left
-  tied. So in `from north, commonest`, south's records can't break a tie between two of north's.
-- **May a person overrule a veto?** No, since the spec says "never". They have to change the veto or
-  correct the record.
-- **How many records may share one matched value?** Any number. 30,000 can take a minute, and twice
-  as many take four times as long. README.md warns of that, and the run doesn't warn or stop.
-- **What if a `split` separator is itself invisible,** as the unit separator U+001F is? It still
-  splits a cell, since it stands between values and not in one.
-- **What if a replacement leaves a placeholder that spans several items of a list?** With
-  `split "/"`, `ignore "N/A"` and `prefix "eth:"`, the cell `eth:N/A` has two items, and neither is
-  ignored by itself. It's a gap, as it would be with the prefix removed by hand. Otherwise all such
-  records would match on `N` and on `A`.
-- **May a person choose a value that no record of the entry has?** No. The run stops at that choice,
-  since every value names its source (rule 3).
+- **Should a placeholder that starts or ends with its list's separator be found in a stripped value
+  that's alone in its cell?** With `split ";"`, `ignore "x;"` and `prefix "eth:"`, the cell `x` is a
+  gap and `eth:x;y` holds just y, but `eth:x` holds x, and records can match on it. That goes
+  against rule 9, and isn't one of the two exceptions that the owner has accepted. Writing
+  `ignore "x"` avoids it.
 
 ## Rules that must always hold
 1. No record is lost or counted twice: each is in exactly one entry.
@@ -49,59 +23,67 @@
 8. Adding invisible characters to a value never changes which records end up together, or which
    value wins. A list's own separator isn't part of a value, even if it's invisible.
 9. Records merge, vetoes act and values win just as if the replacements of `strip` and `alias` had
-   been made in the files by hand. The order of those statements doesn't matter.
+   been made in the files by hand. The order of those statements doesn't matter. There are two
+   exceptions, which are among README.md's limits: a label that has its list's separator inside it,
+   and a placeholder that has a label by itself between its items, as in `N/eth:/A`.
 10. An inventory follows every `choose`, and they change nothing else in it: no merge, no other
     field and no other entry. If one can't be followed, there's no inventory.
 11. Where a separator has a space, matches and vetoes see the same items, whichever kind of space
     the cell has there.
-12. A label that's stripped, with no value beside it, never joins two records.
+12. A label that's stripped, with no value beside it, never joins two records. The exceptions are
+    those of rule 9: a label that has the separator inside it, and `N/eth:/A`.
 
 ## Other rules
-- The invisible characters are Unicode's control and default-ignorable ones, other than its spaces.
-  A cell is blank if it has only spaces and invisible characters.
-- An invisible character in the middle of a list's separator doesn't hide it, and isn't printed.
-- Only a plain space in a separator, a prefix or a suffix fits other kinds of space. A no-break
-  space there fits only itself, as a tab does.
-- A row whose cells are all blank isn't a record. One with too few or too many cells stops the run,
-  even if it's a line of spaces.
-- A repeated or blank id, or a malformed number or date, stops the run. Skipping it could turn off a
-  veto.
+### Files and columns
+- A row whose cells are all blank isn't a record, but one whose values are all stripped away is. A
+  row with too few or too many cells stops the run, even if it's a line of spaces.
+- A blank id stops the run, as a repeated one does, since skipping its row could turn off a veto.
+- `strip` and `alias` never change an id, even if its column is also a field's.
 - If two columns could be the one that's wanted, as `id` and `_id` could, the run stops, unless
   `from` gives the exact name of one. Two names that differ only in invisible characters are the
-  same name, so `from` can't choose between them.
-- A column that the rules assign to one field isn't also used for the field of its own name,
-  which can then be `absent`. The id's column does still count for a field of its name.
+  same name, so `from` can't tell them apart.
+- A column that the rules assign to one field isn't also used for the field of its own name, which
+  can then be `absent`. The id's column does count for a field of its name.
 - `absent` is a mistake in the rules for `id`, `source` or an undeclared field. So is listing a
   field twice in one source, with `from` or with `absent`.
 - A file that has no column for any declared field stops the run, even if they're all `absent`.
+
+### Cells
+- The invisible characters are Unicode's control and default-ignorable ones, other than its spaces.
+  A cell is blank if it has only spaces and invisible characters.
+- An invisible character in the middle of a list's separator doesn't hide it, and isn't printed. A
+  separator that's itself invisible, as U+001F is, still splits a cell.
+- A placeholder is a gap anywhere in a list, even if it has the separator in it, and even if it's
+  only there once the items' replacements are made. So with `split "/"`, `ignore "N/A"` and
+  `prefix "eth:"`, the cells `a1/N/A` and `a1/eth:N/A` hold just a1. A whole cell that spells a
+  placeholder is a gap too.
+- A separator, a prefix or a suffix fits one character to one character, apart from CR LF. Only a
+  plain space there fits other kinds of space, so a no-break space fits only itself. `ß` doesn't fit
+  `ss`, nor `é` an `e` with a combining accent.
+- A value is trimmed before its prefix and suffix are fitted, and not again until both are removed.
+  So a prefix that starts with a space, or a suffix that ends with one, never fits.
+- A label with no value beside it is a gap, even if another strip fits part of it, as `prefix "S"`
+  does `south`. So is a prefix's label and then a suffix's, with any amount of space between them or
+  none, if the rules give either a space there. Otherwise the longest prefix goes first. With
+  `split " "`, the label of `prefix "wlan0: "` is an item by itself, and so a gap.
 - A `code` with no letters or digits is a gap. Raised digits and combining signs, such as the vowel
   signs of Hindi, aren't counted as either.
-- A value that a cell lists twice counts once.
-- A placeholder is a gap anywhere in a list, even if it has the separator in it. So with `split "/"`
-  and `ignore "N/A"`, the cell `a1/N/A` holds just a1. A whole cell that spells one is a gap too.
-- The value after `is` is read as a cell would be. A gap or a list there stops the run, since the
-  test could never pass. So does a bad number or date, even one that a `strip` would mend, and a
-  value that a `strip` would make a bad one. Every source counts, even where the field is `absent`.
-- An alias's name and spellings are read as cells would be, but never stripped. So `"a;"` is the one
-  value a, and `"16 GB"` is a bad number. Names that differ only in space aren't written alike.
+- A date with no time is midnight UTC.
+- If a stripped value is a bad number or date, the message shows it both ways.
+
+### Values in the rules
+- The value after `is`, and an alias's name and spellings, are read as cells would be, but never
+  stripped. So `"a;"` is the one value a, and `"16 GB"` is a bad number even if a `strip` would mend
+  it. Two aliases' names that differ only in space aren't written alike.
+- A gap, a list, or a bad number or date after `is` stops the run, since the test could never pass.
+  So does a value that a `strip` would make a bad one. Every source counts, even where the field is
+  `absent`.
 - A `strip` needs at least one prefix or suffix, and an `alias` at least one spelling. Without `in`,
   they also apply to sources that are declared later.
-- Beside a value, a space in a prefix or a suffix has to be there, so `suffix " GB"` doesn't fit
-  `16GB`. What's left is only trimmed once both are removed. Apart from CR LF, one character fits
-  one character, so `ß` doesn't fit `ss`, nor `é` an `e` with a combining accent.
-- A value that's just a suffix is a gap even if a prefix fits its start, as `S` does in `south`. So
-  is a prefix and then a suffix, with any amount of space between them or none, if the rules give
-  either a space there. If they don't, the longest prefix still goes first.
-- A prefix that starts with a space, or a suffix that ends with one, never fits.
-- A list is split before it's stripped, so a prefix or a suffix with the separator in it never fits.
-  But with `split " "`, the label of `prefix "wlan0: "` is an item by itself, and so a gap.
-- `strip` and `alias` never change an id, even if its column is also a field's. A row whose values
-  are all stripped away is still a record.
-- If a stripped value is a bad number or date, the message shows it both ways.
-- A date with no time is midnight UTC.
-- Entries are numbered by their first record, with sources in the order that they're declared.
-- Where the surviving records spell one value differently, the first of them supplies it. Reordering
-  rows can change that, and which of several true pieces of evidence is shown.
+
+### Merging and decisions
+- Any number of records may share a matched value. The run doesn't warn or stop, however long it
+  takes.
 - Among n entries that all match and are all vetoed, n - 1 pairs are listed. Settling those can
   bring up others. A pair is listed under the strongest match only.
 - `together` acts as the strongest match. If it contradicts a veto or an `apart`, it's a conflict.
@@ -112,11 +94,15 @@
 - A mistake in a choice's value or record is reported where that's written. Any other is reported
   where the choice names its field. If choices disagree, that's reported before a value of theirs
   that no record has.
-- If several records have a value that lost to a choice, the last of them is named, as it is for a
-  preference.
 - Quotes can't hold a line break, so an `exact` value that has one inside it can't be chosen.
-- In CSV output, a value that a spreadsheet would run as a formula gets a `'` in front. So does
-  such a part of a value, after a comma, semicolon, tab or line break. JSON has the exact text.
+
+### The report
+- Entries are numbered by their first record, with sources in the order that they're declared.
+- Where several records have one value, the first of those that survive supplies it. If it lost, to
+  a preference or a choice, the last to lose is named. Reordering rows can change those, and which
+  of several true pieces of evidence is shown.
+- In CSV output, a value that a spreadsheet would run as a formula gets a `'` in front. So does such
+  a part of a value, after a comma, semicolon, tab or line break. JSON has the exact text.
 - A CSV cell with several values or records separates them with `; `, and the "from" cell lists the
   values' records in the same order. An item of such a list is quoted, as a CSV cell would be, if it
   has a semicolon or starts with a quote.

@@ -56,8 +56,11 @@ has one value on each line, while `split "\t"` splits only at tabs.
 
 Invisible characters, such as a zero-width space, a soft hyphen or NUL, are read as if they weren't
 there. That goes for values of every kind, for those after `is` and `ignore`, and for the names of
-columns, but not for ids. Tabs and line breaks are spaces. A value is still printed as it's written,
-unless a strip or an alias changes it.
+columns, but not for ids. Tabs and line breaks are spaces.
+
+A value keeps the spelling that its record gave it, unless a strip or an alias changes it. JSON has
+that spelling exactly. Text shows a tab, a line break, any other control character or a direction
+mark as U+FFFD (�), in values and in ids, so that a cell can't add a line or control the terminal.
 
 ### Sources
 
@@ -192,6 +195,43 @@ A choice changes no merge, no other field and no other entry, so choosing a date
 - different values for one field of one entry
 - a value that no record of the entry has, since every value has to name its source. To use a new
   value, put it in a row of a source of your own, and say that the row is `together` with the entry
+
+## Limits
+These can give a wrong answer without a warning.
+
+**In the rules**
+- If you comment out just the first line of a veto, its indented lines join the statement above, and
+  can weaken that veto too. Comment out every line.
+- A lone CR doesn't end a comment, so a veto that follows one is dropped.
+
+**In the files**
+- Ditto marks can swallow a record. The rows `2,b,"` and `3,c,"` are valid CSV for one row.
+- A header that's repeated further down, as when two exports are joined, becomes a record.
+- A file that's cut just after its last comma is accepted. The lost value is a gap, so no veto acts
+  on it.
+
+**In hosts**
+- `St. Paul PC` and `St. Louis PC` are the same host, since they agree before the first dot. So are
+  `[10.1.1.1]` and `[10.2.2.2]`.
+- `choose` can't pick a domain. Choosing `db1.south` prints `db1.north` if an earlier record of the
+  entry has that.
+
+**In lists**
+- A list is split before it's stripped, so a label with the separator inside it never fits. With
+  `split " "` and `prefix "Wireless LAN: "`, records match on `Wireless`. Add
+  `ignore "Wireless LAN:"`, since a placeholder can span several items.
+- A whole cell that spells a placeholder is a gap. With `code, split ",", ignore "12"`, the list
+  `1,2` is lost.
+- A placeholder only spans items if it's written with the separator. With
+  `code, split "/", ignore "n.a."`, the cell `N/A` is a gap, but `a1/N/A` holds `N` and `A` too.
+- A placeholder is missed if a strip empties an item in the middle of it. With `split "/"`,
+  `ignore "N/A"` and `prefix "eth:"`, the cell `N/eth:/A` holds `N` and `A`.
+- A placeholder that starts or ends with the separator is missed in a stripped value that's alone in
+  its cell. With `split ";"`, `ignore "x;"` and `prefix "eth:"`, the cell `eth:x` holds `x`.
+
+**After `is`**
+- Strips are only checked against the spelling that's in the rules. With `prefix "SN-"` on a code,
+  `either serial is "SN123"` is accepted, and misses a record that has `SN-123`.
 
 ## What's proved, and what's tested
 ### Proved

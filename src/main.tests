@@ -1237,3 +1237,213 @@ test "a match on two fields uses the values of all of an entry's records" with s
       """
   })
 }
+
+test "a record that could go either way is listed with the veto that holds it up" with scenarios {
+  with_example(() => {
+    rules_text = """
+      field serial
+      field mac: code, split ";"
+      source a
+      match "card": same mac
+      veto "two serials": different serial
+      """
+    a = "serial,mac\nX1,aa\n,aa;bb\nX2,bb\n"
+    result = run_on(rules_text, [("a.csv", a)])
+    expect result.exit_code == 1 and result.stdout == """
+      Sources
+        a: 3 records
+
+      Entry 1: a:2
+        serial  X1  a:2
+        mac     aa  a:2
+
+      Entry 2: a:3
+        mac  aa  a:3
+             bb  a:3
+
+      Entry 3: a:4
+        serial  X2  a:4
+        mac     bb  a:4
+
+      Conflict 1: entries 1, 2 and 3 are linked by matches, but can't all be one
+        match "card": a:2 + a:3
+          same mac: a:2 has "aa" and a:3 has "aa", "bb"
+        match "card": a:3 + a:4
+          same mac: a:3 has "aa", "bb" and a:4 has "bb"
+        veto "two serials"
+          different serial: a:2 has "X1" and a:4 has "X2"
+
+      3 records became 3 entries. 1 conflict needs a person.
+
+      """
+  })
+}
+
+test "an apart settles a match, but is a conflict if it contradicts a together" with scenarios {
+  with_example(() => {
+    rules_text = """
+      field host
+      source a
+      match "name": same host
+      apart a:1, a:2
+      together a:3, a:4
+      apart a:3, a:4
+      """
+    a = "id,host\n1,web\n2,web\n3,db\n4,mail\n"
+    result = run_on(rules_text, [("a.csv", a)])
+    expect result.exit_code == 1 and result.stdout == """
+      Sources
+        a: 4 records
+
+      Entry 1: a:1
+        host  web  a:1
+
+      Entry 2: a:2
+        host  web  a:2
+
+      Entry 3: a:3
+        host  db  a:3
+
+      Entry 4: a:4
+        host  mail  a:4
+
+      Conflict 1: entries 3 and 4 match, but a veto keeps them apart
+        match "together": a:3 + a:4
+          same manual decision: a:3 has "line 5" and a:4 has "line 5"
+        veto "apart"
+          same manual decision: a:3 has "line 6" and a:4 has "line 6"
+
+      4 records became 4 entries. 1 conflict needs a person.
+
+      """
+  })
+}
+
+test "a placeholder is found after a strip, in a whole cell and among hosts" with scenarios {
+  with_example(() => {
+    rules_text = """
+      field mac: code, split "/", ignore "N/A"
+      field nic: code, split " ", ignore "NA"
+      field name: host, split ";", ignore "localhost"
+      source a
+      strip mac: prefix "eth:"
+      match "card": same mac
+      """
+    a = """
+      id,mac,nic,name
+      1,eth:N/A,n / a,localhost.localdomain;db1.example
+      2,a1/eth:N/A/eth:b2,,localhost
+      3,eth:N/A,,
+
+      """
+    result = run_on(rules_text, [("a.csv", a)], "csv")
+    expect result.exit_code == 0 and result.stdout == """
+      entry number,source records,mac,mac from,nic,nic from,name,name from,disputed fields
+      1,a:1,,,,,db1.example,a:1,
+      "2","a:2","a1; b2","a:2; a:2","","","","",""
+      3,a:3,,,,,,,
+
+      """
+  })
+}
+
+test "labels are gaps where strips overlap, and ignore covers one that has the separator"
+    with scenarios {
+  with_example(() => {
+    rules_text = """
+      field serial
+      field mac: code, split " ", ignore "Wireless LAN:"
+      source a
+      strip serial: prefix "S", prefix "SN: ", suffix " south"
+      strip mac: prefix "eth0: "
+      match "serial": same serial
+      match "card": same mac
+      """
+    a = """
+      id,serial,mac
+      1,south,Wireless LAN: aa
+      2,SN:south,eth0: bb Wireless LAN:
+      3,S7 south,eth0:
+      4,SN: 7,Wireless LAN:
+
+      """
+    result = run_on(rules_text, [("a.csv", a)], "csv")
+    expect result.exit_code == 0 and result.stdout == """
+      entry number,source records,serial,serial from,mac,mac from,disputed fields
+      1,a:1,,,aa,a:1,
+      2,a:2,,,bb,a:2,
+      "3","a:3; a:4","7","a:3","","",""
+
+      """
+  })
+}
+
+test "a column that's given to one field isn't used for the field of its name" with scenarios {
+  with_example(() => {
+    rules_text = """
+      field serial
+      field name
+      field owner
+      field last_seen: date
+      source north in "export.csv" split ";": id from "Tag", name from "Owner"
+      """
+    export = "Tag;Serial;Owner;Last Seen;Notes\nT1;X1;web;2026-01-02;old\n"
+    result = run_on(rules_text, [("export.csv", export)])
+    expect result.exit_code == 0 and result.stdout == """
+      Sources
+        north: 1 record; no column for owner; didn't use "Notes"
+
+      Entry 1: north:T1
+        serial     X1          north:T1
+        name       web         north:T1
+        last_seen  2026-01-02  north:T1
+
+      1 record became 1 entry. 0 conflicts need a person.
+
+      """
+  })
+}
+
+test "a match can ask for a value, and preferences can take the earliest or the lowest"
+    with scenarios {
+  with_example(() => {
+    rules_text = """
+      field site
+      field kind
+      field note
+      field bought: date
+      field port: number
+      source a
+      match "switch": same site and both kind is "switch"
+      keep note, bought: earliest bought
+      keep port: lowest port
+      """
+    a = """
+      id,site,kind,note,bought,port
+      1,hq,switch,new,2026-05-01,9
+      2,hq,Switch,=A1,2024-01-01,10
+      3,hq,laptop,,,
+
+      """
+    result = run_on(rules_text, [("a.csv", a)], "csv")
+    expect result.exit_code == 0 and result.stdout == """
+      entry number,source records,site,site from,kind,kind from,note,note from,bought,bought from,port,port from,disputed fields
+      "1","a:1; a:2","hq","a:1","switch","a:1","'=A1","a:2","2024-01-01","a:2","9","a:1",""
+      2,a:3,hq,a:3,laptop,a:3,,,,,,,
+
+      """
+  })
+}
+
+test "a value that's still a bad number once it's stripped stops the run" with scenarios {
+  with_example(() => {
+    rules_text = """
+      field memory: number
+      source a
+      strip memory: suffix "GB"
+      """
+    a = "id,memory\n1,16 GB\n2,1.5 GB\n"
+    expect run_on(rules_text, [("a.csv", a)])
+      == refusal(`a.csv:3: memory: "1.5" isn't a whole number (written "1.5 GB")`)
+  })
+}

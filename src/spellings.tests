@@ -127,3 +127,17 @@ test "a strip can uncover a placeholder that has the separator in it" {
   expect read(options, strip, "eth:N/none/A") == ["N", "A"]
   expect read(`code, split "/", ignore "NA"`, strip, "eth:N/A").is_empty()
 }
+
+// These aren't the answers that a user would want. If one changes, so should README.md's limits.
+test "the limits of lists are as README.md says" {
+  label = `strip x: prefix "Wireless LAN: "`
+  expect read(`split " "`, label, "Wireless LAN: aa") == ["Wireless", "LAN:", "aa"]
+  expect read(`split " ", ignore "Wireless LAN:"`, label, "Wireless LAN: aa") == ["aa"]
+  expect read(`code, split ",", ignore "12"`, "", "1,2").is_empty()
+  expect read(`code, split "/", ignore "n.a."`, "", "a1/N/A") == ["a1", "N", "A"]
+
+  strip = `strip x: prefix "eth:"`
+  expect read(`split "/", ignore "N/A"`, strip, "N/eth:/A") == ["N", "A"]
+  expect read(`split ";", ignore "x;"`, strip, "eth:x") == ["x"]
+  expect read(`split ";", ignore "x;"`, strip, "eth:x;y") == ["y"]
+}

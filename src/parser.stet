@@ -1,5 +1,6 @@
 // Reads a rules file. README.md describes the language. A name is declared before it's used.
 import csv
+import ./cells { read_cell }
 import ./placeholders { Placeholders }
 import ./rules {
   Chosen, Decision, Field, Preference, Reference, Rule, Rules, Source, Test, apart_field,
@@ -119,7 +120,7 @@ fn parse_source(edit statement: Statement, rules: Rules) -> Source {
 
 // Reads a quoted text as a cell, which has to hold one value. `user` is what the value is for.
 fn read_one_value(declared: Field, token: Token, user: Str) -> Value {
-  found = declared.read_cell(token.text) catch e { fail token.error("{e}") }
+  found = read_cell(declared, token.text) catch e { fail token.error("{e}") }
   match found {
     [value] => value
     [] => fail token.error("this counts as a gap in {declared.name}, so no record has it")
@@ -332,7 +333,7 @@ fn check_chosen_fields(rules: Rules) {
 
 // Says what a source's strips and aliases make of a value, unless it stays the same value.
 fn change_in(declared: Field, source: Size, value: Value) -> Text? {
-  found = declared.read_cell(value.text, source) catch e {
+  found = read_cell(declared, value.text, source) catch e {
     return "\"{e.text}\", which isn't {e.kind.expected}"
   }
 

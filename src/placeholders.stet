@@ -52,20 +52,21 @@ fn Placeholders.add(edit self, root: Size, items: [Str]) {
 }
 
 // Returns how many of the first items spell a placeholder, at the most.
-fn Placeholders.longest_from(self, root: Size, items: [Str]) -> Size {
+fn Placeholders.longest_from<T>(self, root: Size, items: [T], text_of: fn(T) -> Str) -> Size {
   if @is_empty() { return 0 }
   var reached: List<Size> = [root], longest: Size = 0
   for at, item in items {
+    text = text_of(item)
     var next = List<Size>()
     for number in reached {
       node = @nodes[number]
       if not node.by_key.is_empty()
-          and @key_of(item) is some(key)
+          and @key_of(text) is some(key)
           and node.by_key.get(key) is some(found) {
         next.push(found)
       }
 
-      if not node.by_text.is_empty() and node.by_text.get(values.text_key(item)) is some(found) {
+      if not node.by_text.is_empty() and node.by_text.get(values.text_key(text)) is some(found) {
         next.push(found)
       }
     }
@@ -81,8 +82,10 @@ fn Placeholders.longest_from(self, root: Size, items: [Str]) -> Size {
 pub fn Placeholders.is_empty(self) -> Bool { @nodes.size == 2 }
 
 // Returns whether a text is a way to write one of them.
-pub fn Placeholders.has(self, text: Str) -> Bool { @longest_from(whole, [text]) > 0 }
+pub fn Placeholders.has(self, text: Str) -> Bool { @longest_from(whole, [text], each => each) > 0 }
 
 // Returns how many items the longest placeholder at the start of a list takes up, or 0 if there's
 // none. A placeholder that has the separator in it, as "N/A" has "/", takes up several.
-pub fn Placeholders.length_at(self, items: [Str]) -> Size { @longest_from(in_list, items) }
+pub fn Placeholders.length_at<T>(self, items: [T], text_of: fn(T) -> Str) -> Size {
+  @longest_from(in_list, items, text_of)
+}

@@ -36,7 +36,8 @@ test "looking placeholders up is the same as trying each" (
 
       fitting =
         (lists + texts.map(text => [text[..]])).filter(pieces => starts_with(kind, items, pieces))
-      expect placeholders.length_at(items) == (fitting.map(pieces => pieces.size).max() else 0)
+      expect placeholders.length_at(items, item => item)
+        == (fitting.map(pieces => pieces.size).max() else 0)
     }
   }
 }

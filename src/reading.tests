@@ -2,6 +2,7 @@
 // model is written from README.md, and shares no code with the program.
 import random
 import unicode
+import ./cells { read_cell }
 import ./parser
 import ./rules { first_declared_field }
 
@@ -218,7 +219,7 @@ test "a value is read as the model reads it, in any order of the statements" (se
     field = parser.parse(model.rules_text(edit rng, [])).fields[first_declared_field]
     for _ in 0..50 {
       (source, cell) = (rng.below(source_count), random_cell(edit rng))
-      found = field.read_cell(cell, source) catch _ {
+      found = read_cell(field, cell, source) catch _ {
         expect model.read(source, cell) == :bad
         continue
       }
@@ -247,7 +248,7 @@ test "a label with no value beside it gives nothing to match on" (seed: u64) {
     for label in model.labels(:prefix, source) + model.labels(:suffix, source) {
       space = spaces[rng.below(spaces.size)]
       for cell in [label, seen(label), space + seen(label) + space, label.replace(" ", space)] {
-        expect field.read_cell(cell, source).is_empty()
+        expect read_cell(field, cell, source).is_empty()
       }
     }
   }

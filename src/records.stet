@@ -1,6 +1,7 @@
 // Reads a source's CSV file into records.
 import csv
 import unicode
+import ./cells { read_cell }
 import ./rules { Field, Rules, Source, first_declared_field, source_field }
 import ./values { Value }
 
@@ -150,7 +151,7 @@ fn read_record(rules: Rules, source: Size, layout: Layout, row: [Text], line: In
   cells[source_field].push(Value { text: source_name, key: source_name })
   for index, field in rules.fields {
     column = layout.fields[index] else continue
-    cells[index] = field.read_cell(row[column], source) catch e {
+    cells[index] = read_cell(field, row[column], source) catch e {
       fail DataError { line, message: "{field.name}: {e}" }
     }
   }

@@ -149,7 +149,7 @@ test "a list gives just its values, wherever its placeholders are" (items: List<
     for separator in [";", "/", " ", ", "] {
       cell = items.map(item => item.written(kind)).join(separator)
       field = field_with(kind, separator, ignored)
-      expect field.read_cell(cell).map(value => value.text) == expected
+      expect read_cell(field, cell).map(value => value.text) == expected
     }
   }
 }
@@ -181,12 +181,12 @@ test "a cell reads the same wherever it has invisible characters" (picks: List<u
       plain = field_with(kind, separator.map(text => "{text}"), ignored)
       field = field_with(kind, plain.separator, ignored.map(each => marked(edit rng, each)))
       written = marked(edit rng, cell)
-      expected = plain.read_cell(cell) catch _ {
-        expect field.read_cell(written) fails values.InvalidValue { .. }
+      expected = read_cell(plain, cell) catch _ {
+        expect read_cell(field, written) fails values.InvalidValue { .. }
         continue
       }
 
-      found = field.read_cell(written)
+      found = read_cell(field, written)
       expect found.all(value => written.contains(value.text))
       expect found.map(value => Value { ..value, text: unmarked(value.text).trim() }) == expected
     }
@@ -212,12 +212,12 @@ test "a list has the same items whichever kind of space its separators have" (se
       items = List.filled_by(1 + rng.below(4), _ => pieces[rng.below(pieces.size)])
       var written: Text = items[0]
       for item in items[1..] { written.add(respaced(edit rng, separator) + item) }
-      expected = field.read_cell(items.join(separator)) catch _ {
-        expect field.read_cell(written) fails values.InvalidValue { .. }
+      expected = read_cell(field, items.join(separator)) catch _ {
+        expect read_cell(field, written) fails values.InvalidValue { .. }
         continue
       }
 
-      expect field.read_cell(written) == expected
+      expect read_cell(field, written) == expected
     }
   }
 }

@@ -1,3 +1,4 @@
+import ./cells { read_cell }
 import ./parser
 import ./rules { first_declared_field }
 
@@ -7,7 +8,7 @@ const b = 1
 // Reads a cell of the field x, which has these options and statements, in source a or b.
 fn read(options: Str, statements: Str, cell: Str, source: Size = a) -> List<Text> {
   parsed = parser.parse("field x: {options}\nsource a\nsource b\n{statements}")
-  parsed.fields[first_declared_field].read_cell(cell, source).map(value => value.text)
+  read_cell(parsed.fields[first_declared_field], cell, source).map(value => value.text)
 }
 
 test "a spelling becomes its alias's name, and so does another way to write the name" {

@@ -1,3 +1,4 @@
+import ./cells { read_cell }
 import ./helpers
 
 const declarations = "field os\nfield seen: date\nfield size: number\nsource a\nsource b\n"
@@ -28,7 +29,7 @@ fn outcome(keep: Str, a: Str, b: Str) -> Text {
 // The same, if a person chose this value.
 fn chosen_outcome(text: Str, a: Str, b: Str) -> Text? {
   (parsed, all) = load("", a, b)
-  chosen = parsed.fields[os].read_cell(text)[0]
+  chosen = read_cell(parsed.fields[os], text)[0]
   describe(try keep_chosen(chosen, os, all, List<Size>.filled_by(all.size, at => at)), parsed, all)
 }
 

@@ -151,8 +151,14 @@ fn Affix.has_label_in(self, source: Size, chars: [Char]) -> Bool {
     and values.fits(@end.edge(@chars, @label_size), @end.edge(chars, @label_size))
 }
 
-// Returns whether a value is just one label, or a prefix's and a suffix's, given the affixes whose
-// labels fit it. Two with no space between them could overlap others, so `longest_fit` decides.
+// Returns whether a text has labels but no value, given the affixes whose labels fit it. An affix's
+// space is missing when there's no value beside it, so `longest_fit` wouldn't find these:
+// - one label by itself, as "SN:" is under the prefix "SN: "
+// - a prefix's label and then a suffix's, with any space between them or none, as in "SN:(south)"
+//
+// Such a pair only counts if one of the two affixes has a space. Otherwise nothing is missing, and
+// the longest prefix goes first as usual. So under the prefixes "SN" and "SN-" and the suffix "-R",
+// the text "SN-R" has the value R.
 fn is_only_labels(found: [Affix], chars: [Char]) -> Bool {
   for first in found {
     rest = chars[first.label_size..]
@@ -168,29 +174,34 @@ fn is_only_labels(found: [Affix], chars: [Char]) -> Bool {
   false
 }
 
-// Returns the sizes of the prefix and the suffix to remove, or none if there's no value beside
-// them.
-fn Spellings.sizes_to_strip(self, source: Size, chars: [Char]) -> (Size, Size)? {
-  claim if result is some((prefix, suffix)) {
+// What to remove from a text: all of it, or this many characters from each end, which may be 0.
+type Removal = everything | ends(prefix: Size, suffix: Size)
+
+fn Spellings.removal(self, source: Size, chars: [Char]) -> Removal {
+  claim if result is :ends(prefix, suffix) {
     prefix <= chars.size
       and is_longest_fit(@affixes, source, :prefix, chars, prefix)
       and is_longest_fit(@affixes, source, :suffix, chars[prefix..], suffix)
   }
 
   found = @affixes.filter(affix => affix.has_label_in(source, chars))
-  if is_only_labels(found, chars) { return none }
+  if is_only_labels(found, chars) { return :everything }
   prefix = longest_fit(found, source, :prefix, chars)
-  (prefix, longest_fit(found, source, :suffix, chars[prefix..]))
+  :ends(prefix, longest_fit(found, source, :suffix, chars[prefix..]))
 }
 
-// Returns what's left of a text in this source, if a prefix or a suffix fits it.
+// Returns what's left of a text in this source, which may be "", or none if no strip fits it.
 pub fn Spellings.stripped(self, kind: Kind, source: Size, text: Str) -> Text? {
   if @affixes.is_empty() { return none }
   cleaned = values.visible(text)
   seen = unicode.trim(cleaned)
   placed = values.characters(seen)
-  (prefix, suffix) = @sizes_to_strip(source, folded(kind, placed)) else return ""
-  if prefix == 0 and suffix == 0 { return none }
-  rest = placed[prefix..placed.size - suffix]
-  if rest.is_empty() { "" } else { unicode.trim(seen[rest[0].start..rest[rest.size - 1].end]) }
+  match @removal(source, folded(kind, placed)) {
+    :everything => ""
+    :ends(0, 0) => none
+    :ends(prefix, suffix) => {
+      rest = placed[prefix..placed.size - suffix]
+      if rest.is_empty() { "" } else { unicode.trim(seen[rest[0].start..rest[rest.size - 1].end]) }
+    }
+  }
 }

@@ -1,4 +1,5 @@
-// Decides whether a match or a veto applies.
+// Defines when a match or a veto applies, in the terms that the claims use, and tries tests on
+// records a pair at a time. That finds vetoes and evidence. Matches are decided in matching.stet.
 import ./records { Record }
 import ./rules { Rule, Test }
 import ./values { Value }

@@ -1,4 +1,5 @@
 import ./helpers
+import ./matching { is_match }
 import ./parser
 import ./partition { Partition }
 import ./rules { first_declared_field }
@@ -56,8 +57,8 @@ test "a match pools an entry's records, but a veto needs one pair to pass every 
 
   rule = parsed.matches[0]
   var state = Partition.new(all, parsed.vetoes, parsed.matches)
-  expect not state.is_match(rule, 0, 2)
-  expect state.join([0, 1]) is none and state.is_match(rule, 0, 2)
+  expect not is_match(state, rule, 0, 2)
+  expect state.join([0, 1]) is none and is_match(state, rule, 0, 2)
   expect evidence(rule, all, [0, 1], [2])
     == [Pair { left: 0, right: 2 }, Pair { left: 1, right: 2 }]
   expect find_clash(parsed.vetoes, all, [0, 1], [2]) is none

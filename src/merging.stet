@@ -4,11 +4,11 @@
 // entries that the match connects, leaving out the pairs that a veto covers, and merges all of the
 // group or none of it. That's why the order of the records makes no difference.
 import ./conditions { Clash, Pair, are_vetoed, do_match }
+import ./matching { is_match, is_matching_pair }
 import ./partition { Partition, holds_each_once, obeys }
 import ./records { Record }
 import ./rules { Rule, Rules, apart_veto, together_match }
 import ./search { Link, Search, has_link_to }
-import ./sieve { is_matching_pair }
 
 // An entry as it was at the time: its first record, and how many it had.
 pub data Side { record: Size, size: Size }
@@ -164,12 +164,12 @@ fn needs_a_person(state: Partition, rules: Rules, rule: Size, link: Link) -> Boo
   }
 
   if is_allowed(state, link) { return false }
-  if rules.matches[..rule].any(stronger => state.is_match(stronger, link.left, link.right)) {
+  if rules.matches[..rule].any(stronger => is_match(state, stronger, link.left, link.right)) {
     return false  // It's listed under that one.
   }
 
   // Setting entries apart answers the question, unless someone also put them together.
-  not state.is_match(apart_veto, link.left, link.right) or rules.matches[rule] == together_match
+  not is_match(state, apart_veto, link.left, link.right) or rules.matches[rule] == together_match
 }
 
 spec fn lists_blocked(blocked: [Blocked], state: Partition, rule: Rule) -> Bool {

@@ -1,11 +1,10 @@
 // Which records are together. Only this module can move a record, and it never loses one or puts
 // two that a veto covers together, whatever the search for matches asks of it.
-import ./conditions { Clash, any_has, are_vetoed, do_match, is_true_of_any, is_vetoed }
-import ./index { Index, is_union, shared_value_has_bucket }
+import ./conditions { Clash, are_vetoed, is_vetoed }
+import ./index { Index, is_union }
 import ./records { Record }
-import ./rules { Rule, Test }
+import ./rules { Rule }
 import ./samples { are_samples, has_vetoed_fields, sample, sampled_fields, samples_are_vetoed }
-import ./values { Value }
 
 pub spec fn times_in(entry: [Size], record: Int) -> Int { entry.count(each => each == record) }
 
@@ -35,8 +34,9 @@ pub type Partition {
   pub readonly members: List<List<Size>>,
   pub readonly entry_of: List<Size>,  // for looking up a record in `members`
   pub readonly index: Index,
-  sampled: List<Size>,  // the fields in which an entry's samples stand for all its records
-  samples: List<List<Size>>,
+  // the fields in which an entry's samples stand for all its records
+  pub readonly sampled: List<Size>,
+  pub readonly samples: List<List<Size>>,
 }
   claim holds_each_once(@members, @all.size)
   claim every entry in @members { obeys(@vetoes, @all, entry) }
@@ -69,56 +69,8 @@ pub fn Partition.new(all: [Record], vetoes: [Rule], matches: [Rule]) -> Partitio
   }
 }
 
-fn Partition.has_value(self, entry: Size, field: Size, wanted: Value) -> Bool {
-  require @sampled.has(field)
-  claim result == any record in @members[entry] { conditions.holds(@all[record], field, wanted) }
-
-  any_has(@all, @samples[entry], field, wanted)
-}
-
 pub spec fn Partition.has_entry(self, entry: Size) -> Bool {
   entry < @members.size and @members[entry].size > 0
-}
-
-fn Partition.passes(self, test: Test, left: Size, right: Size) -> Bool {
-  claim if @has_entry(left) and @has_entry(right) and (result or left != right) {
-    result == is_true_of_any(test, @all, @members[left], @members[right])
-  }
-
-  prove if left != right
-      and @index.has_field(test.field)
-      and @index.are_same_in(test.field, left, right) {
-    @index.common_bucket(test.field, left, right) is not none
-  } by {
-    shared_value_has_bucket(@index, test.field, left, right)
-  }
-
-  match test.check {
-    :same => @index.share_a_value(test.field, left, right)
-    :both(value) => @has_value(left, test.field, value) and @has_value(right, test.field, value)
-    :either(value) => @has_value(left, test.field, value) or @has_value(right, test.field, value)
-    :different => panic("only a veto can test for a difference")
-  }
-}
-
-// Returns whether two entries match. Unlike a veto's, each test may be passed by a different pair
-// of their records, which is how one merge can reveal another.
-pub fn Partition.is_match(self, rule: Rule, left: Size, right: Size) -> Bool {
-  claim if @has_entry(left) and @has_entry(right) and (result or left != right) {
-    result == do_match(rule, @all, @members[left], @members[right])
-  }
-
-  rule.tests.all(test => @passes(test, left, right))
-}
-
-// Returns whether an entry lacks a value that the rule wants both to have, and so can match
-// nothing.
-pub fn Partition.is_ruled_out(self, rule: Rule, entry: Size) -> Bool {
-  claim if result {
-    every other in @members { not do_match(rule, @all, @members[entry], other) }
-  }
-
-  rule.tests.any(test => test.check is :both(value) and not @has_value(entry, test.field, value))
 }
 
 // Returns a veto that keeps two entries apart.

@@ -1,7 +1,8 @@
 // Finds the groups of entries that a rule's matches connect.
+import ./matching { is_match, is_matching_pair }
 import ./partition { Partition }
 import ./rules { Rule }
-import ./sieve { Sieve, is_matching_pair }
+import ./sieve { Sieve }
 
 // A set of entries that takes no time to clear.
 type Marks { stamps: List<Int>, current: Int = 1 }
@@ -92,7 +93,7 @@ fn Search.unvisited_matches(
     invariant every each in candidates[..at] { @visited.holds(each) or @compared.holds(each) }
 
     if @visited.has(other) or not @compared.add(other) { continue }
-    if state.is_match(rule, entry, other) { found.push(other) } else { misses += 1 }
+    if is_match(state, rule, entry, other) { found.push(other) } else { misses += 1 }
   }
 
   sieve.note_misses(entry, misses)

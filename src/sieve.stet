@@ -3,8 +3,8 @@
 // They're the entries in its buckets of one field. If a bucket keeps giving entries that don't
 // match, it's split by the rule's other fields. That leaves the rest in the same order, which the
 // history and the conflicts depend on.
-import ./conditions { do_match }
 import ./index { Index, shared_value_has_bucket }
+import ./matching { is_matching_pair, is_ruled_out }
 import ./partition { Partition }
 import ./rules { Rule }
 
@@ -166,14 +166,6 @@ spec fn is_in_bucket(state: Partition, field: Size, bucket: Size, entry: Size) -
   any record in state.index.records(field, bucket) { state.entry_of.get(record) == entry }
 }
 
-// These are two entries, and they match.
-pub spec fn is_matching_pair(state: Partition, rule: Rule, one: Size, other: Size) -> Bool {
-  one != other
-    and state.has_entry(one)
-    and state.has_entry(other)
-    and do_match(rule, state.all, state.members[one], state.members[other])
-}
-
 proof fn matches_share_a_bucket(state: Partition, rule: Rule, field: Size, one: Size, other: Size) {
   require is_matching_pair(state, rule, one, other), state.index.has_field(field)
   require any test in rule.tests { test.check is :same and test.field == field }
@@ -235,7 +227,7 @@ pub fn Sieve.candidates(self, entry: Size) -> List<Size> {
     if is_matching_pair(@state, @rule, entry, other) { result.has(other) }
   }
 
-  if @state.is_ruled_out(@rule, entry) { return [] }
+  if is_ruled_out(@state, @rule, entry) { return [] }
   field = @state.index.narrowest_field(@rule, entry)
   buckets = @state.index.buckets_of(field, entry)
   prove every other: Size {

@@ -1,5 +1,6 @@
 import random
 import ./helpers
+import ./matching { is_match }
 
 test "candidates come from the most selective field" {
   (parsed, all) = helpers.load(
@@ -56,8 +57,8 @@ test "splitting buckets loses no match, and keeps their order" (seed: u64) {
   var saved = 0
   for entry in 0..all.size {
     (few, many) = (sieve.candidates(entry), plain.candidates(entry))
-    expect Set.of(few.filter(other => state.is_match(rule, entry, other))).keys()
-      == Set.of(many.filter(other => state.is_match(rule, entry, other))).keys()
+    expect Set.of(few.filter(other => is_match(state, rule, entry, other))).keys()
+      == Set.of(many.filter(other => is_match(state, rule, entry, other))).keys()
     saved += many.size - few.size
   }
 

@@ -66,19 +66,14 @@ pub fn Search.new(count: Size) -> Search {
 }
 
 // Returns the entries that match this one, apart from those that were already visited.
-fn Search.unvisited_matches(
-  edit self,
-  state: Partition,
-  rule: Rule,
-  edit sieve: Sieve,
-  entry: Size,
-) -> List<Size> {
-  proved require sieve.is_for(state, rule)
-  claim sieve.is_for(state, rule)
+fn Search.unvisited_matches(edit self, edit sieve: Sieve, entry: Size) -> List<Size> {
+  claim sieve.is_for(old sieve.state, old sieve.rule)
   claim identical(self, Search { ..old self, compared: @compared })
   claim every other in result { not @visited.holds(other) }
   claim every other: Size {
-    if is_matching_pair(state, rule, entry, other) { @visited.holds(other) or result.has(other) }
+    if is_matching_pair(sieve.state, sieve.rule, entry, other) {
+      @visited.holds(other) or result.has(other)
+    }
   }
 
   @compared.clear()
@@ -87,13 +82,15 @@ fn Search.unvisited_matches(
 
   for at, other in candidates {
     invariant every each: Size {
-      if @compared.holds(each) and is_matching_pair(state, rule, entry, each) { found.has(each) }
+      if @compared.holds(each) and is_matching_pair(sieve.state, sieve.rule, entry, each) {
+        found.has(each)
+      }
     }
 
     invariant every each in candidates[..at] { @visited.holds(each) or @compared.holds(each) }
 
     if @visited.has(other) or not @compared.add(other) { continue }
-    if is_match(state, rule, entry, other) { found.push(other) } else { misses += 1 }
+    if is_match(sieve.state, sieve.rule, entry, other) { found.push(other) } else { misses += 1 }
   }
 
   sieve.note_misses(entry, misses)
@@ -116,15 +113,13 @@ pub spec fn is_searched(
 // Returns the group around an entry that has just been visited, and queues those that it refused.
 fn Search.grow(
   edit self,
-  state: Partition,
-  rule: Rule,
   edit sieve: Sieve,
   start: Size,
   edit queue: Deque<Size>,
   accepts: fn(Link) -> Bool,
 ) -> Group {
-  proved require sieve.is_for(state, rule) and @visited.holds(start)
-  claim sieve.is_for(state, rule)
+  proved require @visited.holds(start)
+  claim sieve.is_for(old sieve.state, old sieve.rule)
   claim result.entries.has(start)
   claim every each: Size {
     @visited.holds(each) == ((old self).visited.holds(each) or result.entries.has(each))
@@ -134,7 +129,7 @@ fn Search.grow(
   claim every each in result.entries { result.entries.size == 1 or has_link_to(result.links, each) }
   claim every one in result.entries {
     every other: Size {
-      if is_linked(state, rule, accepts, one, other) { @visited.holds(other) }
+      if is_linked(sieve.state, sieve.rule, accepts, one, other) { @visited.holds(other) }
     }
   }
 
@@ -152,14 +147,14 @@ fn Search.grow(
     // Every link from an entry before `next` has been followed.
     invariant every done in 0..next {
       every each: Size {
-        if is_linked(state, rule, accepts, entries[done], each) { @visited.holds(each) }
+        if is_linked(sieve.state, sieve.rule, accepts, entries[done], each) { @visited.holds(each) }
       }
     }
 
     invariant every each in (old queue).items() { queue.items().has(each) }
 
     entry = entries[next]
-    matches = @unvisited_matches(state, rule, edit sieve, entry)
+    matches = @unvisited_matches(edit sieve, entry)
     for at, other in matches {
       invariant every each: Size {
         @visited.holds(each) == ((old self).visited.holds(each) or entries.has(each))
@@ -169,7 +164,7 @@ fn Search.grow(
       invariant every each in entries { entries.size == 1 or has_link_to(links, each) }
 
       invariant every each: Size {
-        if is_linked(state, rule, accepts, entry, each) {
+        if is_linked(sieve.state, sieve.rule, accepts, entry, each) {
           @visited.holds(each) or matches[at..].has(each)
         }
       }
@@ -240,7 +235,7 @@ pub fn Search.groups(
     }
 
     if not @visited.add(start) { continue }
-    var group = @grow(state, rule, edit sieve, start, edit queue, accepts)
+    var group = @grow(edit sieve, start, edit queue, accepts)
     prove every one in group.entries {
       every other: Size {
         if is_linked(state, rule, accepts, one, other) {

@@ -1,4 +1,5 @@
-// Finds the entries that share a value, without going through their records.
+// Finds the entries that share a value, without going through their records. search.stet says
+// how this fits into the search.
 import ./conditions { cell_of, is_true_of_any }
 import ./records { Record }
 import ./rules { Rule, Test }
@@ -36,14 +37,15 @@ spec fn are_sound(buckets: [List<Size>], all: [Record], field: Int) -> Bool {
   }
 }
 
-spec fn is_in_bucket(buckets: [List<Size>], bucket: Size, entry: [Size]) -> Bool {
-  bucket < buckets.size and any record in entry { buckets[bucket].has(record) }
+// The bucket lists one of these records.
+spec fn bucket_has_any(buckets: [List<Size>], bucket: Size, records: [Size]) -> Bool {
+  bucket < buckets.size and any record in records { buckets[bucket].has(record) }
 }
 
 spec fn FieldIndex.has_buckets_of(self, entry: Int, records: [Size]) -> Bool {
   @buckets_of_entry.get(entry) is some(own)
     and own.is_sorted()
-    and every bucket: Size { own.has(bucket) == is_in_bucket(@buckets, bucket, records) }
+    and every bucket: Size { own.has(bucket) == bucket_has_any(@buckets, bucket, records) }
 }
 
 spec fn FieldIndex.is_for(self, all: [Record], field: Int, members: [List<Size>]) -> Bool {
@@ -101,7 +103,7 @@ spec fn are_listed(buckets: [List<Size>], count: Int, done: [Size], listed: [Lis
           == if bucket == count {
             done.has(record)
           } else {
-            bucket < count and is_in_bucket(buckets, bucket, [record])
+            bucket < count and bucket_has_any(buckets, bucket, [record])
           }
       }
     }

@@ -1,5 +1,6 @@
 // Decides whether two entries match, from the partition's index and samples. That gives the answer
-// that conditions.stet defines, without trying each pair of their records.
+// that conditions.stet defines, without trying each pair of their records. search.stet says how
+// this fits into the search.
 import ./conditions { any_has, do_match, holds, is_true_of_any }
 import ./index { shared_value_has_bucket }
 import ./partition { Partition }

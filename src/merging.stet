@@ -2,7 +2,8 @@
 //
 // Each round applies one match: the strongest that can merge something. It takes each group of
 // entries that the match connects, leaving out the pairs that a veto covers, and merges all of the
-// group or none of it. That's why the order of the records makes no difference.
+// group or none of it. That's why the order of the records makes no difference. search.stet says
+// how the groups are found.
 import ./conditions { Clash, Pair, are_vetoed, do_match }
 import ./matching { is_match, is_matching_pair }
 import ./partition { Partition, holds_each_once, obeys }
@@ -308,7 +309,9 @@ pub fn merge(rules: Rules, all: [Record]) -> Outcome {
   claim every entry in result.entries { entry.size > 0 and obeys(rules.vetoes, all, entry) }
   claim leaves_no_match(result.entries, result.blocked, result.ambiguities, rules, all)
 
-  var state = Partition.new(all, rules.vetoes, rules.matches + [apart_veto])
+  // Nothing merges by `apart_veto`. It's listed with the matches so that its field is indexed, as
+  // `needs_a_person` tries it like a match to see whether two entries were set apart.
+  var state = Partition.new(all, rules.vetoes, compared: rules.matches + [apart_veto])
   var finder = Search.new(all.size), history = List<Merge>(), round = 0
 
   // For each rule, a record of each entry that has changed since the rule was last applied.

@@ -1,5 +1,6 @@
 // Which records are together. Only this module can move a record, and it never loses one or puts
-// two that a veto covers together, whatever the search for matches asks of it.
+// two that a veto covers together, whatever the search for matches asks of it. It also keeps the
+// index and the samples up to date. search.stet says how those fit into the search.
 import ./conditions { Clash, are_vetoed, is_vetoed }
 import ./index { Index, is_union }
 import ./records { Record }
@@ -47,8 +48,9 @@ pub type Partition {
   claim has_vetoed_fields(@sampled, @vetoes) and @samples.size == @members.size
   claim every entry, records in @members { are_samples(@sampled, @all, @samples[entry], records) }
 
-// `matches` has each rule that `is_match` will be asked about.
-pub fn Partition.new(all: [Record], vetoes: [Rule], matches: [Rule]) -> Partition {
+// `compared` has each rule that `matching.is_match` will be asked about, so that the index and the
+// samples cover its fields.
+pub fn Partition.new(all: [Record], vetoes: [Rule], compared: [Rule]) -> Partition {
   claim identical(result.all, all) and identical(result.vetoes, vetoes)
 
   var members = List<List<Size>>(), entry_of = List<Size>()
@@ -57,14 +59,14 @@ pub fn Partition.new(all: [Record], vetoes: [Rule], matches: [Rule]) -> Partitio
     entry_of.push(record)
   }
 
-  index = Index.new(all, members, matches)
+  index = Index.new(all, members, compared)
   Partition {
     all,
     vetoes,
     members,
     entry_of,
     index,
-    sampled: sampled_fields(vetoes, matches),
+    sampled: sampled_fields(vetoes, compared),
     samples: members,
   }
 }
@@ -73,7 +75,8 @@ pub spec fn Partition.has_entry(self, entry: Size) -> Bool {
   entry < @members.size and @members[entry].size > 0
 }
 
-// Returns a veto that keeps two entries apart.
+// Returns a veto that keeps two entries apart. It only tries their samples, since the search asks
+// this of every pair that matches, and asks again in later rounds.
 pub fn Partition.clash(self, left: Size, right: Size) -> Clash? {
   claim (result is none) == not are_vetoed(@vetoes, @all, @members[left], @members[right])
   claim result is none or (@has_entry(left) and @has_entry(right))
@@ -87,6 +90,10 @@ pub fn Partition.clash(self, left: Size, right: Size) -> Clash? {
 
 // Merges these entries into the first of them. If a veto covers two of their records, it changes
 // nothing and returns that veto.
+//
+// Unlike `clash`, this tries every record. Samples would give the same answer, but this is the
+// check that keeps a veto from being broken, and so neither it nor its proof relies on a shortcut.
+// The price is that an entry takes time with the square of its size, as README.md warns.
 pub fn Partition.join(edit self, entries: [Size]) -> Clash? {
   require entries.size > 0, entries.all(entry => entry < @members.size)
   require every at in 1..entries.size { entries[at - 1] < entries[at] }

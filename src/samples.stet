@@ -1,5 +1,6 @@
 // Picks a few of an entry's records to stand for all of them. The records of repeated scans mostly
-// agree in the fields that vetoes test, so there's no need to try every pair.
+// agree in the fields that vetoes test, so there's no need to try every pair. search.stet says how
+// this fits into the search.
 import ./conditions { are_vetoed, cell_of }
 import ./records { Record }
 import ./rules { Rule }

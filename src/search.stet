@@ -1,4 +1,15 @@
 // Finds the groups of entries that a rule's matches connect.
+//
+// Trying every pair would take too long, so the search is built of these parts, from the bottom up:
+// - index.stet has a bucket of records for each shared value, and lists each entry's buckets.
+// - samples.stet picks a few of an entry's records to stand for it, in vetoes and in `is` tests.
+// - partition.stet holds the entries, and keeps the index and the samples up to date as they join.
+// - matching.stet uses those two to decide whether a pair of entries matches.
+// - sieve.stet uses the index to list an entry's candidates: all of its matches, and some misses.
+// - This module tries each candidate, and follows the matches from entry to entry.
+//
+// merging.stet then asks the partition to join each group, or lists it as a conflict. Each part is
+// proved against the plain definitions in conditions.stet, so no shortcut can lose a match.
 import ./matching { is_match, is_matching_pair }
 import ./partition { Partition }
 import ./rules { Rule }

@@ -2,7 +2,7 @@
 //
 // They're the entries in its buckets of one field. If a bucket keeps giving entries that don't
 // match, it's split by the rule's other fields. That leaves the rest in the same order, which the
-// history and the conflicts depend on.
+// history and the conflicts depend on. search.stet says how this fits into the search.
 import ./index { Index, shared_value_has_bucket }
 import ./matching { is_matching_pair, is_ruled_out }
 import ./partition { Partition }
@@ -162,6 +162,7 @@ pub type Sieve {
     }
   }
 
+// One of the bucket's records belongs to this entry.
 spec fn is_in_bucket(state: Partition, field: Size, bucket: Size, entry: Size) -> Bool {
   any record in state.index.records(field, bucket) { state.entry_of.get(record) == entry }
 }

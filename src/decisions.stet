@@ -106,8 +106,8 @@ pub fn mark(edit all: [Record], rules: Rules, coverage: [Coverage]) {
 
   // No choice is passed over because its record is missing.
   claim if succeeds {
-    every chosen in rules.chosen {
-      any record in all { record.name == chosen.record.name }
+    every choice in rules.choices {
+      any record in all { record.name == choice.record.name }
     }
   }
 
@@ -125,13 +125,13 @@ pub fn mark(edit all: [Record], rules: Rules, coverage: [Coverage]) {
     }
   }
 
-  chosen_for = rules.chosen.map(chosen => chosen.record)
-  check_comments(all, rules.decisions.flat_map(decision => decision.records) + chosen_for)
+  named_by_choices = rules.choices.map(choice => choice.record)
+  check_comments(all, rules.decisions.flat_map(decision => decision.records) + named_by_choices)
   var positions = Map<Text, Size>()
   for position, record in all { positions[record.name] = position }
 
   prove every name, position in positions { position < all.size and all[position].name == name }
-  for reference in chosen_for { _ = find_record(positions, reference, rules, coverage) }
+  for reference in named_by_choices { _ = find_record(positions, reference, rules, coverage) }
 
   prove every one in rules.decisions {
     every other in rules.decisions {

@@ -2,12 +2,12 @@
 import ./merging { Ambiguity, Blocked, Merge, leaves_no_match }
 import ./partition { holds_each_once, obeys }
 import ./records { Record }
-import ./rules { Chosen, Field, Rules, first_declared_field }
-import ./survival { Choice, first_with, follows_person, follows_preferences, is_faithful }
+import ./rules { Choice, Field, Rules, first_declared_field }
+import ./survival { Verdict, first_with, follows_choice, follows_preferences, is_faithful }
 import ./tokens { RuleError }
 
-// There's a choice for each declared field.
-pub data Entry { records: List<Size>, choices: List<Choice>, history: List<Merge> }
+// There's a verdict for each declared field.
+pub data Entry { records: List<Size>, verdicts: List<Verdict>, history: List<Merge> }
 
 pub data Inventory {
   entries: List<Entry>,
@@ -16,98 +16,103 @@ pub data Inventory {
   ambiguities: List<Ambiguity>,
 }
 
-// Each declared field has a choice, and each choice is faithful to the records.
+// Each declared field has a verdict, and each verdict is faithful to the records.
 spec fn has_faithful_fields(
-  choices: [Choice],
+  verdicts: [Verdict],
   rules: Rules,
   all: [Record],
   members: [Size],
 ) -> Bool {
-  (every choice in choices { is_faithful(choice, all, members) })
+  (every verdict in verdicts { is_faithful(verdict, all, members) })
     and every field in first_declared_field..rules.fields.size {
-      choices.get(field - first_declared_field)?.field == field
+      verdicts.get(field - first_declared_field)?.field == field
     }
 }
 
-spec fn names_one_of(chosen: Chosen, all: [Record], members: [Size]) -> Bool {
+spec fn names_one_of(choice: Choice, all: [Record], members: [Size]) -> Bool {
   any member in members {
-    all.get(member) is some(record) and record.name == chosen.record.name
+    all.get(member) is some(record) and record.name == choice.record.name
   }
 }
 
-// All that a person chose for any of these records.
-spec fn is_chosen_for(chosen: [Chosen], rules: Rules, all: [Record], members: [Size]) -> Bool {
-  (every each in chosen { rules.chosen.has(each) and names_one_of(each, all, members) })
-    and every each in rules.chosen {
-      if names_one_of(each, all, members) { chosen.has(each) }
+// These are all the choices that name any of these records.
+spec fn are_choices_for(choices: [Choice], rules: Rules, all: [Record], members: [Size]) -> Bool {
+  (every each in choices { rules.choices.has(each) and names_one_of(each, all, members) })
+    and every each in rules.choices {
+      if names_one_of(each, all, members) { choices.has(each) }
     }
 }
 
 // The preferences decide every field, unless a person chose that very field of this very entry.
 spec fn has_preferred_values(
-  choices: [Choice],
+  verdicts: [Verdict],
   rules: Rules,
   all: [Record],
   members: [Size],
 ) -> Bool {
-  every choice in choices {
-    (any each in rules.chosen {
-      each.field == choice.field and names_one_of(each, all, members)
+  every verdict in verdicts {
+    (any each in rules.choices {
+      each.field == verdict.field and names_one_of(each, all, members)
     })
-      or (rules.fields.get(choice.field) is some(declared)
-        and follows_preferences(choice, declared, all, members))
+      or (rules.fields.get(verdict.field) is some(declared)
+        and follows_preferences(verdict, declared, all, members))
   }
 }
 
-spec fn has_chosen_values(choices: [Choice], rules: Rules, all: [Record], members: [Size]) -> Bool {
-  every choice in choices {
-    every each in rules.chosen {
-      if each.field == choice.field and names_one_of(each, all, members) {
-        follows_person(choice, each.value, all, members)
+spec fn has_chosen_values(
+  verdicts: [Verdict],
+  rules: Rules,
+  all: [Record],
+  members: [Size],
+) -> Bool {
+  every verdict in verdicts {
+    every each in rules.choices {
+      if each.field == verdict.field and names_one_of(each, all, members) {
+        follows_choice(verdict, each.value, all, members)
       }
     }
   }
 }
 
 // No record of the entry has the value, or a person chose another one for the same field.
-spec fn is_unusable(one: Chosen, chosen: [Chosen], all: [Record], members: [Size]) -> Bool {
-  first_with(one.value, all, members, one.field) is none or any other in chosen {
+spec fn is_unusable(one: Choice, choices: [Choice], all: [Record], members: [Size]) -> Bool {
+  first_with(one.value, all, members, one.field) is none or any other in choices {
     other.field == one.field and other.value.key != one.value.key
   }
 }
 
 spec fn has_unusable_choice(rules: Rules, all: [Record], members: [Size]) -> Bool {
-  chosen = rules.chosen.filter(each => names_one_of(each, all, members))
-  any each in chosen { is_unusable(each, chosen, all, members) }
+  choices = rules.choices.filter(each => names_one_of(each, all, members))
+  any each in choices { is_unusable(each, choices, all, members) }
 }
 
-// `chosen` is what a person chose for this entry, in the order that it's written.
-fn choose_value(
+// `choices` has all of this entry's, in the order that they're written.
+fn verdict_for(
   declared: Field,
   field: Size,
   all: [Record],
   members: [Size],
-  chosen: [Chosen],
-) -> Choice {
+  choices: [Choice],
+) -> Verdict {
   claim if fails {
-    any each in chosen { is_unusable(each, chosen, all, members) }
+    any each in choices { is_unusable(each, choices, all, members) }
   }
 
   claim if succeeds { result.field == field and is_faithful(result, all, members) }
   claim if succeeds {
-    every each in chosen {
-      if each.field == field { follows_person(result, each.value, all, members) }
+    every each in choices {
+      if each.field == field { follows_choice(result, each.value, all, members) }
     }
   }
 
-  claim if succeeds and every each in chosen { each.field != field } {
+  claim if succeeds and every each in choices { each.field != field } {
     follows_preferences(result, declared, all, members)
   }
 
-  first = chosen.first_where(each => each.field == field)
-    else return survival.choose(declared, field, all, members)
+  first = choices.first_where(each => each.field == field)
+    else return survival.apply_preferences(declared, field, all, members)
 
-  for later in chosen {
+  for later in choices {
     if later.field == field and later.value.key != first.value.key {
       message = "line {first.at.line} already chooses \"{first.value.text}\" "
         + "as the {declared.name} of this entry"
@@ -116,42 +121,42 @@ fn choose_value(
   }
 
   // Every value in the inventory has to name a record that supplied it.
-  survival.keep_chosen(first.value, field, all, members) else {
+  survival.apply_choice(first.value, field, all, members) else {
     message = "no record in the entry of {first.record.name} has \"{first.value.text}\" "
       + "as its {declared.name}, so no source supplies it"
     fail RuleError { at: first.at, message }
   }
 }
 
-fn choose_values(rules: Rules, all: [Record], members: [Size], chosen: [Chosen]) -> List<Choice> {
-  proved require is_chosen_for(chosen, rules, all, members)
+fn verdicts_for(rules: Rules, all: [Record], members: [Size], choices: [Choice]) -> List<Verdict> {
+  proved require are_choices_for(choices, rules, all, members)
   claim if fails { has_unusable_choice(rules, all, members) }
   claim if succeeds { has_chosen_values(result, rules, all, members) }
   claim if succeeds { has_faithful_fields(result, rules, all, members) }
   claim if succeeds { has_preferred_values(result, rules, all, members) }
 
-  var choices = List<Choice>()
+  var verdicts = List<Verdict>()
   for field in first_declared_field..rules.fields.size {
-    choices.push(choose_value(rules.fields[field], field, all, members, chosen))
+    verdicts.push(verdict_for(rules.fields[field], field, all, members, choices))
   }
 
-  choices
+  verdicts
 }
 
-// Returns what a person chose for any of these records, in the order that it's written.
-fn chosen_for(by_record: Map<Text, List<Chosen>>, all: [Record], members: [Size]) -> List<Chosen> {
-  claim every each: Chosen {
+// Returns the choices that name any of these records, in the order that they're written.
+fn choices_for(by_record: Map<Text, List<Choice>>, all: [Record], members: [Size]) -> List<Choice> {
+  claim every each: Choice {
     result.has(each) == any member in members {
       all.get(member) is some(record) and by_record.get(record.name) is some(own) and own.has(each)
     }
   }
 
-  var found = List<Chosen>()
+  var found = List<Choice>()
   for member in members {
-    if by_record.get(all[member].name) is some(chosen) { found.extend(chosen) }
+    if by_record.get(all[member].name) is some(own) { found.extend(own) }
   }
 
-  found.sorted_by(chosen => chosen.at.line)
+  found.sorted_by(choice => choice.at.line)
 }
 
 pub fn build(rules: Rules, all: [Record]) -> Inventory {
@@ -165,18 +170,18 @@ pub fn build(rules: Rules, all: [Record]) -> Inventory {
 
   claim if succeeds {
     every entry in result.entries {
-      has_faithful_fields(entry.choices, rules, all, entry.records)
+      has_faithful_fields(entry.verdicts, rules, all, entry.records)
     }
   }
 
   claim if succeeds {
     every entry in result.entries {
-      has_preferred_values(entry.choices, rules, all, entry.records)
+      has_preferred_values(entry.verdicts, rules, all, entry.records)
     }
   }
 
   claim if succeeds {
-    every entry in result.entries { has_chosen_values(entry.choices, rules, all, entry.records) }
+    every entry in result.entries { has_chosen_values(entry.verdicts, rules, all, entry.records) }
   }
 
   // The entries are those of merging, and there's an inventory unless a choice can't be used.
@@ -207,11 +212,11 @@ pub fn build(rules: Rules, all: [Record]) -> Inventory {
   var histories = List.filled(outcome.entries.size, List<Merge>())
   for step in outcome.history { histories[entry_of[step.found.left.record]].push(step) }
 
-  by_record = rules.chosen.group_by(chosen => chosen.record.name)
+  by_record = rules.choices.group_by(choice => choice.record.name)
   var entries = List<Entry>()
   for number, members in outcome.entries {
-    choices = choose_values(rules, all, members, chosen_for(by_record, all, members))
-    entries.push(Entry { records: members, choices, history: histories[number] })
+    verdicts = verdicts_for(rules, all, members, choices_for(by_record, all, members))
+    entries.push(Entry { records: members, verdicts: verdicts, history: histories[number] })
   }
 
   Inventory { entries, entry_of, blocked: outcome.blocked, ambiguities: outcome.ambiguities }

@@ -9,7 +9,8 @@ test "each entry gets its own values and history" {
   combined = build(parsed, all)
   expect combined.entries.map(entry => entry.records) == [[0, 4], [1, 3], [2]]
   expect combined.entry_of == [0, 1, 2, 1, 0]
-  expect combined.entries.map(entry => entry.choices[1].kept.map(os => os.record)) == [[0], [3], []]
+  expect combined.entries.map(entry => entry.verdicts[1].kept.map(os => os.record))
+    == [[0], [3], []]
   expect combined.entries.map(entry => entry.history.map(step => step.found.right.record))
     == [[4], [3], []]
 }

@@ -3,7 +3,7 @@ import csv
 import ./cells { read_cell }
 import ./placeholders { Placeholders }
 import ./rules {
-  Chosen, Decision, Field, Preference, Reference, Rule, Rules, Source, Test, apart_field,
+  Choice, Decision, Field, Preference, Reference, Rule, Rules, Source, Test, apart_field,
   apart_veto, first_declared_field, source_field, together_field, together_match,
 }
 import ./spellings { Alias, End, Scope }
@@ -313,20 +313,20 @@ fn parse_decision(edit statement: Statement, rules: Rules, field: Size) -> Decis
 }
 
 // choose os "Ubuntu 24.04" for north:N-5
-fn parse_chosen(edit statement: Statement, rules: Rules) -> Chosen {
+fn parse_choice(edit statement: Statement, rules: Rules) -> Choice {
   name = statement.word("a field")
   field = find_declared_field(rules, name)
   value = read_one_value(rules.fields[field], statement.string("a value"), "a choice")
   statement.skip("for")
-  Chosen { field, value, record: parse_reference(edit statement, rules), at: name.start }
+  Choice { field, value, record: parse_reference(edit statement, rules), at: name.start }
 }
 
 fn check_chosen_fields(rules: Rules) {
-  for chosen in rules.chosen {
-    declared = rules.fields[chosen.field]
+  for choice in rules.choices {
+    declared = rules.fields[choice.field]
     if declared.keeps_all {
       message = "{declared.name} keeps several values, so one can't be chosen"
-      fail RuleError { at: chosen.at, message }
+      fail RuleError { at: choice.at, message }
     }
   }
 }
@@ -388,7 +388,7 @@ fn parse_statement(edit statement: Statement, edit rules: Rules, edit kept_field
         == decision_count(old rules, together_field) + count_in([old statement], "together")
       and decision_count(rules, apart_field)
         == decision_count(old rules, apart_field) + count_in([old statement], "apart")
-      and rules.chosen.size == (old rules).chosen.size + count_in([old statement], "choose")
+      and rules.choices.size == (old rules).choices.size + count_in([old statement], "choose")
   }
 
   if statement.eat("field") {
@@ -406,7 +406,7 @@ fn parse_statement(edit statement: Statement, edit rules: Rules, edit kept_field
   } else if statement.eat("apart") {
     rules.decisions.push(parse_decision(edit statement, rules, apart_field))
   } else if statement.eat("choose") {
-    rules.chosen.push(parse_chosen(edit statement, rules))
+    rules.choices.push(parse_choice(edit statement, rules))
   } else if statement.eat("strip") {
     parse_strip(edit statement, edit rules)
   } else if statement.eat("alias") {
@@ -432,7 +432,7 @@ spec fn has_every_statement(rules: Rules, written: [Statement]) -> Bool {
       == names_in(written, "veto")
     and decision_count(rules, together_field) == together_count
     and decision_count(rules, apart_field) == apart_count
-    and rules.chosen.size == count_in(written, "choose")
+    and rules.choices.size == count_in(written, "choose")
 }
 
 pub fn parse(text: Str) -> Rules {
@@ -448,7 +448,7 @@ pub fn parse(text: Str) -> Rules {
     invariant names_of(rules.vetoes) == names_in(unread[..at], "veto")
     invariant decision_count(rules, together_field) == count_in(unread[..at], "together")
     invariant decision_count(rules, apart_field) == count_in(unread[..at], "apart")
-    invariant rules.chosen.size == count_in(unread[..at], "choose")
+    invariant rules.choices.size == count_in(unread[..at], "choose")
 
     parse_statement(edit statement, edit rules, edit kept_fields)
   }

@@ -7,7 +7,7 @@ import ./merging
 import ./partition { times_in }
 import ./records { Coverage, Record, has_unique_names }
 import ./rules { Rules, Test, first_declared_field }
-import ./survival { Candidate, Choice }
+import ./survival { Candidate, Verdict }
 
 pub data Source { name: Text, records: Int, missing_fields: List<Text>, unused_columns: List<Text> }
 
@@ -68,11 +68,11 @@ spec fn shows_values(
   }
 }
 
-spec fn shows_choice(shown: Field, choice: Choice, rules: Rules, all: [Record]) -> Bool {
-  rules.fields.get(choice.field) is some(declared)
+spec fn shows_verdict(shown: Field, verdict: Verdict, rules: Rules, all: [Record]) -> Bool {
+  rules.fields.get(verdict.field) is some(declared)
     and shown.name == declared.name
-    and shows_values(shown.kept, choice.kept, rules, all)
-    and shows_values(shown.disputed, choice.disputed, rules, all)
+    and shows_values(shown.kept, verdict.kept, rules, all)
+    and shows_values(shown.disputed, verdict.disputed, rules, all)
 }
 
 spec fn shows_records(names: [Text], members: [Size], all: [Record]) -> Bool {
@@ -84,11 +84,11 @@ spec fn shows_records(names: [Text], members: [Size], all: [Record]) -> Bool {
 spec fn shows_entry(shown: Entry, entry: inventory.Entry, rules: Rules, all: [Record]) -> Bool {
   shows_records(shown.records, entry.records, all)
     and (every field in shown.fields {
-      any choice in entry.choices { shows_choice(field, choice, rules, all) }
+      any verdict in entry.verdicts { shows_verdict(field, verdict, rules, all) }
     })
-    and every choice in entry.choices {
-      choice.kept.size + choice.disputed.size == 0
-        or any field in shown.fields { shows_choice(field, choice, rules, all) }
+    and every verdict in entry.verdicts {
+      verdict.kept.size + verdict.disputed.size == 0
+        or any field in shown.fields { shows_verdict(field, verdict, rules, all) }
     }
 }
 
@@ -116,14 +116,14 @@ fn Names.supplied(self, candidate: Candidate) -> Supplied {
   }
 }
 
-fn Names.field(self, choice: Choice) -> Field {
-  claim shows_choice(result, choice, @rules, @all)
+fn Names.field(self, verdict: Verdict) -> Field {
+  claim shows_verdict(result, verdict, @rules, @all)
 
   Field {
-    name: @rules.fields[choice.field].name,
-    kept: choice.kept.map(candidate => @supplied(candidate)),
-    disputed: choice.disputed.map(candidate => @supplied(candidate)),
-    overruled: choice.overruled.map(loser => {
+    name: @rules.fields[verdict.field].name,
+    kept: verdict.kept.map(candidate => @supplied(candidate)),
+    disputed: verdict.disputed.map(candidate => @supplied(candidate)),
+    overruled: verdict.overruled.map(loser => {
       Supplied { value, source, record, written } = @supplied(loser.candidate)
       Overruled { value, source, record, by: loser.reason.text(@rules), written }
     }),
@@ -178,11 +178,11 @@ fn Names.entry(self, number: Int, entry: inventory.Entry) -> Entry {
   Entry {
     number,
     records: entry.records.map(record => @all[record].name),
-    fields: entry.choices.filter_map(choice => {
-      if choice.kept.is_empty() and choice.disputed.is_empty() {
+    fields: entry.verdicts.filter_map(verdict => {
+      if verdict.kept.is_empty() and verdict.disputed.is_empty() {
         none
       } else {
-        some(@field(choice))
+        some(@field(verdict))
       }
     }),
     history: entry.history.map(step => Merge { round: step.round, found: @found(step.found) }),

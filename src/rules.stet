@@ -5,7 +5,7 @@ import ./spellings { Spellings }
 import ./tokens { Position }
 import ./values { Kind, Value }
 
-// A way to choose among the values that an entry's records give for a field.
+// A way to rank the values that an entry's records give for a field.
 pub type Preference =
   | from(source: Size)
   | highest(field: Size)  // from the record that has the highest number or latest date in `field`
@@ -73,8 +73,8 @@ pub data Reference {
 // A person's answer to a conflict: these records are one thing, or are all different things.
 pub data Decision { field: Size, line: Int, records: List<Reference> }
 
-// A person's `choose`: the entry that ends up with this record keeps this value in this field.
-pub data Chosen { field: Size, value: Value, record: Reference, at: Position }
+// A `choose` statement: the entry that ends up with this record keeps this value in this field.
+pub data Choice { field: Size, value: Value, record: Reference, at: Position }
 
 pub data Rules {
   fields: List<Field>,
@@ -82,7 +82,7 @@ pub data Rules {
   matches: List<Rule> = [],  // the strongest first
   vetoes: List<Rule> = [],
   decisions: List<Decision> = [],
-  chosen: List<Chosen> = [],
+  choices: List<Choice> = [],
 }
 
 pub fn Rules.new() -> Rules {

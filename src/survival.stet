@@ -1,4 +1,4 @@
-// Chooses which of the values from an entry's records survive in each field.
+// Decides which of the values from an entry's records survive in each field.
 import ./records { Record }
 import ./rules { Field, Preference, Rules }
 import ./values { Value }
@@ -6,14 +6,14 @@ import ./values { Value }
 // A value, and the record that supplied it.
 pub data Candidate { record: Size, value: Value }
 
-// What a value lost by: one of its field's preferences, or a person's `choose`.
-pub type Reason = preference(Preference) | person
+// What a value lost by: one of its field's preferences, or a person's choice.
+pub type Reason = preference(Preference) | choice
 
 pub data Overruled { candidate: Candidate, reason: Reason }
 
-// At most one of `kept` and `disputed` has anything in it. A value that several records agree on
-// appears once.
-pub data Choice {
+// What became of one field of one entry, by its preferences or by a choice. At most one of `kept`
+// and `disputed` has anything in it. A value that several records agree on appears once.
+pub data Verdict {
   field: Size,
   kept: List<Candidate>,
   disputed: List<Candidate>,
@@ -36,10 +36,10 @@ spec fn is_known(all: [Record], entry: [Size], field: Int) -> Bool {
 }
 
 // Every value names a record that supplied it, and a field that any record has is never blank.
-pub spec fn is_faithful(choice: Choice, all: [Record], entry: [Size]) -> Bool {
-  (every candidate in choice.kept { is_supplied(candidate, all, entry, choice.field) })
-    and (every candidate in choice.disputed { is_supplied(candidate, all, entry, choice.field) })
-    and (choice.kept.size > 0 or choice.disputed.size > 0) == is_known(all, entry, choice.field)
+pub spec fn is_faithful(verdict: Verdict, all: [Record], entry: [Size]) -> Bool {
+  (every candidate in verdict.kept { is_supplied(candidate, all, entry, verdict.field) })
+    and (every candidate in verdict.disputed { is_supplied(candidate, all, entry, verdict.field) })
+    and (verdict.kept.size > 0 or verdict.disputed.size > 0) == is_known(all, entry, verdict.field)
 }
 
 spec fn values_of(all: [Record], record: Int, field: Int) -> [Value] {
@@ -109,20 +109,20 @@ spec fn is_one_of_each(shown: [Candidate], candidates: [Candidate]) -> Bool {
 // The preferred values are kept, unless there are several and the field has room for just one.
 // Then they're all disputed, and none is kept.
 pub spec fn follows_preferences(
-  choice: Choice,
+  verdict: Verdict,
   declared: Field,
   all: [Record],
   entry: [Size],
 ) -> Bool {
   opaque
 
-  winners = preferred(declared.preferences, all, offered(all, entry, choice.field))
-  if choice.disputed.size == 0 {
-    is_one_of_each(choice.kept, winners) and (choice.kept.size <= 1 or declared.keeps_all)
+  winners = preferred(declared.preferences, all, offered(all, entry, verdict.field))
+  if verdict.disputed.size == 0 {
+    is_one_of_each(verdict.kept, winners) and (verdict.kept.size <= 1 or declared.keeps_all)
   } else {
-    is_one_of_each(choice.disputed, winners)
-      and choice.disputed.size > 1
-      and choice.kept.size == 0
+    is_one_of_each(verdict.disputed, winners)
+      and verdict.disputed.size > 1
+      and verdict.kept.size == 0
       and not declared.keeps_all
   }
 }
@@ -133,11 +133,11 @@ pub spec fn first_with(value: Value, all: [Record], entry: [Size], field: Int) -
 }
 
 // Just the value that a person chose is kept, and there's no dispute.
-pub spec fn follows_person(choice: Choice, chosen: Value, all: [Record], entry: [Size]) -> Bool {
-  choice.disputed.size == 0
-    and choice.kept is [only]
+pub spec fn follows_choice(verdict: Verdict, chosen: Value, all: [Record], entry: [Size]) -> Bool {
+  verdict.disputed.size == 0
+    and verdict.kept is [only]
     and only.value.key == chosen.key
-    and first_with(chosen, all, entry, choice.field) == only
+    and first_with(chosen, all, entry, verdict.field) == only
 }
 
 fn gather(all: [Record], entry: [Size], field: Size) -> List<Candidate> {
@@ -246,11 +246,11 @@ fn overruled_values(losers: [Overruled], survivors: [Candidate]) -> List<Overrul
 pub fn Reason.text(self, rules: Rules) -> Text {
   match self {
     :preference(preference) => rules.preference_text(preference)
-    :person => "choose"
+    :choice => "choose"
   }
 }
 
-pub fn choose(declared: Field, field: Size, all: [Record], entry: [Size]) -> Choice {
+pub fn apply_preferences(declared: Field, field: Size, all: [Record], entry: [Size]) -> Verdict {
   claim result.field == field and is_faithful(result, all, entry)
   claim follows_preferences(result, declared, all, entry)
 
@@ -265,23 +265,23 @@ pub fn choose(declared: Field, field: Size, all: [Record], entry: [Size]) -> Cho
   survivors = distinct(candidates)
   overruled = overruled_values(losers, survivors)
   if survivors.size > 1 and not declared.keeps_all {
-    Choice { field, kept: [], disputed: survivors, overruled }
+    Verdict { field, kept: [], disputed: survivors, overruled }
   } else {
-    Choice { field, kept: survivors, disputed: [], overruled }
+    Verdict { field, kept: survivors, disputed: [], overruled }
   }
 }
 
 // Keeps the value that a person chose, as the first record has it. Returns none if no record does.
-pub fn keep_chosen(chosen: Value, field: Size, all: [Record], entry: [Size]) -> Choice? {
+pub fn apply_choice(chosen: Value, field: Size, all: [Record], entry: [Size]) -> Verdict? {
   claim (result is none) == (first_with(chosen, all, entry, field) is none)
-  claim if result is some(choice) {
-    choice.field == field
-      and is_faithful(choice, all, entry)
-      and follows_person(choice, chosen, all, entry)
+  claim if result is some(verdict) {
+    verdict.field == field
+      and is_faithful(verdict, all, entry)
+      and follows_choice(verdict, chosen, all, entry)
   }
 
   candidates = gather(all, entry, field)
   kept: List<Candidate> = [try candidates.first_where(each => each.value.key == chosen.key)]
-  losers = candidates.map(candidate => Overruled { candidate, reason: :person })
-  Choice { field, kept, disputed: [], overruled: overruled_values(losers, kept) }
+  losers = candidates.map(candidate => Overruled { candidate, reason: :choice })
+  Verdict { field, kept, disputed: [], overruled: overruled_values(losers, kept) }
 }

@@ -9,18 +9,18 @@ fn load(keep: Str, a: Str, b: Str) -> (Rules, List<Record>) {
   helpers.load(declarations + keep, ["os,seen,size\n{a}", "os,seen,size\n{b}"])
 }
 
-fn describe(choice: Choice, parsed: Rules, all: [Record]) -> Text {
-  parts = choice.kept.map(each => "{each.value.text} {all[each.record].name}")
-    + choice.disputed.map(each => "{each.value.text}?")
-    + choice.overruled.map(each => "not {each.candidate.value.text} ({each.reason.text(parsed)})")
+fn describe(verdict: Verdict, parsed: Rules, all: [Record]) -> Text {
+  parts = verdict.kept.map(each => "{each.value.text} {all[each.record].name}")
+    + verdict.disputed.map(each => "{each.value.text}?")
+    + verdict.overruled.map(each => "not {each.candidate.value.text} ({each.reason.text(parsed)})")
   parts.join(", ")
 }
 
-// Puts all of the rows of both sources in one entry, and describes the choice of its os.
+// Puts all of the rows of both sources in one entry, and describes the verdict of its os.
 fn outcome(keep: Str, a: Str, b: Str) -> Text {
   (parsed, all) = load(keep, a, b)
   describe(
-    choose(parsed.fields[os], os, all, List<Size>.filled_by(all.size, at => at)),
+    apply_preferences(parsed.fields[os], os, all, List<Size>.filled_by(all.size, at => at)),
     parsed,
     all,
   )
@@ -30,7 +30,7 @@ fn outcome(keep: Str, a: Str, b: Str) -> Text {
 fn chosen_outcome(text: Str, a: Str, b: Str) -> Text? {
   (parsed, all) = load("", a, b)
   chosen = read_cell(parsed.fields[os], text)[0]
-  describe(try keep_chosen(chosen, os, all, List<Size>.filled_by(all.size, at => at)), parsed, all)
+  describe(try apply_choice(chosen, os, all, List<Size>.filled_by(all.size, at => at)), parsed, all)
 }
 
 test "values that agree need no rule, and ones that don't are disputed" {

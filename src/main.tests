@@ -12,13 +12,26 @@ const north: [u8] = embed "../example/north.csv"
 const south: [u8] = embed "../example/south.csv"
 const expected: [u8] = embed "../example/report.txt"
 
+// Runs a scene on a machine that has the command, and these files.
+fn with_command(files: [(Str, [u8])], scene: fn()) {
+  scenarios.run(main, autostart: false, files: files, scene)
+}
+
 fn with_example(scene: fn()) {
-  scenarios.run(
-    main,
-    autostart: false,
-    files: [("rules", example_rules), ("north.csv", north), ("in/south.csv", south)],
-    scene,
-  )
+  with_command([("rules", example_rules), ("north.csv", north), ("in/south.csv", south)], scene)
+}
+
+// Runs the command once, on a machine that has just m.rules and these files, given by name and
+// content.
+fn run_on(rules_text: Str, files: [(Str, Str)], format: Str = "text") -> CommandResult {
+  var result = CommandResult {}
+  with_command([], () => {
+    write_file("m.rules", rules_text)
+    for (name, text) in files { write_file(name, text) }
+    result = run_command("m.rules {files.map(file => file.0).join(" ")} --format {format}")
+  })
+
+  result
 }
 
 fn refusal(message: Str) -> CommandResult {
@@ -85,34 +98,25 @@ test "a choice settles the example's last conflict" with scenarios {
 }
 
 test "the report shows missing columns, and evidence in which one record has a gap" with scenarios {
-  with_example(() => {
-    write_file(
-      "simple",
-      """
-        field os
-        field kind
-        field site
-        source a
-        match "m": same os and both source is "a" and either kind is "vm"
-        """,
-    )
-    write_file("a.csv", "os,kind\nBSD,vm\nBSD,")
-    result = run_command("simple a.csv")
-    lines = result.stdout.lines().map(line => line.trim())
-    expect lines.has("a: 2 records; no column for site")
-    expect lines.has(`both source is "a": a:2 has "a" and a:3 has "a"`)
-    expect lines.has(`either kind is "vm": a:2 has "vm" and a:3 has none`)
-  })
+  rules_text = """
+    field os
+    field kind
+    field site
+    source a
+    match "m": same os and both source is "a" and either kind is "vm"
+    """
+  result = run_on(rules_text, [("a.csv", "os,kind\nBSD,vm\nBSD,")])
+  lines = result.stdout.lines().map(line => line.trim())
+  expect lines.has("a: 2 records; no column for site")
+  expect lines.has(`both source is "a": a:2 has "a" and a:3 has "a"`)
+  expect lines.has(`either kind is "vm": a:2 has "vm" and a:3 has none`)
 }
 
 test "a run without conflicts exits with 0" with scenarios {
-  with_example(() => {
-    write_file("simple", "field os\nsource a in \"in/list.txt\"")
-    write_file("in/list.txt", "os\n")
-    expect run_command("simple in/list.txt") == CommandResult {
-      stdout: "Sources\n  a: 0 records\n\n0 records became 0 entries. 0 conflicts need a person.\n",
-    }
-  })
+  rules_text = "field os\nsource a in \"in/list.txt\""
+  expect run_on(rules_text, [("in/list.txt", "os\n")]) == CommandResult {
+    stdout: "Sources\n  a: 0 records\n\n0 records became 0 entries. 0 conflicts need a person.\n",
+  }
 }
 
 test "each source needs exactly one file, and each file one source" with scenarios {
@@ -153,120 +157,103 @@ const serial_rules = """
 
 // Runs the command on a source that has db1 with the serial X1, and on b, which has these columns.
 fn run_with_b(columns: Str, b: Str, format: Str = "text") -> CommandResult {
-  write_file("m.rules", serial_rules.replace("source b", "source b{columns}"))
-  write_file("a.csv", "id,Serial,Hostname,Owner\n1,X1,db1,Ann\n")
-  write_file("b.csv", b)
-  run_command("m.rules a.csv b.csv --format {format}")
+  rules_text = serial_rules.replace("source b", "source b{columns}")
+  a = "id,Serial,Hostname,Owner\n1,X1,db1,Ann\n"
+  run_on(rules_text, [("a.csv", a), ("b.csv", b)], format)
 }
 
 const serial_advice = `, but the veto "two serials" tests serial. `
   + `In source b, write serial from "COLUMN", or serial absent if the file really lacks it`
 
 test "a file that has no column for a veto's field stops the run" with scenarios {
-  with_example(() => {
-    for format in Format.all {
-      for b in ["id,Serial Number,Hostname,Owner\n1,X2,db1,Ann\n", "id,Hostname\n", "id\n", ""] {
-        expect run_with_b("", b, format.name)
-          == refusal("b.csv:1: there's no column for serial{serial_advice}")
-      }
+  for format in Format.all {
+    for b in ["id,Serial Number,Hostname,Owner\n1,X2,db1,Ann\n", "id,Hostname\n", "id\n", ""] {
+      expect run_with_b("", b, format.name)
+        == refusal("b.csv:1: there's no column for serial{serial_advice}")
     }
+  }
 
-    expect run_with_b(`: owner from "Serial"`, "Serial,Hostname\nX2,db1\n")
-      == refusal("b.csv:1: there's no column for serial{serial_advice}")
-    expect run_with_b(`: serial from "SN"`, "Serial No,Hostname\nX2,db1\n")
-      == refusal(`b.csv:1: no column is named "SN"` + serial_advice)
-  })
+  expect run_with_b(`: owner from "Serial"`, "Serial,Hostname\nX2,db1\n")
+    == refusal("b.csv:1: there's no column for serial{serial_advice}")
+  expect run_with_b(`: serial from "SN"`, "Serial No,Hostname\nX2,db1\n")
+    == refusal(`b.csv:1: no column is named "SN"` + serial_advice)
 }
 
 test "from or absent lets the run go on, if it's true of the file" with scenarios {
-  with_example(() => {
-    b = "id,Serial Number,Hostname,Owner\n1,X2,db1,Ann\n"
-    expect run_with_b(`: serial from "Serial Number"`, b).stdout
-      .ends_with("2 records became 2 entries. 1 conflict needs a person.\n")
-    expect run_with_b(`: serial absent, serial from "Serial Number"`, b)
-      == refusal("m.rules:5:26: serial is already listed as absent")
-    expect run_with_b(": serial absent", b.replace("Serial Number", "Serial"), "csv")
-      == refusal("b.csv:1: the rules say that serial is absent, but this file has a column for it")
-    expect run_with_b(`: id from "Tag", serial absent`, "Tag,Hostname\n7,DB1.south.example\n")
-      == CommandResult {
-        stdout: """
-          Sources
-            a: 1 record
-            b: 1 record; no column for serial, owner
+  b = "id,Serial Number,Hostname,Owner\n1,X2,db1,Ann\n"
+  expect run_with_b(`: serial from "Serial Number"`, b).stdout
+    .ends_with("2 records became 2 entries. 1 conflict needs a person.\n")
+  expect run_with_b(`: serial absent, serial from "Serial Number"`, b)
+    == refusal("m.rules:5:26: serial is already listed as absent")
+  expect run_with_b(": serial absent", b.replace("Serial Number", "Serial"), "csv")
+    == refusal("b.csv:1: the rules say that serial is absent, but this file has a column for it")
+  expect run_with_b(`: id from "Tag", serial absent`, "Tag,Hostname\n7,DB1.south.example\n")
+    == CommandResult {
+      stdout: """
+        Sources
+          a: 1 record
+          b: 1 record; no column for serial, owner
 
-          Entry 1: a:1, b:7
-            serial    X1   a:1
-            hostname  db1  a:1
-            owner     Ann  a:1
-            round 1, match "name": a:1 + b:7
-              same hostname: a:1 has "db1" and b:7 has "DB1.south.example"
+        Entry 1: a:1, b:7
+          serial    X1   a:1
+          hostname  db1  a:1
+          owner     Ann  a:1
+          round 1, match "name": a:1 + b:7
+            same hostname: a:1 has "db1" and b:7 has "DB1.south.example"
 
-          2 records became 1 entry. 0 conflicts need a person.
+        2 records became 1 entry. 0 conflicts need a person.
 
-          """,
-      }
-  })
-}
-
-fn run_with_a(rules_text: Str, a: Str, format: Str) -> CommandResult {
-  write_file("m.rules", rules_text)
-  write_file("a.csv", a)
-  run_command("m.rules a.csv --format {format}")
+        """,
+    }
 }
 
 test "an invisible character doesn't turn off a veto, and is still printed" with scenarios {
-  with_example(() => {
-    rules_text = """
-      field kind
-      field hostname: host
-      source a
-      match "name": same hostname
-      veto "laptop or server": either kind is "laptop" and either kind is "server"
-      """
-    a = "id,kind,hostname\n1,laptop\u{200b},db1\n2,server,db1\n"
-    result = run_with_a(rules_text, a, "json")
-    whole = json.decode<Report>(result.stdout)
-    expect result.exit_code == 1 and whole.entries.map(entry => entry.records) == [["a:1"], ["a:2"]]
-    expect whole.entries[0].fields[0].kept[0].value == "laptop\u{200b}"
-    [:blocked(blocked)] = whole.conflicts else panic("the veto keeps them apart")
-    expect blocked.veto.evidence[0].left.values == ["laptop\u{200b}"]
-  })
+  rules_text = """
+    field kind
+    field hostname: host
+    source a
+    match "name": same hostname
+    veto "laptop or server": either kind is "laptop" and either kind is "server"
+    """
+  a = "id,kind,hostname\n1,laptop\u{200b},db1\n2,server,db1\n"
+  result = run_on(rules_text, [("a.csv", a)], "json")
+  whole = json.decode<Report>(result.stdout)
+  expect result.exit_code == 1 and whole.entries.map(entry => entry.records) == [["a:1"], ["a:2"]]
+  expect whole.entries[0].fields[0].kept[0].value == "laptop\u{200b}"
+  [:blocked(blocked)] = whole.conflicts else panic("the veto keeps them apart")
+  expect blocked.veto.evidence[0].left.values == ["laptop\u{200b}"]
 }
 
 test "an invisible character doesn't hide a placeholder, a match or a date" with scenarios {
-  with_example(() => {
-    rules_text = """
-      field owner: ignore "unknown"
-      field hostname: host
-      field tag: exact
-      field seen: date
-      source a
-      match "owner": same owner
-      match "name": same hostname
-      match "tag": same tag
-      """
-    a = """
-      id,owner,hostname,tag,seen
-      1,unknown\u{200b},db1,,2026-01-01
-      2,unknown\u{200b},db2,T1,
-      3,,db\u{ad}1,,\u{200e}2026-01-01
-      4,,,\u{feff}T1 \u{200b},
-      """
-    result = run_with_a(rules_text, a, "csv")
-    expect result.exit_code == 0
-      and result.stdout.lines()[1..] == [
-        `"1","a:1; a:3","","","db1","a:1","","","2026-01-01","a:1",""`,
-        `"2","a:2; a:4","","","db2","a:2","T1","a:2","","",""`,
-      ]
-  })
+  rules_text = """
+    field owner: ignore "unknown"
+    field hostname: host
+    field tag: exact
+    field seen: date
+    source a
+    match "owner": same owner
+    match "name": same hostname
+    match "tag": same tag
+    """
+  a = """
+    id,owner,hostname,tag,seen
+    1,unknown\u{200b},db1,,2026-01-01
+    2,unknown\u{200b},db2,T1,
+    3,,db\u{ad}1,,\u{200e}2026-01-01
+    4,,,\u{feff}T1 \u{200b},
+    """
+  result = run_on(rules_text, [("a.csv", a)], "csv")
+  expect result.exit_code == 0
+    and result.stdout.lines()[1..] == [
+      `"1","a:1; a:3","","","db1","a:1","","","2026-01-01","a:1",""`,
+      `"2","a:2; a:4","","","db2","a:2","T1","a:2","","",""`,
+    ]
 }
 
 test "an invisible character doesn't hide a column" with scenarios {
-  with_example(() => {
-    result = run_with_b("", "id,Serial\u{200b},Hostname,Owner\n1,X2,db1,Ann\n")
-    expect result.exit_code == 1
-    expect result == run_with_b("", "id,Serial,Hostname,Owner\n1,X2,db1,Ann\n")
-  })
+  result = run_with_b("", "id,Serial\u{200b},Hostname,Owner\n1,X2,db1,Ann\n")
+  expect result.exit_code == 1
+  expect result == run_with_b("", "id,Serial,Hostname,Owner\n1,X2,db1,Ann\n")
 }
 
 // Changes one byte of the example, or cuts a file short there.
@@ -325,7 +312,7 @@ fn audited_report(world: World, command: Str) -> Report {
 }
 
 test "the command's report is true of generated rules and files" (seed: u64) with scenarios {
-  scenarios.run(main, autostart: false, () => {
+  with_command([], () => {
     for_worlds(seed, (world, rng) => { _ = audited_report(world, write_world(world, edit rng)) })
   })
 }
@@ -347,7 +334,7 @@ fn apart_from_choices(world: World, take whole: Report) -> Report {
 }
 
 test "choices are followed and change nothing else, or one is refused" (seed: u64) with scenarios {
-  scenarios.run(main, autostart: false, () => {
+  with_command([], () => {
     for_worlds(seed, (plain, rng) => {
       choices = worlds.random_choices(edit rng, plain, model.expected_entries(plain))
       world = World { ..plain, choices }
@@ -378,7 +365,7 @@ test "choices are followed and change nothing else, or one is refused" (seed: u6
 }
 
 test "the inventory is the same if the replacements are made by hand" (seed: u64) with scenarios {
-  scenarios.run(main, autostart: false, () => {
+  with_command([], () => {
     for_worlds(seed, (world, rng) => {
       result = run_command("{write_world(world, edit rng)} --format csv")
       expect result.exit_code < 2
@@ -389,7 +376,7 @@ test "the inventory is the same if the replacements are made by hand" (seed: u64
 
 // The tests above run these worlds as they are. This one takes each `absent` away in turn.
 test "a run stops just when a veto lacks a column that isn't absent" (seed: u64) with scenarios {
-  scenarios.run(main, autostart: false, () => {
+  with_command([], () => {
     for_worlds(seed, (world, rng) => {
       for number, source in world.sources {
         for field in source.absent {
@@ -415,84 +402,73 @@ test "a run stops just when a veto lacks a column that isn't absent" (seed: u64)
   })
 }
 
-// Runs the command on m.rules and these files, which are given by name and content.
-fn run_on(rules_text: Str, files: [(Str, Str)], format: Str = "text") -> CommandResult {
-  write_file("m.rules", rules_text)
-  for (name, text) in files { write_file(name, text) }
-  run_command("m.rules {files.map(file => file.0).join(" ")} --format {format}")
-}
-
 test "matches and vetoes see stripped values" with scenarios {
-  with_example(() => {
-    rules_text = """
-      field serial: code
-      field owner: ignore "unknown"
-      field memory: number
-      source a
-      source scan
-      strip serial in scan: prefix "S"
-      strip serial in scan: prefix "SN-", suffix "-R"
-      strip owner: prefix "CORP\\\\"
-      strip memory: suffix "GB"
-      match "serial": same serial
-      match "owner": same owner
-      veto "two serials": different serial
-      keep memory: highest memory
-      """
-    a = "id,serial,owner,memory\n1,S100,CORP\\unknown,8\n2,200,CORP\\,\n"
-    scan = """
-      id,serial,owner,memory
-      1,SS100,,16 gb
-      2,sn-200-r,CORP\\unknown,4GB
-      3,\u{200b}S3\u{ad}00,CORP\\CORP\\bo,
-      4,SN-R,,
-      """
-    result = run_on(rules_text, [("a.csv", a), ("scan.csv", scan)], "csv")
-    expect result.exit_code == 0 and result.stdout == """
-      entry number,source records,serial,serial from,owner,owner from,memory,memory from,disputed fields
-      "1","a:1; scan:1","S100","a:1","","","16","scan:1",""
-      "2","a:2; scan:2","200","a:2","","","4","scan:2",""
-      3,scan:3,300,scan:3,CORP\\bo,scan:3,,,
-      4,scan:4,R,scan:4,,,,,
+  rules_text = """
+    field serial: code
+    field owner: ignore "unknown"
+    field memory: number
+    source a
+    source scan
+    strip serial in scan: prefix "S"
+    strip serial in scan: prefix "SN-", suffix "-R"
+    strip owner: prefix "CORP\\\\"
+    strip memory: suffix "GB"
+    match "serial": same serial
+    match "owner": same owner
+    veto "two serials": different serial
+    keep memory: highest memory
+    """
+  a = "id,serial,owner,memory\n1,S100,CORP\\unknown,8\n2,200,CORP\\,\n"
+  scan = """
+    id,serial,owner,memory
+    1,SS100,,16 gb
+    2,sn-200-r,CORP\\unknown,4GB
+    3,\u{200b}S3\u{ad}00,CORP\\CORP\\bo,
+    4,SN-R,,
+    """
+  result = run_on(rules_text, [("a.csv", a), ("scan.csv", scan)], "csv")
+  expect result.exit_code == 0 and result.stdout == """
+    entry number,source records,serial,serial from,owner,owner from,memory,memory from,disputed fields
+    "1","a:1; scan:1","S100","a:1","","","16","scan:1",""
+    "2","a:2; scan:2","200","a:2","","","4","scan:2",""
+    3,scan:3,300,scan:3,CORP\\bo,scan:3,,,
+    4,scan:4,R,scan:4,,,,,
 
-      """
-  })
+    """
 }
 
 test "preferences see only what strips and aliases leave" with scenarios {
-  with_example(() => {
-    rules_text = """
-      field serial: code
-      field maker
-      field os
-      field tag: exact
-      source a
-      alias maker "HP": "Hewlett-Packard"
-      alias maker "HP": "HP Inc."
-      strip os: prefix "Microsoft "
-      alias os "Microsoft Azure Linux": "Mariner"
-      strip tag: prefix "T-"
-      match "serial": same serial
-      keep maker: commonest
-      keep os: longest
-      """
-    a = """
-      id,serial,maker,os,tag
-      1,X1,Compaq,Microsoft Windows 11,T-7
-      2,X1,Compaq,Windows 11 Pro,7
-      3,X1,Hewlett-Packard,,
-      4,X1,hp  inc.,,
-      5,X1,hp,,
-      6,X2,,microsoft azure linux,t-8
-      """
-    result = run_with_a(rules_text, a, "csv")
-    expect result.exit_code == 0 and result.stdout == """
-      entry number,source records,serial,serial from,maker,maker from,os,os from,tag,tag from,disputed fields
-      "1","a:1; a:2; a:3; a:4; a:5","X1","a:1","HP","a:3","Windows 11 Pro","a:2","7","a:1",""
-      2,a:6,X2,a:6,,,Microsoft Azure Linux,a:6,t-8,a:6,
+  rules_text = """
+    field serial: code
+    field maker
+    field os
+    field tag: exact
+    source a
+    alias maker "HP": "Hewlett-Packard"
+    alias maker "HP": "HP Inc."
+    strip os: prefix "Microsoft "
+    alias os "Microsoft Azure Linux": "Mariner"
+    strip tag: prefix "T-"
+    match "serial": same serial
+    keep maker: commonest
+    keep os: longest
+    """
+  a = """
+    id,serial,maker,os,tag
+    1,X1,Compaq,Microsoft Windows 11,T-7
+    2,X1,Compaq,Windows 11 Pro,7
+    3,X1,Hewlett-Packard,,
+    4,X1,hp  inc.,,
+    5,X1,hp,,
+    6,X2,,microsoft azure linux,t-8
+    """
+  result = run_on(rules_text, [("a.csv", a)], "csv")
+  expect result.exit_code == 0 and result.stdout == """
+    entry number,source records,serial,serial from,maker,maker from,os,os from,tag,tag from,disputed fields
+    "1","a:1; a:2; a:3; a:4; a:5","X1","a:1","HP","a:3","Windows 11 Pro","a:2","7","a:1",""
+    2,a:6,X2,a:6,,,Microsoft Azure Linux,a:6,t-8,a:6,
 
-      """
-  })
+    """
 }
 
 fn run_on_kinds(rules_text: Str) -> CommandResult {
@@ -500,419 +476,389 @@ fn run_on_kinds(rules_text: Str) -> CommandResult {
 }
 
 test "a mistake in an alias stops the run at its line" with scenarios {
-  with_example(() => {
-    chain = """
-      field kind
-      source a
-      source b
-      alias kind "desktop" in a: "9"
-      alias kind "laptop" in b: "9", "Notebook"
-      alias kind "portable": "Laptop"
-      """
-    expect run_on_kinds(chain)
-      == refusal(`m.rules:6:24: line 5 already makes this a spelling of "laptop"`)
+  chain = """
+    field kind
+    source a
+    source b
+    alias kind "desktop" in a: "9"
+    alias kind "laptop" in b: "9", "Notebook"
+    alias kind "portable": "Laptop"
+    """
+  expect run_on_kinds(chain)
+    == refusal(`m.rules:6:24: line 5 already makes this a spelling of "laptop"`)
 
-    gap = """
-      field kind: ignore "unknown"
-      source a
-      source b
-      alias kind "laptop": "Notebook"
-      alias kind "other": "Unknown"
-      """
-    expect run_on_kinds(gap)
-      == refusal("m.rules:5:21: this counts as a gap in kind, so no record has it")
-  })
+  gap = """
+    field kind: ignore "unknown"
+    source a
+    source b
+    alias kind "laptop": "Notebook"
+    alias kind "other": "Unknown"
+    """
+  expect run_on_kinds(gap)
+    == refusal("m.rules:5:21: this counts as a gap in kind, so no record has it")
 }
 
 test "text shows what was written, beside kept values and evidence" with scenarios {
-  with_example(() => {
-    rules_text = """
-      field hostname: host
-      field kind
-      field owner
-      source a
-      source b
-      strip owner: prefix "CORP\\\\", suffix "@south.example"
-      alias kind "laptop": "Notebook", "Portable"
-      alias owner "Ann Lee": "alee"
-      match "name and owner": same hostname and same owner
-      """
-    a = "id,hostname,kind,owner\n1,pc1,Laptop,Ann Lee\n"
-    b = "id,hostname,kind,owner\n1,pc1,NOTEBOOK,corp\\ALEE\n2,pc2, laptop ,Bo@South.Example\n"
-    result = run_on(rules_text, [("a.csv", a), ("b.csv", b)])
-    expect result.exit_code == 0 and result.stdout == """
-      Sources
-        a: 1 record
-        b: 2 records
+  rules_text = """
+    field hostname: host
+    field kind
+    field owner
+    source a
+    source b
+    strip owner: prefix "CORP\\\\", suffix "@south.example"
+    alias kind "laptop": "Notebook", "Portable"
+    alias owner "Ann Lee": "alee"
+    match "name and owner": same hostname and same owner
+    """
+  a = "id,hostname,kind,owner\n1,pc1,Laptop,Ann Lee\n"
+  b = "id,hostname,kind,owner\n1,pc1,NOTEBOOK,corp\\ALEE\n2,pc2, laptop ,Bo@South.Example\n"
+  result = run_on(rules_text, [("a.csv", a), ("b.csv", b)])
+  expect result.exit_code == 0 and result.stdout == """
+    Sources
+      a: 1 record
+      b: 2 records
 
-      Entry 1: a:1, b:1
-        hostname  pc1      a:1
-        kind      laptop   a:1 (written "Laptop")
-        owner     Ann Lee  a:1
-        round 1, match "name and owner": a:1 + b:1
-          same hostname: a:1 has "pc1" and b:1 has "pc1"
-          same owner: a:1 has "Ann Lee" and b:1 has "Ann Lee" (written "corp\\ALEE")
+    Entry 1: a:1, b:1
+      hostname  pc1      a:1
+      kind      laptop   a:1 (written "Laptop")
+      owner     Ann Lee  a:1
+      round 1, match "name and owner": a:1 + b:1
+        same hostname: a:1 has "pc1" and b:1 has "pc1"
+        same owner: a:1 has "Ann Lee" and b:1 has "Ann Lee" (written "corp\\ALEE")
 
-      Entry 2: b:2
-        hostname  pc2     b:2
-        kind      laptop  b:2
-        owner     Bo      b:2 (written "Bo@South.Example")
+    Entry 2: b:2
+      hostname  pc2     b:2
+      kind      laptop  b:2
+      owner     Bo      b:2 (written "Bo@South.Example")
 
-      3 records became 2 entries. 0 conflicts need a person.
+    3 records became 2 entries. 0 conflicts need a person.
 
-      """
-  })
+    """
 }
 
 test "a veto sees an alias, and conflicts show what was written" with scenarios {
-  with_example(() => {
-    rules_text = """
-      field hostname: host
-      field kind
-      field os
-      source a
-      source b
-      match "name": same hostname
-      veto "laptop or server": either kind is "laptop" and either kind is "server"
-      keep os: from a
-      alias kind "laptop": "Notebook"
-      alias kind "server" in b: "23"
-      strip os: prefix "Microsoft "
-      """
-    a = "id,hostname,kind,os\n1,db1,Notebook,\n2,db2,23,Debian 12\n"
-    b = "id,hostname,kind,os\n1,db1,23,\n2,db2,23,Microsoft Windows 11\n"
-    result = run_on(rules_text, [("a.csv", a), ("b.csv", b)])
-    expect result.exit_code == 1 and result.stdout == """
-      Sources
-        a: 2 records
-        b: 2 records
+  rules_text = """
+    field hostname: host
+    field kind
+    field os
+    source a
+    source b
+    match "name": same hostname
+    veto "laptop or server": either kind is "laptop" and either kind is "server"
+    keep os: from a
+    alias kind "laptop": "Notebook"
+    alias kind "server" in b: "23"
+    strip os: prefix "Microsoft "
+    """
+  a = "id,hostname,kind,os\n1,db1,Notebook,\n2,db2,23,Debian 12\n"
+  b = "id,hostname,kind,os\n1,db1,23,\n2,db2,23,Microsoft Windows 11\n"
+  result = run_on(rules_text, [("a.csv", a), ("b.csv", b)])
+  expect result.exit_code == 1 and result.stdout == """
+    Sources
+      a: 2 records
+      b: 2 records
 
-      Entry 1: a:1
-        hostname  db1     a:1
-        kind      laptop  a:1 (written "Notebook")
+    Entry 1: a:1
+      hostname  db1     a:1
+      kind      laptop  a:1 (written "Notebook")
 
-      Entry 2: a:2, b:2
-        hostname  db2        a:2
-        kind      ?          disputed
-        os        Debian 12  a:2
-                             over "Windows 11" (written "Microsoft Windows 11") of b:2, by "from a"
-        round 1, match "name": a:2 + b:2
-          same hostname: a:2 has "db2" and b:2 has "db2"
+    Entry 2: a:2, b:2
+      hostname  db2        a:2
+      kind      ?          disputed
+      os        Debian 12  a:2
+                           over "Windows 11" (written "Microsoft Windows 11") of b:2, by "from a"
+      round 1, match "name": a:2 + b:2
+        same hostname: a:2 has "db2" and b:2 has "db2"
 
-      Entry 3: b:1
-        hostname  db1     b:1
-        kind      server  b:1 (written "23")
+    Entry 3: b:1
+      hostname  db1     b:1
+      kind      server  b:1 (written "23")
 
-      Conflict 1: entries 1 and 3 match, but a veto keeps them apart
-        match "name": a:1 + b:1
-          same hostname: a:1 has "db1" and b:1 has "db1"
-        veto "laptop or server"
-          either kind is "laptop": a:1 has "laptop" (written "Notebook") and b:1 has "server" (written "23")
-          either kind is "server": a:1 has "laptop" (written "Notebook") and b:1 has "server" (written "23")
+    Conflict 1: entries 1 and 3 match, but a veto keeps them apart
+      match "name": a:1 + b:1
+        same hostname: a:1 has "db1" and b:1 has "db1"
+      veto "laptop or server"
+        either kind is "laptop": a:1 has "laptop" (written "Notebook") and b:1 has "server" (written "23")
+        either kind is "server": a:1 has "laptop" (written "Notebook") and b:1 has "server" (written "23")
 
-      Conflict 2: no rule decides the kind of entry 2
-        a:2 has "23"
-        b:2 has "server" (written "23")
+    Conflict 2: no rule decides the kind of entry 2
+      a:2 has "23"
+      b:2 has "server" (written "23")
 
-      4 records became 3 entries. 2 conflicts need a person.
+    4 records became 3 entries. 2 conflicts need a person.
 
-      """
-  })
+    """
 }
 
 test "JSON shows what was written" with scenarios {
-  with_example(() => {
-    rules_text = """
-      field mac: code, split ";"
-      field maker
-      field os
-      source a
-      source b
-      strip mac: prefix "eth:"
-      strip os: prefix "Microsoft "
-      alias maker "Dell": "Dell Inc."
-      match "card": same mac
-      keep os: from a
-      """
-    a = "id,mac,maker,os\n1,AA-01,Dell Inc.,Debian 12\n"
-    b = "id,mac,maker,os\n1,aa01; eth:bb02; BB-02,HP,Microsoft Windows 11\n"
-    result = run_on(rules_text, [("a.csv", a), ("b.csv", b)], "json")
-    expect result.exit_code == 1
-      and result.stdout
-        == `{"sources":[{"name":"a","records":1,"missing_fields":[],"unused_columns":[]},`
-          + `{"name":"b","records":1,"missing_fields":[],"unused_columns":[]}],"fields":["mac",`
-          + `"maker","os"],"entries":[{"number":1,"records":["a:1","b:1"],"fields":[{"name":"mac",`
-          + `"kept":[{"value":"AA-01","source":"a","record":"a:1"},{"value":"bb02","source":"b",`
-          + `"record":"b:1","written":"eth:bb02"}],"disputed":[],"overruled":[]},{"name":"maker",`
-          + `"kept":[],"disputed":[{"value":"Dell","source":"a","record":"a:1",`
-          + `"written":"Dell Inc."},{"value":"HP","source":"b","record":"b:1"}],"overruled":[]},`
-          + `{"name":"os","kept":[{"value":"Debian 12","source":"a","record":"a:1"}],"disputed":[],`
-          + `"overruled":[{"value":"Windows 11","source":"b","record":"b:1","by":"from a",`
-          + `"written":"Microsoft Windows 11"}]}],"history":[{"round":1,"match":{"rule":"card",`
-          + `"left":{"record":"a:1","size":1},"right":{"record":"b:1","size":1},`
-          + `"evidence":[{"test":"same mac","left":{"record":"a:1","values":["AA-01"]},`
-          + `"right":{"record":"b:1","values":["aa01","bb02"],"written":["aa01","eth:bb02"]}}]}}]}],`
-          + `"conflicts":[{"kind":"disputed","entry":1,"field":"maker","values":[{"value":"Dell",`
-          + `"source":"a","record":"a:1","written":"Dell Inc."},{"value":"HP","source":"b",`
-          + `"record":"b:1"}]}]}`
-          + "\n"
-  })
+  rules_text = """
+    field mac: code, split ";"
+    field maker
+    field os
+    source a
+    source b
+    strip mac: prefix "eth:"
+    strip os: prefix "Microsoft "
+    alias maker "Dell": "Dell Inc."
+    match "card": same mac
+    keep os: from a
+    """
+  a = "id,mac,maker,os\n1,AA-01,Dell Inc.,Debian 12\n"
+  b = "id,mac,maker,os\n1,aa01; eth:bb02; BB-02,HP,Microsoft Windows 11\n"
+  result = run_on(rules_text, [("a.csv", a), ("b.csv", b)], "json")
+  expect result.exit_code == 1
+    and result.stdout
+      == `{"sources":[{"name":"a","records":1,"missing_fields":[],"unused_columns":[]},`
+        + `{"name":"b","records":1,"missing_fields":[],"unused_columns":[]}],"fields":["mac",`
+        + `"maker","os"],"entries":[{"number":1,"records":["a:1","b:1"],"fields":[{"name":"mac",`
+        + `"kept":[{"value":"AA-01","source":"a","record":"a:1"},{"value":"bb02","source":"b",`
+        + `"record":"b:1","written":"eth:bb02"}],"disputed":[],"overruled":[]},{"name":"maker",`
+        + `"kept":[],"disputed":[{"value":"Dell","source":"a","record":"a:1",`
+        + `"written":"Dell Inc."},{"value":"HP","source":"b","record":"b:1"}],"overruled":[]},`
+        + `{"name":"os","kept":[{"value":"Debian 12","source":"a","record":"a:1"}],"disputed":[],`
+        + `"overruled":[{"value":"Windows 11","source":"b","record":"b:1","by":"from a",`
+        + `"written":"Microsoft Windows 11"}]}],"history":[{"round":1,"match":{"rule":"card",`
+        + `"left":{"record":"a:1","size":1},"right":{"record":"b:1","size":1},`
+        + `"evidence":[{"test":"same mac","left":{"record":"a:1","values":["AA-01"]},`
+        + `"right":{"record":"b:1","values":["aa01","bb02"],"written":["aa01","eth:bb02"]}}]}}]}],`
+        + `"conflicts":[{"kind":"disputed","entry":1,"field":"maker","values":[{"value":"Dell",`
+        + `"source":"a","record":"a:1","written":"Dell Inc."},{"value":"HP","source":"b",`
+        + `"record":"b:1"}]}]}`
+        + "\n"
 }
 
 test "each value of a list has its own note, which can't add a line" with scenarios {
-  with_example(() => {
-    rules_text = """
-      field os: split ";"
-      source a
-      strip os: prefix "os"
-      match "m": same os
-      """
-    result = run_with_a(rules_text, "os\n\"DOS; os\n\u{1b}BSD\"\nDOS", "text")
-    note = "(written \"os\u{fffd}\u{fffd}BSD\")"
-    expect result.stdout.lines()[4..8] == [
-      `  os  DOS  a:2`,
-      "      BSD  a:2 {note}",
-      `  round 1, match "m": a:2 + a:4`,
-      "    same os: a:2 has \"DOS\", \"BSD\" {note} and a:4 has \"DOS\"",
-    ]
-  })
+  rules_text = """
+    field os: split ";"
+    source a
+    strip os: prefix "os"
+    match "m": same os
+    """
+  result = run_on(rules_text, [("a.csv", "os\n\"DOS; os\n\u{1b}BSD\"\nDOS")])
+  note = "(written \"os\u{fffd}\u{fffd}BSD\")"
+  expect result.stdout.lines()[4..8] == [
+    `  os  DOS  a:2`,
+    "      BSD  a:2 {note}",
+    `  round 1, match "m": a:2 + a:4`,
+    "    same os: a:2 has \"DOS\", \"BSD\" {note} and a:4 has \"DOS\"",
+  ]
 }
 
 test "a value that's bad once it's stripped is shown both ways" with scenarios {
-  with_example(() => {
-    rules_text = "field memory: number\nsource a\nstrip memory: suffix \"GB\""
-    expect run_with_a(rules_text, "memory\n1.5 GB", "text")
-      == refusal(`a.csv:2: memory: "1.5" isn't a whole number (written "1.5 GB")`)
-  })
+  rules_text = "field memory: number\nsource a\nstrip memory: suffix \"GB\""
+  expect run_on(rules_text, [("a.csv", "memory\n1.5 GB")])
+    == refusal(`a.csv:2: memory: "1.5" isn't a whole number (written "1.5 GB")`)
 }
 
 test "a veto that an alias would turn off stops the run" with scenarios {
-  with_example(() => {
-    rules_text = """
-      field kind
-      source a
-      source b
-      veto "notebook or server": either kind is "Notebook" and either kind is "server"
-      alias kind "laptop" in b: "notebook"
-      """
-    expect run_on_kinds(rules_text)
-      == refusal(`m.rules:4:43: in b, "Notebook" becomes "laptop", so this test would miss it`)
-  })
+  rules_text = """
+    field kind
+    source a
+    source b
+    veto "notebook or server": either kind is "Notebook" and either kind is "server"
+    alias kind "laptop" in b: "notebook"
+    """
+  expect run_on_kinds(rules_text)
+    == refusal(`m.rules:4:43: in b, "Notebook" becomes "laptop", so this test would miss it`)
 }
 
 test "a choice settles a disputed field" with scenarios {
-  with_example(() => {
-    rules_text = """
-      field serial: code
-      field os
-      source a
-      source b
-      match "serial": same serial
-      choose os "Ubuntu 24.04" for a:1
-      """
-    a = "id,serial,os\n1,X1,Ubuntu 22.04\n"
-    b = "id,serial,os\n1,X1,Ubuntu 24.04\n"
-    result = run_on(rules_text, [("a.csv", a), ("b.csv", b)])
-    expect result.exit_code == 0 and result.stdout == """
-      Sources
-        a: 1 record
-        b: 1 record
+  rules_text = """
+    field serial: code
+    field os
+    source a
+    source b
+    match "serial": same serial
+    choose os "Ubuntu 24.04" for a:1
+    """
+  a = "id,serial,os\n1,X1,Ubuntu 22.04\n"
+  b = "id,serial,os\n1,X1,Ubuntu 24.04\n"
+  result = run_on(rules_text, [("a.csv", a), ("b.csv", b)])
+  expect result.exit_code == 0 and result.stdout == """
+    Sources
+      a: 1 record
+      b: 1 record
 
-      Entry 1: a:1, b:1
-        serial  X1            a:1
-        os      Ubuntu 24.04  b:1
-                              over "Ubuntu 22.04" of a:1, by "choose"
-        round 1, match "serial": a:1 + b:1
-          same serial: a:1 has "X1" and b:1 has "X1"
+    Entry 1: a:1, b:1
+      serial  X1            a:1
+      os      Ubuntu 24.04  b:1
+                            over "Ubuntu 22.04" of a:1, by "choose"
+      round 1, match "serial": a:1 + b:1
+        same serial: a:1 has "X1" and b:1 has "X1"
 
-      2 records became 1 entry. 0 conflicts need a person.
+    2 records became 1 entry. 0 conflicts need a person.
 
-      """
-  })
+    """
 }
 
 test "a chosen date beats a preference, and changes no other field or entry" with scenarios {
-  with_example(() => {
-    rules_text = """
-      field serial: code
-      field os
-      field seen: date
-      source a
-      source b
-      choose seen "2026-01-05T00:00:00Z" for b:1
-      match "serial": same serial
-      keep os, seen: latest seen
-      """
-    a = "id,serial,os,seen\n1,X1,Debian 12,2026-01-05\n2,X2,Debian 12,2026-01-05\n"
-    b = "id,serial,os,seen\n1,X1,Debian 13,2026-09-01\n2,X2,Debian 13,2026-09-01\n"
-    result = run_on(rules_text, [("a.csv", a), ("b.csv", b)])
-    expect result.exit_code == 0 and result.stdout == """
-      Sources
-        a: 2 records
-        b: 2 records
+  rules_text = """
+    field serial: code
+    field os
+    field seen: date
+    source a
+    source b
+    choose seen "2026-01-05T00:00:00Z" for b:1
+    match "serial": same serial
+    keep os, seen: latest seen
+    """
+  a = "id,serial,os,seen\n1,X1,Debian 12,2026-01-05\n2,X2,Debian 12,2026-01-05\n"
+  b = "id,serial,os,seen\n1,X1,Debian 13,2026-09-01\n2,X2,Debian 13,2026-09-01\n"
+  result = run_on(rules_text, [("a.csv", a), ("b.csv", b)])
+  expect result.exit_code == 0 and result.stdout == """
+    Sources
+      a: 2 records
+      b: 2 records
 
-      Entry 1: a:1, b:1
-        serial  X1          a:1
-        os      Debian 13   b:1
-                            over "Debian 12" of a:1, by "latest seen"
-        seen    2026-01-05  a:1
-                            over "2026-09-01" of b:1, by "choose"
-        round 1, match "serial": a:1 + b:1
-          same serial: a:1 has "X1" and b:1 has "X1"
+    Entry 1: a:1, b:1
+      serial  X1          a:1
+      os      Debian 13   b:1
+                          over "Debian 12" of a:1, by "latest seen"
+      seen    2026-01-05  a:1
+                          over "2026-09-01" of b:1, by "choose"
+      round 1, match "serial": a:1 + b:1
+        same serial: a:1 has "X1" and b:1 has "X1"
 
-      Entry 2: a:2, b:2
-        serial  X2          a:2
-        os      Debian 13   b:2
-                            over "Debian 12" of a:2, by "latest seen"
-        seen    2026-09-01  b:2
-                            over "2026-01-05" of a:2, by "latest seen"
-        round 1, match "serial": a:2 + b:2
-          same serial: a:2 has "X2" and b:2 has "X2"
+    Entry 2: a:2, b:2
+      serial  X2          a:2
+      os      Debian 13   b:2
+                          over "Debian 12" of a:2, by "latest seen"
+      seen    2026-09-01  b:2
+                          over "2026-01-05" of a:2, by "latest seen"
+      round 1, match "serial": a:2 + b:2
+        same serial: a:2 has "X2" and b:2 has "X2"
 
-      4 records became 2 entries. 0 conflicts need a person.
+    4 records became 2 entries. 0 conflicts need a person.
 
-      """
-  })
+    """
 }
 
 test "strips and aliases don't apply to a chosen value" with scenarios {
-  with_example(() => {
-    rules_text = """
-      field serial: code
-      field maker
-      source a
-      source b
-      strip serial: prefix "S"
-      alias maker "HP": "Hewlett-Packard"
-      keep maker: from a
-      together a:1, b:1
-      choose serial "S1" for b:1
-      choose maker "hp" for a:1
-      """
-    a = "id,serial,maker\n1,SS1,Dell\n"
-    b = "id,serial,maker\n1,S7,Hewlett-Packard\n"
-    result = run_on(rules_text, [("a.csv", a), ("b.csv", b)], "json")
-    expect result.exit_code == 0
-      and result.stdout
-        == `{"sources":[{"name":"a","records":1,"missing_fields":[],"unused_columns":[]},`
-          + `{"name":"b","records":1,"missing_fields":[],"unused_columns":[]}],"fields":["serial",`
-          + `"maker"],"entries":[{"number":1,"records":["a:1","b:1"],"fields":[{"name":"serial",`
-          + `"kept":[{"value":"S1","source":"a","record":"a:1","written":"SS1"}],"disputed":[],`
-          + `"overruled":[{"value":"7","source":"b","record":"b:1","by":"choose","written":"S7"}]},`
-          + `{"name":"maker","kept":[{"value":"HP","source":"b","record":"b:1",`
-          + `"written":"Hewlett-Packard"}],"disputed":[],"overruled":[{"value":"Dell","source":"a",`
-          + `"record":"a:1","by":"choose"}]}],"history":[{"round":1,"match":{"rule":"together",`
-          + `"left":{"record":"a:1","size":1},"right":{"record":"b:1","size":1},`
-          + `"evidence":[{"test":"same manual decision","left":{"record":"a:1",`
-          + `"values":["line 8"]},"right":{"record":"b:1","values":["line 8"]}}]}}]}],`
-          + `"conflicts":[]}`
-          + "\n"
-  })
+  rules_text = """
+    field serial: code
+    field maker
+    source a
+    source b
+    strip serial: prefix "S"
+    alias maker "HP": "Hewlett-Packard"
+    keep maker: from a
+    together a:1, b:1
+    choose serial "S1" for b:1
+    choose maker "hp" for a:1
+    """
+  a = "id,serial,maker\n1,SS1,Dell\n"
+  b = "id,serial,maker\n1,S7,Hewlett-Packard\n"
+  result = run_on(rules_text, [("a.csv", a), ("b.csv", b)], "json")
+  expect result.exit_code == 0
+    and result.stdout
+      == `{"sources":[{"name":"a","records":1,"missing_fields":[],"unused_columns":[]},`
+        + `{"name":"b","records":1,"missing_fields":[],"unused_columns":[]}],"fields":["serial",`
+        + `"maker"],"entries":[{"number":1,"records":["a:1","b:1"],"fields":[{"name":"serial",`
+        + `"kept":[{"value":"S1","source":"a","record":"a:1","written":"SS1"}],"disputed":[],`
+        + `"overruled":[{"value":"7","source":"b","record":"b:1","by":"choose","written":"S7"}]},`
+        + `{"name":"maker","kept":[{"value":"HP","source":"b","record":"b:1",`
+        + `"written":"Hewlett-Packard"}],"disputed":[],"overruled":[{"value":"Dell","source":"a",`
+        + `"record":"a:1","by":"choose"}]}],"history":[{"round":1,"match":{"rule":"together",`
+        + `"left":{"record":"a:1","size":1},"right":{"record":"b:1","size":1},`
+        + `"evidence":[{"test":"same manual decision","left":{"record":"a:1",`
+        + `"values":["line 8"]},"right":{"record":"b:1","values":["line 8"]}}]}}]}],`
+        + `"conflicts":[]}`
+        + "\n"
 }
 
 test "a choice can name any record of the entry, and can be repeated in another spelling"
     with scenarios {
-  with_example(() => {
-    rules_text = """
-      field serial: code
-      field tag: code
-      field os
-      source a
-      source b
-      match "serial": same serial
-      keep tag: from b
-      choose tag "t.2" for a:"PC #1"
-      choose tag "T2" for b:1
-      """
-    a = "id,serial,tag,os\nPC #1,X1,,Debian 12\n2,X1,T-2,\n"
-    b = "id,serial,tag,os\n1,X1,T-9,Debian 13\n2,X1,t2,\n"
-    result = run_on(rules_text, [("a.csv", a), ("b.csv", b)], "csv")
-    expect result.exit_code == 1 and result.stdout == """
-      entry number,source records,serial,serial from,tag,tag from,os,os from,disputed fields
-      "1","a:PC #1; a:2; b:1; b:2","X1","a:PC #1","T-2","a:2","","","os"
+  rules_text = """
+    field serial: code
+    field tag: code
+    field os
+    source a
+    source b
+    match "serial": same serial
+    keep tag: from b
+    choose tag "t.2" for a:"PC #1"
+    choose tag "T2" for b:1
+    """
+  a = "id,serial,tag,os\nPC #1,X1,,Debian 12\n2,X1,T-2,\n"
+  b = "id,serial,tag,os\n1,X1,T-9,Debian 13\n2,X1,t2,\n"
+  result = run_on(rules_text, [("a.csv", a), ("b.csv", b)], "csv")
+  expect result.exit_code == 1 and result.stdout == """
+    entry number,source records,serial,serial from,tag,tag from,os,os from,disputed fields
+    "1","a:PC #1; a:2; b:1; b:2","X1","a:PC #1","T-2","a:2","","","os"
 
-      """
-  })
+    """
 }
 
 test "a value that lost to a choice still matches" with scenarios {
-  with_example(() => {
-    rules_text = """
-      field serial: code
-      field hostname: host
-      source a
-      source b
-      match "serial": same serial
-      match "name": same hostname
-      choose hostname "new" for a:1
-      choose hostname "web" for a:2
-      """
-    a = "id,serial,hostname\n1,X1,old\n2,X2,web\n"
-    b = "id,serial,hostname\n1,X1,new.example\n2,,old\n"
-    result = run_on(rules_text, [("a.csv", a), ("b.csv", b)], "csv")
-    expect result.exit_code == 0 and result.stdout == """
-      entry number,source records,serial,serial from,hostname,hostname from,disputed fields
-      "1","a:1; b:1; b:2","X1","a:1","new.example","b:1",""
-      2,a:2,X2,a:2,web,a:2,
+  rules_text = """
+    field serial: code
+    field hostname: host
+    source a
+    source b
+    match "serial": same serial
+    match "name": same hostname
+    choose hostname "new" for a:1
+    choose hostname "web" for a:2
+    """
+  a = "id,serial,hostname\n1,X1,old\n2,X2,web\n"
+  b = "id,serial,hostname\n1,X1,new.example\n2,,old\n"
+  result = run_on(rules_text, [("a.csv", a), ("b.csv", b)], "csv")
+  expect result.exit_code == 0 and result.stdout == """
+    entry number,source records,serial,serial from,hostname,hostname from,disputed fields
+    "1","a:1; b:1; b:2","X1","a:1","new.example","b:1",""
+    2,a:2,X2,a:2,web,a:2,
 
-      """
-  })
+    """
 }
 
 test "choices that a chain of matches brings together have to agree" with scenarios {
-  with_example(() => {
-    rules_text = """
-      field serial: code
-      field hostname: host
-      field os
-      source a
-      source b
-      match "serial": same serial
-      match "name": same hostname
-      choose os "Debian 12" for a:1
-      choose os "Debian 13" for b:2
-      """
-    a = "id,serial,hostname,os\n1,X1,,Debian 12\n"
-    b = "id,serial,hostname,os\n1,X1,db1,\n2,,db1,Debian 13\n"
-    result = run_on(rules_text, [("a.csv", a), ("b.csv", b)])
-    expect result
-      == refusal(`m.rules:9:8: line 8 already chooses "Debian 12" as the os of this entry`)
-  })
+  rules_text = """
+    field serial: code
+    field hostname: host
+    field os
+    source a
+    source b
+    match "serial": same serial
+    match "name": same hostname
+    choose os "Debian 12" for a:1
+    choose os "Debian 13" for b:2
+    """
+  a = "id,serial,hostname,os\n1,X1,,Debian 12\n"
+  b = "id,serial,hostname,os\n1,X1,db1,\n2,,db1,Debian 13\n"
+  result = run_on(rules_text, [("a.csv", a), ("b.csv", b)])
+  expect result
+    == refusal(`m.rules:9:8: line 8 already chooses "Debian 12" as the os of this entry`)
 }
 
 test "a later keep rule can make a choice a mistake" with scenarios {
-  with_example(() => {
-    rules_text = """
-      field serial: code
-      field hostname: host
-      source a
-      source b
-      match "serial": same serial
-      choose hostname "db1" for a:1
-      keep hostname: all
-      """
-    a = "id,serial,hostname\n1,X1,db1\n"
-    b = "id,serial,hostname\n1,X1,db2\n"
-    result = run_on(rules_text, [("a.csv", a), ("b.csv", b)])
-    expect result == refusal("m.rules:6:8: hostname keeps several values, so one can't be chosen")
-  })
+  rules_text = """
+    field serial: code
+    field hostname: host
+    source a
+    source b
+    match "serial": same serial
+    choose hostname "db1" for a:1
+    keep hostname: all
+    """
+  a = "id,serial,hostname\n1,X1,db1\n"
+  b = "id,serial,hostname\n1,X1,db2\n"
+  result = run_on(rules_text, [("a.csv", a), ("b.csv", b)])
+  expect result == refusal("m.rules:6:8: hostname keeps several values, so one can't be chosen")
 }
 
 test "a choice has to name a record" with scenarios {
-  with_example(() => {
-    rules_text = """
-      field serial: code
-      field os
-      source a
-      source b
-      match "serial": same serial
-      choose os "Debian 12" for a:9
-      """
-    a = "id,serial,os\n1,X1,Debian 12\n"
-    b = "id,serial,os\n1,X1,Debian 13\n"
-    result = run_on(rules_text, [("a.csv", a), ("b.csv", b)])
-    expect result == refusal("m.rules:6:27: there's no record a:9")
-  })
+  rules_text = """
+    field serial: code
+    field os
+    source a
+    source b
+    match "serial": same serial
+    choose os "Debian 12" for a:9
+    """
+  a = "id,serial,os\n1,X1,Debian 12\n"
+  b = "id,serial,os\n1,X1,Debian 13\n"
+  result = run_on(rules_text, [("a.csv", a), ("b.csv", b)])
+  expect result == refusal("m.rules:6:27: there's no record a:9")
 }
 
 // The choices start at line 7. Only a:1 and a:2 merge, and b has no ids.
@@ -931,519 +877,482 @@ fn run_with_choices(choices: Str) -> CommandResult {
 }
 
 test "a value that no record of the entry has can't be chosen" with scenarios {
-  with_example(() => {
-    for (value, id) in [
-      ("Plan 9", "1"),
-      ("DOS", "2"),
-      ("deb", "1"),
-      ("BSD", "PC"),
-      ("DOS", "PC #2"),
-    ] {
-      expect run_with_choices("choose os \"{value}\" for a:\"{id}\"") == refusal(
-        "m.rules:7:8: no record in the entry of a:{id} has \"{value}\" as its os, "
-          + "so no source supplies it"
-      )
-    }
-  })
+  for (value, id) in [
+    ("Plan 9", "1"),
+    ("DOS", "2"),
+    ("deb", "1"),
+    ("BSD", "PC"),
+    ("DOS", "PC #2"),
+  ] {
+    expect run_with_choices("choose os \"{value}\" for a:\"{id}\"") == refusal(
+      "m.rules:7:8: no record in the entry of a:{id} has \"{value}\" as its os, "
+        + "so no source supplies it"
+    )
+  }
 }
 
 test "of two choices that disagree, the later is reported, whichever records they name"
     with scenarios {
-  with_example(() => {
-    for (first, second) in [(1, 1), (1, 2), (2, 1)] {
-      for value in ["BSD", "Plan 9"] {
-        choices = "choose os \"{value}\" for a:{first}\nchoose os \"Debian\" for a:{second}"
-        expect run_with_choices(choices)
-          == refusal("m.rules:8:8: line 7 already chooses \"{value}\" as the os of this entry")
-      }
+  for (first, second) in [(1, 1), (1, 2), (2, 1)] {
+    for value in ["BSD", "Plan 9"] {
+      choices = "choose os \"{value}\" for a:{first}\nchoose os \"Debian\" for a:{second}"
+      expect run_with_choices(choices)
+        == refusal("m.rules:8:8: line 7 already chooses \"{value}\" as the os of this entry")
     }
-  })
+  }
 }
 
 test "a choice can't name a record by its line, or by an id that a comment may cut" with scenarios {
-  with_example(() => {
-    expect run_with_choices(`choose os "DOS" for b:2`)
-      == refusal("m.rules:7:21: b needs an id column to be named here")
-    expect run_with_choices(`choose os "DOS" for a:PC #2`) == refusal(
-      "m.rules:7:21: put this id in quotes, since the # after it could be part of a:PC #2"
-    )
-    expect run_with_choices(`choose os "DOS" for a:"PC" #2`) == run_with_choices("")
-  })
+  expect run_with_choices(`choose os "DOS" for b:2`)
+    == refusal("m.rules:7:21: b needs an id column to be named here")
+  expect run_with_choices(`choose os "DOS" for a:PC #2`)
+    == refusal("m.rules:7:21: put this id in quotes, since the # after it could be part of a:PC #2")
+  expect run_with_choices(`choose os "DOS" for a:"PC" #2`) == run_with_choices("")
 }
 
 test "a veto sees each line of a list that's split at spaces" with scenarios {
-  with_example(() => {
-    rules_text = """
-      field host
-      field tags: split " "
-      source a
-      match "name": same host
-      veto "laptop or server": either tags is "server" and either tags is "laptop"
-      """
-    a = "id,host,tags\n1,build,\"server\nlinux\"\n2,build,laptop\n"
-    result = run_on(rules_text, [("a.csv", a)])
-    expect result.exit_code == 1 and result.stdout == """
-      Sources
-        a: 2 records
+  rules_text = """
+    field host
+    field tags: split " "
+    source a
+    match "name": same host
+    veto "laptop or server": either tags is "server" and either tags is "laptop"
+    """
+  a = "id,host,tags\n1,build,\"server\nlinux\"\n2,build,laptop\n"
+  result = run_on(rules_text, [("a.csv", a)])
+  expect result.exit_code == 1 and result.stdout == """
+    Sources
+      a: 2 records
 
-      Entry 1: a:1
-        host  build   a:1
-        tags  server  a:1
-              linux   a:1
+    Entry 1: a:1
+      host  build   a:1
+      tags  server  a:1
+            linux   a:1
 
-      Entry 2: a:2
-        host  build   a:2
-        tags  laptop  a:2
+    Entry 2: a:2
+      host  build   a:2
+      tags  laptop  a:2
 
-      Conflict 1: entries 1 and 2 match, but a veto keeps them apart
-        match "name": a:1 + a:2
-          same host: a:1 has "build" and a:2 has "build"
-        veto "laptop or server"
-          either tags is "server": a:1 has "server", "linux" and a:2 has "laptop"
-          either tags is "laptop": a:1 has "server", "linux" and a:2 has "laptop"
+    Conflict 1: entries 1 and 2 match, but a veto keeps them apart
+      match "name": a:1 + a:2
+        same host: a:1 has "build" and a:2 has "build"
+      veto "laptop or server"
+        either tags is "server": a:1 has "server", "linux" and a:2 has "laptop"
+        either tags is "laptop": a:1 has "server", "linux" and a:2 has "laptop"
 
-      2 records became 2 entries. 1 conflict needs a person.
+    2 records became 2 entries. 1 conflict needs a person.
 
-      """
-  })
+    """
 }
 
 test "a space in a separator fits any one space, but a tab only a tab" with scenarios {
-  with_example(() => {
-    rules_text = """
-      field mac: code, split " ", ignore "not set"
-      field apps: split ", "
-      field users: split "\\t"
-      source a
-      match "card": same mac
-      """
-    a = """
-      id,mac,apps,users
-      1,aa-01\taa-02,"vim,\r\ngit",Ann Lee\tBo
-      2,"aa-02\r\naa-03","a,b",
-      3,aa-04\u{a0}aa-03,,
-      4,"bb-01 not
-      set",,
-      5,"cc-01
-      not\tset",,
-      """
-    result = run_on(rules_text, [("a.csv", a)], "csv")
-    expect result.exit_code == 0 and result.stdout == """
-      entry number,source records,mac,mac from,apps,apps from,users,users from,disputed fields
-      "1","a:1; a:2; a:3","aa-01; aa-02; aa-03; aa-04","a:1; a:1; a:2; a:3","vim; git; a,b","a:1; a:1; a:2","Ann Lee; Bo","a:1; a:1",""
-      2,a:4,bb-01,a:4,,,,,
-      3,a:5,cc-01,a:5,,,,,
+  rules_text = """
+    field mac: code, split " ", ignore "not set"
+    field apps: split ", "
+    field users: split "\\t"
+    source a
+    match "card": same mac
+    """
+  a = """
+    id,mac,apps,users
+    1,aa-01\taa-02,"vim,\r\ngit",Ann Lee\tBo
+    2,"aa-02\r\naa-03","a,b",
+    3,aa-04\u{a0}aa-03,,
+    4,"bb-01 not
+    set",,
+    5,"cc-01
+    not\tset",,
+    """
+  result = run_on(rules_text, [("a.csv", a)], "csv")
+  expect result.exit_code == 0 and result.stdout == """
+    entry number,source records,mac,mac from,apps,apps from,users,users from,disputed fields
+    "1","a:1; a:2; a:3","aa-01; aa-02; aa-03; aa-04","a:1; a:1; a:2; a:3","vim; git; a,b","a:1; a:1; a:2","Ann Lee; Bo","a:1; a:1",""
+    2,a:4,bb-01,a:4,,,,,
+    3,a:5,cc-01,a:5,,,,,
 
-      """
-  })
+    """
 }
 
 test "a space in a prefix or a suffix fits any one space" with scenarios {
-  with_example(() => {
-    rules_text = """
-      field name
-      field os
-      source a
-      strip name: suffix " (old)"
-      strip os: prefix "Microsoft Windows "
-      match "name": same name
-      """
-    a = """
-      id,name,os
-      1,db\t(old),Microsoft\u{a0}Windows 11
-      2,db,"Microsoft\r\nWindows\t11"
-      3,db(old),
-      """
-    result = run_on(rules_text, [("a.csv", a)], "csv")
-    expect result.exit_code == 0 and result.stdout == """
-      entry number,source records,name,name from,os,os from,disputed fields
-      "1","a:1; a:2","db","a:1","11","a:1",""
-      2,a:3,db(old),a:3,,,
+  rules_text = """
+    field name
+    field os
+    source a
+    strip name: suffix " (old)"
+    strip os: prefix "Microsoft Windows "
+    match "name": same name
+    """
+  a = """
+    id,name,os
+    1,db\t(old),Microsoft\u{a0}Windows 11
+    2,db,"Microsoft\r\nWindows\t11"
+    3,db(old),
+    """
+  result = run_on(rules_text, [("a.csv", a)], "csv")
+  expect result.exit_code == 0 and result.stdout == """
+    entry number,source records,name,name from,os,os from,disputed fields
+    "1","a:1; a:2","db","a:1","11","a:1",""
+    2,a:3,db(old),a:3,,,
 
-      """
-  })
+    """
 }
 
 test "machines with no wireless card don't merge on its label" with scenarios {
-  with_example(() => {
-    rules_text = """
-      field mac: code, split ";"
-      source a
-      strip mac: prefix "eth0: ", prefix "wlan0: "
-      match "mac": same mac
-      """
-    a = "id,mac\n1,eth0: aa-01;wlan0: \n2,eth0: bb-02;wlan0: \n3,wlan0:;eth0: bb-02\n"
-    result = run_on(rules_text, [("a.csv", a)])
-    expect result.exit_code == 0 and result.stdout == """
-      Sources
-        a: 3 records
+  rules_text = """
+    field mac: code, split ";"
+    source a
+    strip mac: prefix "eth0: ", prefix "wlan0: "
+    match "mac": same mac
+    """
+  a = "id,mac\n1,eth0: aa-01;wlan0: \n2,eth0: bb-02;wlan0: \n3,wlan0:;eth0: bb-02\n"
+  result = run_on(rules_text, [("a.csv", a)])
+  expect result.exit_code == 0 and result.stdout == """
+    Sources
+      a: 3 records
 
-      Entry 1: a:1
-        mac  aa-01  a:1 (written "eth0: aa-01")
+    Entry 1: a:1
+      mac  aa-01  a:1 (written "eth0: aa-01")
 
-      Entry 2: a:2, a:3
-        mac  bb-02  a:2 (written "eth0: bb-02")
-        round 1, match "mac": a:2 + a:3
-          same mac: a:2 has "bb-02" (written "eth0: bb-02") and a:3 has "bb-02" (written "eth0: bb-02")
+    Entry 2: a:2, a:3
+      mac  bb-02  a:2 (written "eth0: bb-02")
+      round 1, match "mac": a:2 + a:3
+        same mac: a:2 has "bb-02" (written "eth0: bb-02") and a:3 has "bb-02" (written "eth0: bb-02")
 
-      3 records became 2 entries. 0 conflicts need a person.
+    3 records became 2 entries. 0 conflicts need a person.
 
-      """
-  })
+    """
 }
 
 test "labels alone are a gap, but beside a value they still need their space" with scenarios {
-  with_example(() => {
-    rules_text = """
-      field serial
-      field os
-      source a
-      strip serial: prefix "SN: ", suffix " (south)"
-      match "serial": same serial
-      """
-    a = """
-      id,serial,os
-      1,SN: ,a
-      2,sn:,b
-      3, (south),c
-      4,SN: (south),d
-      5,SN: 7 (south),e
-      6,7,e
-      7,SN:7,f
-      8,7(south),g
-      """
-    result = run_on(rules_text, [("a.csv", a)], "csv")
-    expect result.exit_code == 0 and result.stdout == """
-      entry number,source records,serial,serial from,os,os from,disputed fields
-      1,a:1,,,a,a:1,
-      2,a:2,,,b,a:2,
-      3,a:3,,,c,a:3,
-      4,a:4,,,d,a:4,
-      "5","a:5; a:6","7","a:5","e","a:5",""
-      6,a:7,SN:7,a:7,f,a:7,
-      7,a:8,7(south),a:8,g,a:8,
+  rules_text = """
+    field serial
+    field os
+    source a
+    strip serial: prefix "SN: ", suffix " (south)"
+    match "serial": same serial
+    """
+  a = """
+    id,serial,os
+    1,SN: ,a
+    2,sn:,b
+    3, (south),c
+    4,SN: (south),d
+    5,SN: 7 (south),e
+    6,7,e
+    7,SN:7,f
+    8,7(south),g
+    """
+  result = run_on(rules_text, [("a.csv", a)], "csv")
+  expect result.exit_code == 0 and result.stdout == """
+    entry number,source records,serial,serial from,os,os from,disputed fields
+    1,a:1,,,a,a:1,
+    2,a:2,,,b,a:2,
+    3,a:3,,,c,a:3,
+    4,a:4,,,d,a:4,
+    "5","a:5; a:6","7","a:5","e","a:5",""
+    6,a:7,SN:7,a:7,f,a:7,
+    7,a:8,7(south),a:8,g,a:8,
 
-      """
-  })
+    """
 }
 
 test "a host that's a number and a final dot is compared before the dot" with scenarios {
-  with_example(() => {
-    rules_text = """
-      field name: host
-      source a
-      match "name": same name
-      """
-    a = "id,name\n1,77\n2,77.\n3,77.north\n4,77.1\n5,10.0.0.1\n6,10.0.0.2\n"
-    result = run_on(rules_text, [("a.csv", a)], "csv")
-    expect result.exit_code == 0 and result.stdout == """
-      entry number,source records,name,name from,disputed fields
-      "1","a:1; a:2; a:3","77","a:1",""
-      2,a:4,77.1,a:4,
-      3,a:5,10.0.0.1,a:5,
-      4,a:6,10.0.0.2,a:6,
+  rules_text = """
+    field name: host
+    source a
+    match "name": same name
+    """
+  a = "id,name\n1,77\n2,77.\n3,77.north\n4,77.1\n5,10.0.0.1\n6,10.0.0.2\n"
+  result = run_on(rules_text, [("a.csv", a)], "csv")
+  expect result.exit_code == 0 and result.stdout == """
+    entry number,source records,name,name from,disputed fields
+    "1","a:1; a:2; a:3","77","a:1",""
+    2,a:4,77.1,a:4,
+    3,a:5,10.0.0.1,a:5,
+    4,a:6,10.0.0.2,a:6,
 
-      """
-  })
+    """
 }
 
 test "a placeholder is found in any spelling, and across a list's items" with scenarios {
-  with_example(() => {
-    rules_text = """
-      field mac: code, split "/", ignore "00-E0-4C-01", ignore "N/A", ignore "--"
-      field seen: date, ignore "never", ignore "1970-01-01"
-      source a
-      match "card": same mac
-      """
-    a = """
-      id,mac,seen
-      1,a1/00e04c01/N/A,NEVER
-      2,00:e0:4c:01/b2/n/a,1970-01-01T00:00:00Z
-      3,na,
-      4,B-2,2026-03-01
-      """
-    result = run_on(rules_text, [("a.csv", a)], "csv")
-    expect result.exit_code == 0 and result.stdout == """
-      entry number,source records,mac,mac from,seen,seen from,disputed fields
-      1,a:1,a1,a:1,,,
-      "2","a:2; a:4","b2","a:2","2026-03-01","a:4",""
-      3,a:3,,,,,
+  rules_text = """
+    field mac: code, split "/", ignore "00-E0-4C-01", ignore "N/A", ignore "--"
+    field seen: date, ignore "never", ignore "1970-01-01"
+    source a
+    match "card": same mac
+    """
+  a = """
+    id,mac,seen
+    1,a1/00e04c01/N/A,NEVER
+    2,00:e0:4c:01/b2/n/a,1970-01-01T00:00:00Z
+    3,na,
+    4,B-2,2026-03-01
+    """
+  result = run_on(rules_text, [("a.csv", a)], "csv")
+  expect result.exit_code == 0 and result.stdout == """
+    entry number,source records,mac,mac from,seen,seen from,disputed fields
+    1,a:1,a1,a:1,,,
+    "2","a:2; a:4","b2","a:2","2026-03-01","a:4",""
+    3,a:3,,,,,
 
-      """
-  })
+    """
 }
 
 test "a match on two fields uses the values of all of an entry's records" with scenarios {
-  with_example(() => {
-    rules_text = """
-      field serial
-      field site
-      field rack
-      field ip: host
-      source a
-      match "serial": same serial
-      match "place": same site and same rack
-      match "address": same ip
-      veto "two serials": different serial
-      keep ip: all
-      """
-    a = """
-      id,serial,site,rack,ip
-      1,S1,north,,10.0.0.1
-      2,S1,,4,10.0.0.2
-      3,,north,4,
-      4,S2,north,5,10.0.0.3
-      5,S2,,,10.0.0.1
-      6,,south,4,
-      """
-    result = run_on(rules_text, [("a.csv", a)])
-    expect result.exit_code == 1 and result.stdout == """
-      Sources
-        a: 6 records
+  rules_text = """
+    field serial
+    field site
+    field rack
+    field ip: host
+    source a
+    match "serial": same serial
+    match "place": same site and same rack
+    match "address": same ip
+    veto "two serials": different serial
+    keep ip: all
+    """
+  a = """
+    id,serial,site,rack,ip
+    1,S1,north,,10.0.0.1
+    2,S1,,4,10.0.0.2
+    3,,north,4,
+    4,S2,north,5,10.0.0.3
+    5,S2,,,10.0.0.1
+    6,,south,4,
+    """
+  result = run_on(rules_text, [("a.csv", a)])
+  expect result.exit_code == 1 and result.stdout == """
+    Sources
+      a: 6 records
 
-      Entry 1: a:1, a:2, a:3
-        serial  S1        a:1
-        site    north     a:1
-        rack    4         a:2
-        ip      10.0.0.1  a:1
-                10.0.0.2  a:2
-        round 1, match "serial": a:1 + a:2
-          same serial: a:1 has "S1" and a:2 has "S1"
-        round 2, match "place": a:1 (with 1 more) + a:3
-          same site: a:1 has "north" and a:3 has "north"
-          same rack: a:2 has "4" and a:3 has "4"
+    Entry 1: a:1, a:2, a:3
+      serial  S1        a:1
+      site    north     a:1
+      rack    4         a:2
+      ip      10.0.0.1  a:1
+              10.0.0.2  a:2
+      round 1, match "serial": a:1 + a:2
+        same serial: a:1 has "S1" and a:2 has "S1"
+      round 2, match "place": a:1 (with 1 more) + a:3
+        same site: a:1 has "north" and a:3 has "north"
+        same rack: a:2 has "4" and a:3 has "4"
 
-      Entry 2: a:4, a:5
-        serial  S2        a:4
-        site    north     a:4
-        rack    5         a:4
-        ip      10.0.0.3  a:4
-                10.0.0.1  a:5
-        round 1, match "serial": a:4 + a:5
-          same serial: a:4 has "S2" and a:5 has "S2"
+    Entry 2: a:4, a:5
+      serial  S2        a:4
+      site    north     a:4
+      rack    5         a:4
+      ip      10.0.0.3  a:4
+              10.0.0.1  a:5
+      round 1, match "serial": a:4 + a:5
+        same serial: a:4 has "S2" and a:5 has "S2"
 
-      Entry 3: a:6
-        site  south  a:6
-        rack  4      a:6
+    Entry 3: a:6
+      site  south  a:6
+      rack  4      a:6
 
-      Conflict 1: entries 1 and 2 match, but a veto keeps them apart
-        match "address": a:1 (with 2 more) + a:4 (with 1 more)
-          same ip: a:1 has "10.0.0.1" and a:5 has "10.0.0.1"
-        veto "two serials"
-          different serial: a:1 has "S1" and a:4 has "S2"
+    Conflict 1: entries 1 and 2 match, but a veto keeps them apart
+      match "address": a:1 (with 2 more) + a:4 (with 1 more)
+        same ip: a:1 has "10.0.0.1" and a:5 has "10.0.0.1"
+      veto "two serials"
+        different serial: a:1 has "S1" and a:4 has "S2"
 
-      6 records became 3 entries. 1 conflict needs a person.
+    6 records became 3 entries. 1 conflict needs a person.
 
-      """
-  })
+    """
 }
 
 test "a record that could go either way is listed with the veto that holds it up" with scenarios {
-  with_example(() => {
-    rules_text = """
-      field serial
-      field mac: code, split ";"
-      source a
-      match "card": same mac
-      veto "two serials": different serial
-      """
-    a = "serial,mac\nX1,aa\n,aa;bb\nX2,bb\n"
-    result = run_on(rules_text, [("a.csv", a)])
-    expect result.exit_code == 1 and result.stdout == """
-      Sources
-        a: 3 records
+  rules_text = """
+    field serial
+    field mac: code, split ";"
+    source a
+    match "card": same mac
+    veto "two serials": different serial
+    """
+  a = "serial,mac\nX1,aa\n,aa;bb\nX2,bb\n"
+  result = run_on(rules_text, [("a.csv", a)])
+  expect result.exit_code == 1 and result.stdout == """
+    Sources
+      a: 3 records
 
-      Entry 1: a:2
-        serial  X1  a:2
-        mac     aa  a:2
+    Entry 1: a:2
+      serial  X1  a:2
+      mac     aa  a:2
 
-      Entry 2: a:3
-        mac  aa  a:3
-             bb  a:3
+    Entry 2: a:3
+      mac  aa  a:3
+           bb  a:3
 
-      Entry 3: a:4
-        serial  X2  a:4
-        mac     bb  a:4
+    Entry 3: a:4
+      serial  X2  a:4
+      mac     bb  a:4
 
-      Conflict 1: entries 1, 2 and 3 are linked by matches, but can't all be one
-        match "card": a:2 + a:3
-          same mac: a:2 has "aa" and a:3 has "aa", "bb"
-        match "card": a:3 + a:4
-          same mac: a:3 has "aa", "bb" and a:4 has "bb"
-        veto "two serials"
-          different serial: a:2 has "X1" and a:4 has "X2"
+    Conflict 1: entries 1, 2 and 3 are linked by matches, but can't all be one
+      match "card": a:2 + a:3
+        same mac: a:2 has "aa" and a:3 has "aa", "bb"
+      match "card": a:3 + a:4
+        same mac: a:3 has "aa", "bb" and a:4 has "bb"
+      veto "two serials"
+        different serial: a:2 has "X1" and a:4 has "X2"
 
-      3 records became 3 entries. 1 conflict needs a person.
+    3 records became 3 entries. 1 conflict needs a person.
 
-      """
-  })
+    """
 }
 
 test "an apart settles a match, but is a conflict if it contradicts a together" with scenarios {
-  with_example(() => {
-    rules_text = """
-      field host
-      source a
-      match "name": same host
-      apart a:1, a:2
-      together a:3, a:4
-      apart a:3, a:4
-      """
-    a = "id,host\n1,web\n2,web\n3,db\n4,mail\n"
-    result = run_on(rules_text, [("a.csv", a)])
-    expect result.exit_code == 1 and result.stdout == """
-      Sources
-        a: 4 records
+  rules_text = """
+    field host
+    source a
+    match "name": same host
+    apart a:1, a:2
+    together a:3, a:4
+    apart a:3, a:4
+    """
+  a = "id,host\n1,web\n2,web\n3,db\n4,mail\n"
+  result = run_on(rules_text, [("a.csv", a)])
+  expect result.exit_code == 1 and result.stdout == """
+    Sources
+      a: 4 records
 
-      Entry 1: a:1
-        host  web  a:1
+    Entry 1: a:1
+      host  web  a:1
 
-      Entry 2: a:2
-        host  web  a:2
+    Entry 2: a:2
+      host  web  a:2
 
-      Entry 3: a:3
-        host  db  a:3
+    Entry 3: a:3
+      host  db  a:3
 
-      Entry 4: a:4
-        host  mail  a:4
+    Entry 4: a:4
+      host  mail  a:4
 
-      Conflict 1: entries 3 and 4 match, but a veto keeps them apart
-        match "together": a:3 + a:4
-          same manual decision: a:3 has "line 5" and a:4 has "line 5"
-        veto "apart"
-          same manual decision: a:3 has "line 6" and a:4 has "line 6"
+    Conflict 1: entries 3 and 4 match, but a veto keeps them apart
+      match "together": a:3 + a:4
+        same manual decision: a:3 has "line 5" and a:4 has "line 5"
+      veto "apart"
+        same manual decision: a:3 has "line 6" and a:4 has "line 6"
 
-      4 records became 4 entries. 1 conflict needs a person.
+    4 records became 4 entries. 1 conflict needs a person.
 
-      """
-  })
+    """
 }
 
 test "a placeholder is found after a strip, in a whole cell and among hosts" with scenarios {
-  with_example(() => {
-    rules_text = """
-      field mac: code, split "/", ignore "N/A"
-      field nic: code, split " ", ignore "NA"
-      field name: host, split ";", ignore "localhost"
-      source a
-      strip mac: prefix "eth:"
-      match "card": same mac
-      """
-    a = """
-      id,mac,nic,name
-      1,eth:N/A,n / a,localhost.localdomain;db1.example
-      2,a1/eth:N/A/eth:b2,,localhost
-      3,eth:N/A,,
+  rules_text = """
+    field mac: code, split "/", ignore "N/A"
+    field nic: code, split " ", ignore "NA"
+    field name: host, split ";", ignore "localhost"
+    source a
+    strip mac: prefix "eth:"
+    match "card": same mac
+    """
+  a = """
+    id,mac,nic,name
+    1,eth:N/A,n / a,localhost.localdomain;db1.example
+    2,a1/eth:N/A/eth:b2,,localhost
+    3,eth:N/A,,
 
-      """
-    result = run_on(rules_text, [("a.csv", a)], "csv")
-    expect result.exit_code == 0 and result.stdout == """
-      entry number,source records,mac,mac from,nic,nic from,name,name from,disputed fields
-      1,a:1,,,,,db1.example,a:1,
-      "2","a:2","a1; b2","a:2; a:2","","","","",""
-      3,a:3,,,,,,,
+    """
+  result = run_on(rules_text, [("a.csv", a)], "csv")
+  expect result.exit_code == 0 and result.stdout == """
+    entry number,source records,mac,mac from,nic,nic from,name,name from,disputed fields
+    1,a:1,,,,,db1.example,a:1,
+    "2","a:2","a1; b2","a:2; a:2","","","","",""
+    3,a:3,,,,,,,
 
-      """
-  })
+    """
 }
 
 test "labels are gaps where strips overlap, and ignore covers one that has the separator"
     with scenarios {
-  with_example(() => {
-    rules_text = """
-      field serial
-      field mac: code, split " ", ignore "Wireless LAN:"
-      source a
-      strip serial: prefix "S", prefix "SN: ", suffix " south"
-      strip mac: prefix "eth0: "
-      match "serial": same serial
-      match "card": same mac
-      """
-    a = """
-      id,serial,mac
-      1,south,Wireless LAN: aa
-      2,SN:south,eth0: bb Wireless LAN:
-      3,S7 south,eth0:
-      4,SN: 7,Wireless LAN:
+  rules_text = """
+    field serial
+    field mac: code, split " ", ignore "Wireless LAN:"
+    source a
+    strip serial: prefix "S", prefix "SN: ", suffix " south"
+    strip mac: prefix "eth0: "
+    match "serial": same serial
+    match "card": same mac
+    """
+  a = """
+    id,serial,mac
+    1,south,Wireless LAN: aa
+    2,SN:south,eth0: bb Wireless LAN:
+    3,S7 south,eth0:
+    4,SN: 7,Wireless LAN:
 
-      """
-    result = run_on(rules_text, [("a.csv", a)], "csv")
-    expect result.exit_code == 0 and result.stdout == """
-      entry number,source records,serial,serial from,mac,mac from,disputed fields
-      1,a:1,,,aa,a:1,
-      2,a:2,,,bb,a:2,
-      "3","a:3; a:4","7","a:3","","",""
+    """
+  result = run_on(rules_text, [("a.csv", a)], "csv")
+  expect result.exit_code == 0 and result.stdout == """
+    entry number,source records,serial,serial from,mac,mac from,disputed fields
+    1,a:1,,,aa,a:1,
+    2,a:2,,,bb,a:2,
+    "3","a:3; a:4","7","a:3","","",""
 
-      """
-  })
+    """
 }
 
 test "a column that's given to one field isn't used for the field of its name" with scenarios {
-  with_example(() => {
-    rules_text = """
-      field serial
-      field name
-      field owner
-      field last_seen: date
-      source north in "export.csv" split ";": id from "Tag", name from "Owner"
-      """
-    export = "Tag;Serial;Owner;Last Seen;Notes\nT1;X1;web;2026-01-02;old\n"
-    result = run_on(rules_text, [("export.csv", export)])
-    expect result.exit_code == 0 and result.stdout == """
-      Sources
-        north: 1 record; no column for owner; didn't use "Notes"
+  rules_text = """
+    field serial
+    field name
+    field owner
+    field last_seen: date
+    source north in "export.csv" split ";": id from "Tag", name from "Owner"
+    """
+  export = "Tag;Serial;Owner;Last Seen;Notes\nT1;X1;web;2026-01-02;old\n"
+  result = run_on(rules_text, [("export.csv", export)])
+  expect result.exit_code == 0 and result.stdout == """
+    Sources
+      north: 1 record; no column for owner; didn't use "Notes"
 
-      Entry 1: north:T1
-        serial     X1          north:T1
-        name       web         north:T1
-        last_seen  2026-01-02  north:T1
+    Entry 1: north:T1
+      serial     X1          north:T1
+      name       web         north:T1
+      last_seen  2026-01-02  north:T1
 
-      1 record became 1 entry. 0 conflicts need a person.
+    1 record became 1 entry. 0 conflicts need a person.
 
-      """
-  })
+    """
 }
 
 test "a match can ask for a value, and preferences can take the earliest or the lowest"
     with scenarios {
-  with_example(() => {
-    rules_text = """
-      field site
-      field kind
-      field note
-      field bought: date
-      field port: number
-      source a
-      match "switch": same site and both kind is "switch"
-      keep note, bought: earliest bought
-      keep port: lowest port
-      """
-    a = """
-      id,site,kind,note,bought,port
-      1,hq,switch,new,2026-05-01,9
-      2,hq,Switch,=A1,2024-01-01,10
-      3,hq,laptop,,,
+  rules_text = """
+    field site
+    field kind
+    field note
+    field bought: date
+    field port: number
+    source a
+    match "switch": same site and both kind is "switch"
+    keep note, bought: earliest bought
+    keep port: lowest port
+    """
+  a = """
+    id,site,kind,note,bought,port
+    1,hq,switch,new,2026-05-01,9
+    2,hq,Switch,=A1,2024-01-01,10
+    3,hq,laptop,,,
 
-      """
-    result = run_on(rules_text, [("a.csv", a)], "csv")
-    expect result.exit_code == 0 and result.stdout == """
-      entry number,source records,site,site from,kind,kind from,note,note from,bought,bought from,port,port from,disputed fields
-      "1","a:1; a:2","hq","a:1","switch","a:1","'=A1","a:2","2024-01-01","a:2","9","a:1",""
-      2,a:3,hq,a:3,laptop,a:3,,,,,,,
+    """
+  result = run_on(rules_text, [("a.csv", a)], "csv")
+  expect result.exit_code == 0 and result.stdout == """
+    entry number,source records,site,site from,kind,kind from,note,note from,bought,bought from,port,port from,disputed fields
+    "1","a:1; a:2","hq","a:1","switch","a:1","'=A1","a:2","2024-01-01","a:2","9","a:1",""
+    2,a:3,hq,a:3,laptop,a:3,,,,,,,
 
-      """
-  })
+    """
 }
 
 test "a value that's still a bad number once it's stripped stops the run" with scenarios {
-  with_example(() => {
-    rules_text = """
-      field memory: number
-      source a
-      strip memory: suffix "GB"
-      """
-    a = "id,memory\n1,16 GB\n2,1.5 GB\n"
-    expect run_on(rules_text, [("a.csv", a)])
-      == refusal(`a.csv:3: memory: "1.5" isn't a whole number (written "1.5 GB")`)
-  })
+  rules_text = """
+    field memory: number
+    source a
+    strip memory: suffix "GB"
+    """
+  a = "id,memory\n1,16 GB\n2,1.5 GB\n"
+  expect run_on(rules_text, [("a.csv", a)])
+    == refusal(`a.csv:3: memory: "1.5" isn't a whole number (written "1.5 GB")`)
 }

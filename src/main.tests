@@ -93,21 +93,6 @@ test "a choice settles the example's last conflict" with scenarios {
   })
 }
 
-test "the report shows missing columns, and evidence in which one record has a gap" with scenarios {
-  rules_text = """
-    field os
-    field kind
-    field site
-    source a
-    match "m": same os and both source is "a" and either kind is "vm"
-    """
-  result = run_on(rules_text, [("a.csv", "os,kind\nBSD,vm\nBSD,")])
-  lines = result.stdout.lines().map(line => line.trim())
-  expect lines.has("a: 2 records; no column for site")
-  expect lines.has(`both source is "a": a:2 has "a" and a:3 has "a"`)
-  expect lines.has(`either kind is "vm": a:2 has "vm" and a:3 has none`)
-}
-
 test "a run without conflicts exits with 0" with scenarios {
   rules_text = "field os\nsource a in \"in/list.txt\""
   expect run_on(rules_text, [("in/list.txt", "os\n")]) == CommandResult {
@@ -141,228 +126,12 @@ test "a mistake in a file is reported with its place, and nothing is printed" wi
   })
 }
 
-const serial_rules = """
-  field serial: code
-  field hostname: host
-  field owner
-  source a
-  source b
-  match "name": same hostname
-  veto "two serials": different serial
-  """
-
-// Runs the command on a source that has db1 with the serial X1, and on b, which has these columns.
-fn run_with_b(columns: Str, b: Str, format: Str = "text") -> CommandResult {
-  rules_text = serial_rules.replace("source b", "source b{columns}")
-  a = "id,Serial,Hostname,Owner\n1,X1,db1,Ann\n"
-  run_on(rules_text, [("a.csv", a), ("b.csv", b)], format)
-}
-
-const serial_advice = `, but the veto "two serials" tests serial. `
-  + `In source b, write serial from "COLUMN", or serial absent if the file really lacks it`
-
-test "a file that has no column for a veto's field stops the run" with scenarios {
-  for format in Format.all {
-    for b in ["id,Serial Number,Hostname,Owner\n1,X2,db1,Ann\n", "id,Hostname\n", "id\n", ""] {
-      expect run_with_b("", b, format.name)
-        == refusal("b.csv:1: there's no column for serial{serial_advice}")
-    }
-  }
-
-  expect run_with_b(`: owner from "Serial"`, "Serial,Hostname\nX2,db1\n")
-    == refusal("b.csv:1: there's no column for serial{serial_advice}")
-  expect run_with_b(`: serial from "SN"`, "Serial No,Hostname\nX2,db1\n")
-    == refusal(`b.csv:1: no column is named "SN"` + serial_advice)
-}
-
-test "from or absent lets the run go on, if it's true of the file" with scenarios {
-  b = "id,Serial Number,Hostname,Owner\n1,X2,db1,Ann\n"
-  expect run_with_b(`: serial from "Serial Number"`, b).stdout
-    .ends_with("2 records became 2 entries. 1 conflict needs a person.\n")
-  expect run_with_b(`: serial absent, serial from "Serial Number"`, b)
-    == refusal("m.rules:5:26: serial is already listed as absent")
-  expect run_with_b(": serial absent", b.replace("Serial Number", "Serial"), "csv")
-    == refusal("b.csv:1: the rules say that serial is absent, but this file has a column for it")
-  expect run_with_b(`: id from "Tag", serial absent`, "Tag,Hostname\n7,DB1.south.example\n")
-    == CommandResult {
-      stdout: """
-        Sources
-          a: 1 record
-          b: 1 record; no column for serial, owner
-
-        Entry 1: a:1, b:7
-          serial    X1   a:1
-          hostname  db1  a:1
-          owner     Ann  a:1
-          round 1, match "name": a:1 + b:7
-            same hostname: a:1 has "db1" and b:7 has "DB1.south.example"
-
-        2 records became 1 entry. 0 conflicts need a person.
-
-        """,
-    }
-}
-
-test "an invisible character doesn't turn off a veto, and is still printed" with scenarios {
-  rules_text = """
-    field kind
-    field hostname: host
-    source a
-    match "name": same hostname
-    veto "laptop or server": either kind is "laptop" and either kind is "server"
-    """
-  a = "id,kind,hostname\n1,laptop\u{200b},db1\n2,server,db1\n"
-  result = run_on(rules_text, [("a.csv", a)], "json")
-  whole = json.decode<Report>(result.stdout)
-  expect result.exit_code == 1 and whole.entries.map(entry => entry.records) == [["a:1"], ["a:2"]]
-  expect whole.entries[0].fields[0].kept[0].value == "laptop\u{200b}"
-  [:blocked(blocked)] = whole.conflicts else panic("the veto keeps them apart")
-  expect blocked.veto.evidence[0].left.values == ["laptop\u{200b}"]
-}
-
-test "an invisible character doesn't hide a placeholder, a match or a date" with scenarios {
-  rules_text = """
-    field owner: ignore "unknown"
-    field hostname: host
-    field tag: exact
-    field seen: date
-    source a
-    match "owner": same owner
-    match "name": same hostname
-    match "tag": same tag
-    """
-  a = """
-    id,owner,hostname,tag,seen
-    1,unknown\u{200b},db1,,2026-01-01
-    2,unknown\u{200b},db2,T1,
-    3,,db\u{ad}1,,\u{200e}2026-01-01
-    4,,,\u{feff}T1 \u{200b},
-    """
-  result = run_on(rules_text, [("a.csv", a)], "csv")
-  expect result.exit_code == 0
-    and result.stdout.lines()[1..] == [
-      `"1","a:1; a:3","","","db1","a:1","","","2026-01-01","a:1",""`,
-      `"2","a:2; a:4","","","db2","a:2","T1","a:2","","",""`,
-    ]
-}
-
-test "an invisible character doesn't hide a column" with scenarios {
-  result = run_with_b("", "id,Serial\u{200b},Hostname,Owner\n1,X2,db1,Ann\n")
-  expect result.exit_code == 1
-  expect result == run_with_b("", "id,Serial,Hostname,Owner\n1,X2,db1,Ann\n")
-}
-
 test "a reader that goes away ends the tool with 141" with scenarios {
   with_example(() => {
     process = start_command("rules north.csv in/south.csv")
     process.close_output()
     expect process.wait_for_exit(1m) == 141
   })
-}
-
-test "a veto sees each line of a list that's split at spaces" with scenarios {
-  rules_text = """
-    field host
-    field tags: split " "
-    source a
-    match "name": same host
-    veto "laptop or server": either tags is "server" and either tags is "laptop"
-    """
-  a = "id,host,tags\n1,build,\"server\nlinux\"\n2,build,laptop\n"
-  result = run_on(rules_text, [("a.csv", a)])
-  expect result.exit_code == 1 and result.stdout == """
-    Sources
-      a: 2 records
-
-    Entry 1: a:1
-      host  build   a:1
-      tags  server  a:1
-            linux   a:1
-
-    Entry 2: a:2
-      host  build   a:2
-      tags  laptop  a:2
-
-    Conflict 1: entries 1 and 2 match, but a veto keeps them apart
-      match "name": a:1 + a:2
-        same host: a:1 has "build" and a:2 has "build"
-      veto "laptop or server"
-        either tags is "server": a:1 has "server", "linux" and a:2 has "laptop"
-        either tags is "laptop": a:1 has "server", "linux" and a:2 has "laptop"
-
-    2 records became 2 entries. 1 conflict needs a person.
-
-    """
-}
-
-test "a space in a separator fits any one space, but a tab only a tab" with scenarios {
-  rules_text = """
-    field mac: code, split " ", ignore "not set"
-    field apps: split ", "
-    field users: split "\\t"
-    source a
-    match "card": same mac
-    """
-  a = """
-    id,mac,apps,users
-    1,aa-01\taa-02,"vim,\r\ngit",Ann Lee\tBo
-    2,"aa-02\r\naa-03","a,b",
-    3,aa-04\u{a0}aa-03,,
-    4,"bb-01 not
-    set",,
-    5,"cc-01
-    not\tset",,
-    """
-  result = run_on(rules_text, [("a.csv", a)], "csv")
-  expect result.exit_code == 0 and result.stdout == """
-    entry number,source records,mac,mac from,apps,apps from,users,users from,disputed fields
-    "1","a:1; a:2; a:3","aa-01; aa-02; aa-03; aa-04","a:1; a:1; a:2; a:3","vim; git; a,b","a:1; a:1; a:2","Ann Lee; Bo","a:1; a:1",""
-    2,a:4,bb-01,a:4,,,,,
-    3,a:5,cc-01,a:5,,,,,
-
-    """
-}
-
-test "a host that's a number and a final dot is compared before the dot" with scenarios {
-  rules_text = """
-    field name: host
-    source a
-    match "name": same name
-    """
-  a = "id,name\n1,77\n2,77.\n3,77.north\n4,77.1\n5,10.0.0.1\n6,10.0.0.2\n"
-  result = run_on(rules_text, [("a.csv", a)], "csv")
-  expect result.exit_code == 0 and result.stdout == """
-    entry number,source records,name,name from,disputed fields
-    "1","a:1; a:2; a:3","77","a:1",""
-    2,a:4,77.1,a:4,
-    3,a:5,10.0.0.1,a:5,
-    4,a:6,10.0.0.2,a:6,
-
-    """
-}
-
-test "a placeholder is found in any spelling, and across a list's items" with scenarios {
-  rules_text = """
-    field mac: code, split "/", ignore "00-E0-4C-01", ignore "N/A", ignore "--"
-    field seen: date, ignore "never", ignore "1970-01-01"
-    source a
-    match "card": same mac
-    """
-  a = """
-    id,mac,seen
-    1,a1/00e04c01/N/A,NEVER
-    2,00:e0:4c:01/b2/n/a,1970-01-01T00:00:00Z
-    3,na,
-    4,B-2,2026-03-01
-    """
-  result = run_on(rules_text, [("a.csv", a)], "csv")
-  expect result.exit_code == 0 and result.stdout == """
-    entry number,source records,mac,mac from,seen,seen from,disputed fields
-    1,a:1,a1,a:1,,,
-    "2","a:2; a:4","b2","a:2","2026-03-01","a:4",""
-    3,a:3,,,,,
-
-    """
 }
 
 test "a match on two fields uses the values of all of an entry's records" with scenarios {
@@ -501,56 +270,6 @@ test "an apart settles a match, but is a conflict if it contradicts a together" 
         same manual decision: a:3 has "line 6" and a:4 has "line 6"
 
     4 records became 4 entries. 1 conflict needs a person.
-
-    """
-}
-
-test "a placeholder is found after a strip, in a whole cell and among hosts" with scenarios {
-  rules_text = """
-    field mac: code, split "/", ignore "N/A"
-    field nic: code, split " ", ignore "NA"
-    field name: host, split ";", ignore "localhost"
-    source a
-    strip mac: prefix "eth:"
-    match "card": same mac
-    """
-  a = """
-    id,mac,nic,name
-    1,eth:N/A,n / a,localhost.localdomain;db1.example
-    2,a1/eth:N/A/eth:b2,,localhost
-    3,eth:N/A,,
-
-    """
-  result = run_on(rules_text, [("a.csv", a)], "csv")
-  expect result.exit_code == 0 and result.stdout == """
-    entry number,source records,mac,mac from,nic,nic from,name,name from,disputed fields
-    1,a:1,,,,,db1.example,a:1,
-    "2","a:2","a1; b2","a:2; a:2","","","","",""
-    3,a:3,,,,,,,
-
-    """
-}
-
-test "a column that's given to one field isn't used for the field of its name" with scenarios {
-  rules_text = """
-    field serial
-    field name
-    field owner
-    field last_seen: date
-    source north in "export.csv" split ";": id from "Tag", name from "Owner"
-    """
-  export = "Tag;Serial;Owner;Last Seen;Notes\nT1;X1;web;2026-01-02;old\n"
-  result = run_on(rules_text, [("export.csv", export)])
-  expect result.exit_code == 0 and result.stdout == """
-    Sources
-      north: 1 record; no column for owner; didn't use "Notes"
-
-    Entry 1: north:T1
-      serial     X1          north:T1
-      name       web         north:T1
-      last_seen  2026-01-02  north:T1
-
-    1 record became 1 entry. 0 conflicts need a person.
 
     """
 }

@@ -1,3 +1,4 @@
+import random
 import ./decisions
 import ./parser
 import ./records { Coverage, Record }
@@ -37,4 +38,22 @@ pub fn report_for(a: Str, b: Str) -> Report {
   }
 
   report.build(parsed, all, coverage)
+}
+
+// NUL, a soft hyphen, a zero-width space, a direction mark, a filler that's a letter, and a tag.
+const marks: List<Text> = ["\u{0}", "\u{ad}", "\u{200b}", "\u{202e}", "\u{3164}", "\u{e0041}"]
+
+// Puts an invisible character in about half of the places where one can go.
+pub fn marked(edit rng: random.Rng, text: Str) -> Text {
+  var result = ""
+  for part in text.char_list().map(char => "{char}") + [""] {
+    while rng.below(2) == 0 { result.add(marks[rng.below(marks.size)]) }
+    result.add(part)
+  }
+
+  result
+}
+
+pub fn unmarked(text: Str) -> Text {
+  text.char_list().map(char => "{char}").filter(char => not marks.has(char)).join("")
 }

@@ -1,6 +1,6 @@
 import random
+import ./helpers { marked }
 import ./parser
-import ./placeholders { Placeholders }
 import ./values { Kind }
 
 const fields = """
@@ -37,12 +37,15 @@ test "columns are found by name, and a record without an id is named by its line
   expect describe("source a", "serial\n").is_empty()
 }
 
-test "a row of any kind of space isn't a record" {
-  expect describe("source a", each("id,serial", "mac,serial") + "\n\u{a0}, \u{3000}").is_empty()
+test "each cell is read as its own field says, and a row of gaps is still a record" {
+  text = "serial,mac,last_seen\nn.a.,m1 / m2//NA,NEVER\nx,N/A,1970-01-01T00:00:00Z"
+  expect describe("source a", text) == ["a:2 |m1+m2|", "a:3 x||"]
+  expect describe("source a", "mac\nm1 / N/A\nN/A / N/A") == ["a:2 |m1|", "a:3 ||"]
+  expect describe("field owner\nsource a", "id,owner\n1,\u{200b}") == ["a:1 |||"]
 }
 
-test "a cell that holds only a zero-width space is a gap" {
-  expect describe("field owner\nsource a", "id,owner\n1,\u{200b}") == ["a:1 |||"]
+test "a row of any kind of space isn't a record" {
+  expect describe("source a", each("id,serial", "mac,serial") + "\n\u{a0}, \u{3000}").is_empty()
 }
 
 // Spaces, a zero-width space, a byte-order mark, a direction mark, a soft hyphen, a filler and NUL.
@@ -59,16 +62,6 @@ test "a file reads the same whatever invisible characters fill its blanks" (pick
   }
 
   expect problem("source a", "id,serial\n{blank},x") == "2: this record has no id"
-}
-
-test "an invisible character inside a separator doesn't join two values" {
-  declared = "field tags: split \"; \"\nsource a"
-  expect describe(declared, "tags\nx\u{ad};\u{200b} \u{ad}y") == ["a:2 |||x\u{ad}+\u{ad}y"]
-}
-
-test "a separator that's itself invisible still splits a list" {
-  declared = "field slots: number, split \"\u{1f}\", ignore \"12\"\nsource a"
-  expect describe(declared, "slots\n1\u{1f}2") == ["a:2 |||1+2"]
 }
 
 test "ids that differ in an invisible character are different ids" {
@@ -101,136 +94,6 @@ test "any column can be read by its exact name, whatever the others are called" 
   }
 }
 
-test "a list is split, and placeholders are gaps" {
-  text = "serial,mac,last_seen\nn.a.,m1 / m2//NA,NEVER\nx,N/A,1970-01-01T00:00:00Z"
-  expect describe("source a", text) == ["a:2 |m1+m2|", "a:3 x||"]
-}
-
-test "a placeholder that has the separator is a gap among other values too" {
-  expect describe("source a", "mac\nm1 / N/A\nN/A / N/A") == ["a:2 |m1|", "a:3 ||"]
-}
-
-test "a placeholder doesn't take the hosts after it for its domain" {
-  declared = "field host: host, split \";\", ignore \"localhost\"\nsource a"
-  expect describe(declared, "host\nlocalhost.localdomain;db1.example") == ["a:2 |||db1.example"]
-}
-
-test "a whole cell can be another spelling of a placeholder" {
-  declared = "field nic: code, split \" \", ignore \"NA\"\nsource a"
-  expect describe(declared, "nic\nn / a") == ["a:2 |||"]
-}
-
-// Some of these have a separator in them, and one is the start of another.
-const ignored: List<Text> = ["none", "N/A", "not known", "none, so far"]
-
-fn field_with(kind: Kind, separator: Text?, texts: [Text]) -> Field {
-  Field { name: "a", kind, separator, placeholders: Placeholders(kind, separator, texts) }
-}
-
-type Item = value(u8) | placeholder(u8) | respelled(u8) | blank
-
-fn Item.written(self, kind: Kind) -> Text {
-  match self {
-    :value(n) if kind is :number => "{n}"
-    :value(n) if kind is :date => "{2000 + Int(n)}-01-01"
-    :value(0) => "N"  // This is only part of a placeholder.
-    :value(n) => "v{n}.example"
-    :respelled(0) if kind is :host => "none.example"
-    :respelled(n) if kind is not :exact => ignored[n % 4].upper_ascii()
-    :placeholder(n) | :respelled(n) => ignored[n % 4]
-    :blank => " "
-  }
-}
-
-test "a list gives just its values, wherever its placeholders are" (items: List<Item>) {
-  for kind in Kind.all {
-    var expected = List<Text>()
-    for item in items.filter(item => item is :value(_)) { expected.push_unique(item.written(kind)) }
-    for separator in [";", "/", " ", ", "] {
-      cell = items.map(item => item.written(kind)).join(separator)
-      field = field_with(kind, separator, ignored)
-      expect read_cell(field, cell).map(value => value.text) == expected
-    }
-  }
-}
-
-// NUL, a soft hyphen, a zero-width space, a direction mark, a filler that's a letter, and a tag.
-const marks: List<Text> = ["\u{0}", "\u{ad}", "\u{200b}", "\u{202e}", "\u{3164}", "\u{e0041}"]
-
-// Puts an invisible character in about half of the places where one can go.
-fn marked(edit rng: random.Rng, text: Str) -> Text {
-  var result = ""
-  for part in text.char_list().map(char => "{char}") + [""] {
-    while rng.below(2) == 0 { result.add(marks[rng.below(marks.size)]) }
-    result.add(part)
-  }
-
-  result
-}
-
-fn unmarked(text: Str) -> Text {
-  text.char_list().map(char => "{char}").filter(char => not marks.has(char)).join("")
-}
-
-test "a cell reads the same wherever it has invisible characters" (picks: List<u8>, seed: u64) {
-  pieces = ["1", "2026-03-01", "e\u{301}.y", "N/A", "none", ", so far", ";", "/", " ", "-", "."]
-  cell = picks.first_items(6).map(pick => pieces[Int(pick) % pieces.size]).join("")
-  var rng = random.new(seed)
-  for kind in Kind.all {
-    for separator in [none, some(";"), some("/"), some(" "), some(", "), some("--")] {
-      plain = field_with(kind, separator.map(text => "{text}"), ignored)
-      field = field_with(kind, plain.separator, ignored.map(each => marked(edit rng, each)))
-      written = marked(edit rng, cell)
-      expected = read_cell(plain, cell) catch _ {
-        expect read_cell(field, written) fails values.InvalidValue { .. }
-        continue
-      }
-
-      found = read_cell(field, written)
-      expect found.all(value => written.contains(value.text))
-      expect found.map(value => Value { ..value, text: unmarked(value.text).trim() }) == expected
-    }
-  }
-}
-
-// Each of these is one space.
-const spaces: List<Text> = [" ", "\t", "\n", "\r\n", "\r\u{ad}\n", "\u{a0}", "\u{2028}", "\u{3000}"]
-
-// Writes each space of a text as any kind of space.
-fn respaced(edit rng: random.Rng, text: Str) -> Text {
-  text.char_list()
-    .map(char => if char == ' ' { spaces[rng.below(spaces.size)] } else { "{char}" })
-    .join("")
-}
-
-test "a list has the same items whichever kind of space its separators have" (seed: u64) {
-  pieces = ["1", "1,", "2026-03-01", "00:00:00Z", "x.y", "not", "known", "none", "so far", ""]
-  var rng = random.new(seed)
-  for kind in Kind.all {
-    for separator in [" ", "  ", ", ", " / ", "\t "] {
-      field = field_with(kind, separator, ignored + ["2026-03-01", "1, 1, "])
-      items = List.filled_by(1 + rng.below(4), _ => pieces[rng.below(pieces.size)])
-      var written: Text = items[0]
-      for item in items[1..] { written.add(respaced(edit rng, separator) + item) }
-      expected = read_cell(field, items.join(separator)) catch _ {
-        expect read_cell(field, written) fails values.InvalidValue { .. }
-        continue
-      }
-
-      expect read_cell(field, written) == expected
-    }
-  }
-}
-
-test "a separator needs as many spaces as it has, and any other character fits only itself" {
-  space = each(spaces)
-  expect values.split("a{space}b", "  ").size == 1
-  expect values.split("a,b", ", ").size == 1
-  for separator in ["\t", "\u{a0}", ";"] {
-    expect values.split("a{space}b", separator).size == if space == separator { 2 } else { 1 }
-  }
-}
-
 test "a column is found wherever its name has invisible characters" (seed: u64) {
   var rng = random.new(seed)
   [id, other_id, serial, seen, named] = ["id", "_id", "Serial", "Last  Seen", "_id"].map(
@@ -239,10 +102,6 @@ test "a column is found wherever its name has invisible characters" (seed: u64) 
   expect describe("source a", "{id},{serial},{seen}\n1,x,2026-01-02") == ["a:1 x||2026-01-02"]
   expect describe("source a: id from \"{named}\"", "{id},{other_id},mac\n1,2,m") == ["a:2 |m|"]
   expect problem("source a: serial absent", "mac,{serial}\n").contains("serial is absent, but")
-}
-
-test "a value that a cell repeats counts once, so it gets one vote" {
-  expect describe("source a", "mac\nm-1/m2/M1") == ["a:2 |m-1+m2|"]
 }
 
 test "fields and columns that didn't line up are noted" {

@@ -1,6 +1,11 @@
-import ./cells { read_cell }
+// Tests each step of reading a cell, in order. cells_model.tests also compares strips and aliases
+// with a slow model.
+import random
+import ./helpers { marked, unmarked }
 import ./parser
+import ./placeholders { Placeholders }
 import ./rules { first_declared_field }
+import ./values { Kind }
 
 const a = 0
 const b = 1
@@ -10,6 +15,129 @@ fn read(options: Str, statements: Str, cell: Str, source: Size = a) -> List<Text
   parsed = parser.parse("field x: {options}\nsource a\nsource b\n{statements}")
   read_cell(parsed.fields[first_declared_field], cell, source).map(value => value.text)
 }
+
+// Lists and placeholders
+
+test "a list is split, and placeholders are gaps" {
+  expect read(`code, split "/", ignore "n/a"`, "", "m1 / m2//NA") == ["m1", "m2"]
+}
+
+test "a placeholder that has the separator is a gap among other values too" {
+  options = `code, split "/", ignore "n/a"`
+  expect read(options, "", "m1 / N/A") == ["m1"] and read(options, "", "N/A / N/A").is_empty()
+}
+
+test "a placeholder doesn't take the hosts after it for its domain" {
+  expect read(`host, split ";", ignore "localhost"`, "", "localhost.localdomain;db1.example")
+    == ["db1.example"]
+}
+
+test "a whole cell can be another spelling of a placeholder" {
+  expect read(`code, split " ", ignore "NA"`, "", "n / a").is_empty()
+}
+
+test "an invisible character inside a separator doesn't join two values" {
+  expect read(`split "; "`, "", "x\u{ad};\u{200b} \u{ad}y") == ["x\u{ad}", "\u{ad}y"]
+}
+
+test "a separator that's itself invisible still splits a list" {
+  expect read("number, split \"\u{1f}\", ignore \"12\"", "", "1\u{1f}2") == ["1", "2"]
+}
+
+// Some of these have a separator in them, and one is the start of another.
+const ignored: List<Text> = ["none", "N/A", "not known", "none, so far"]
+
+fn field_with(kind: Kind, separator: Text?, texts: [Text]) -> Field {
+  Field { name: "a", kind, separator, placeholders: Placeholders(kind, separator, texts) }
+}
+
+type Listed = value(u8) | placeholder(u8) | respelled(u8) | blank
+
+fn Listed.written(self, kind: Kind) -> Text {
+  match self {
+    :value(n) if kind is :number => "{n}"
+    :value(n) if kind is :date => "{2000 + Int(n)}-01-01"
+    :value(0) => "N"  // This is only part of a placeholder.
+    :value(n) => "v{n}.example"
+    :respelled(0) if kind is :host => "none.example"
+    :respelled(n) if kind is not :exact => ignored[n % 4].upper_ascii()
+    :placeholder(n) | :respelled(n) => ignored[n % 4]
+    :blank => " "
+  }
+}
+
+test "a list gives just its values, wherever its placeholders are" (items: List<Listed>) {
+  for kind in Kind.all {
+    var expected = List<Text>()
+    for item in items.filter(item => item is :value(_)) { expected.push_unique(item.written(kind)) }
+    for separator in [";", "/", " ", ", "] {
+      cell = items.map(item => item.written(kind)).join(separator)
+      field = field_with(kind, separator, ignored)
+      expect read_cell(field, cell).map(value => value.text) == expected
+    }
+  }
+}
+
+test "a cell reads the same wherever it has invisible characters" (picks: List<u8>, seed: u64) {
+  pieces = ["1", "2026-03-01", "e\u{301}.y", "N/A", "none", ", so far", ";", "/", " ", "-", "."]
+  cell = picks.first_items(6).map(pick => pieces[Int(pick) % pieces.size]).join("")
+  var rng = random.new(seed)
+  for kind in Kind.all {
+    for separator in [none, some(";"), some("/"), some(" "), some(", "), some("--")] {
+      plain = field_with(kind, separator.map(text => "{text}"), ignored)
+      field = field_with(kind, plain.separator, ignored.map(each => marked(edit rng, each)))
+      written = marked(edit rng, cell)
+      expected = read_cell(plain, cell) catch _ {
+        expect read_cell(field, written) fails values.InvalidValue { .. }
+        continue
+      }
+
+      found = read_cell(field, written)
+      expect found.all(value => written.contains(value.text))
+      expect found.map(value => Value { ..value, text: unmarked(value.text).trim() }) == expected
+    }
+  }
+}
+
+// Each of these is one space.
+const spaces: List<Text> = [" ", "\t", "\n", "\r\n", "\r\u{ad}\n", "\u{a0}", "\u{2028}", "\u{3000}"]
+
+// Writes each space of a text as any kind of space.
+fn respaced(edit rng: random.Rng, text: Str) -> Text {
+  text.char_list()
+    .map(char => if char == ' ' { spaces[rng.below(spaces.size)] } else { "{char}" })
+    .join("")
+}
+
+test "a list has the same items whichever kind of space its separators have" (seed: u64) {
+  pieces = ["1", "1,", "2026-03-01", "00:00:00Z", "x.y", "not", "known", "none", "so far", ""]
+  var rng = random.new(seed)
+  for kind in Kind.all {
+    for separator in [" ", "  ", ", ", " / ", "\t "] {
+      field = field_with(kind, separator, ignored + ["2026-03-01", "1, 1, "])
+      items = List.filled_by(1 + rng.below(4), _ => pieces[rng.below(pieces.size)])
+      var written: Text = items[0]
+      for item in items[1..] { written.add(respaced(edit rng, separator) + item) }
+      expected = read_cell(field, items.join(separator)) catch _ {
+        expect read_cell(field, written) fails values.InvalidValue { .. }
+        continue
+      }
+
+      expect read_cell(field, written) == expected
+    }
+  }
+}
+
+test "a separator needs as many spaces as it has, and any other character fits only itself" {
+  space = each(spaces)
+  expect values.split("a{space}b", "  ").size == 1
+  expect values.split("a,b", ", ").size == 1
+  for separator in ["\t", "\u{a0}", ";"] {
+    expect values.split("a{space}b", separator).size == if space == separator { 2 } else { 1 }
+  }
+}
+
+// Aliases and strips
 
 test "a spelling becomes its alias's name, and so does another way to write the name" {
   alias = `alias x " laptop ": "Notebook", "Portable PC"`
@@ -38,10 +166,6 @@ test "an alias can be for one source" {
 
 test "an alias for every source covers those that are declared after it" {
   expect read("text", "alias x \"one\": \"1\"\nsource c", "1", 2) == ["one"]
-}
-
-test "items that become one value count once" {
-  expect read(`split ";"`, `alias x "one": "1"`, "2; 1; ONE; 3") == ["2", "one", "3"]
 }
 
 test "the longest prefix is removed, and then the longest suffix of the rest, once each" {
@@ -141,4 +265,14 @@ test "the limits of lists are as README.md says" {
   expect read(`split "/", ignore "N/A"`, strip, "N/eth:/A") == ["N", "A"]
   expect read(`split ";", ignore "x;"`, strip, "eth:x") == ["x"]
   expect read(`split ";", ignore "x;"`, strip, "eth:x;y") == ["y"]
+}
+
+// Repeated values
+
+test "a value that a cell repeats counts once, so it gets one vote" {
+  expect read(`code, split "/", ignore "n/a"`, "", "m-1/m2/M1") == ["m-1", "m2"]
+}
+
+test "items that become one value count once" {
+  expect read(`split ";"`, `alias x "one": "1"`, "2; 1; ONE; 3") == ["2", "one", "3"]
 }

@@ -9,7 +9,8 @@ const declarations = "field a: split \";\"\nfield b\nsource s\n"
 
 // Returns whether a veto covers two records with these values of the field a.
 fn covers(tests: Str, left: Str, right: Str) -> Bool {
-  (parsed, all) = helpers.load("{declarations}veto \"v\": {tests}", ["id,a\n1,{left}\n2,{right}"])
+  (parsed, all, _) =
+    helpers.load("{declarations}veto \"v\": {tests}", ["id,a\n1,{left}\n2,{right}"])
   veto = find_veto(parsed.vetoes, all[0], all[1])
   expect veto == find_veto(parsed.vetoes, all[1], all[0])
   veto is not none
@@ -50,7 +51,7 @@ test "a rule that's accepted finds its value in a cell that's written the same" 
 }
 
 test "a match pools an entry's records, but a veto needs one pair to pass every test" {
-  (parsed, all) = helpers.load(
+  (parsed, all, _) = helpers.load(
     "{declarations}match \"m\": same a and same b\nveto \"v\": same a and same b",
     ["a,b\nx,\n,y\nx,y\nx,y"],
   )

@@ -1,5 +1,5 @@
+import ./helpers
 import ./merging { Outcome }
-import ./parser
 
 const declarations = """
   field serial
@@ -14,10 +14,7 @@ const declarations = """
 const machines = "id,serial,host\na,1,web\nb,,web\nc,2,web\nd 1,,db"
 
 fn outcome(decided: Str, text: Str = machines) -> Outcome {
-  parsed = parser.parse(declarations + decided)
-  var all = List<Record>()
-  coverage = records.add_source(edit all, parsed, 0, text)
-  mark(edit all, parsed, [coverage])
+  (parsed, all, _) = helpers.load(declarations + decided, [text])
   merging.merge(parsed, all)
 }
 

@@ -4,17 +4,24 @@ import ./parser
 import ./records { Coverage, Record }
 import ./report { Report }
 import ./rules { Rules }
+import ./worlds { World }
 
-// Parses rules, reads a CSV text for each of their sources, and marks their decisions.
-pub fn load(rules_text: Str, texts: [Str]) -> (Rules, List<Record>) {
+// Does what main does before it merges: parses the rules, reads a CSV text for each of their
+// sources, and marks their decisions.
+pub fn load(rules_text: Str, texts: [Str]) -> (Rules, List<Record>, List<Coverage>) {
   parsed = parser.parse(rules_text)
   var all = List<Record>(), coverage = List<Coverage>()
-  for source, text in texts {
-    coverage.push(records.add_source(edit all, parsed, source, text))
+  for source in 0..parsed.sources.size {
+    coverage.push(records.add_source(edit all, parsed, source, texts[source]))
   }
 
   decisions.mark(edit all, parsed, coverage)
-  (parsed, all)
+  (parsed, all, coverage)
+}
+
+pub fn load_world(world: World) -> (Rules, List<Record>, List<Coverage>) {
+  files = List.filled_by(world.sources.size, source => world.file_text(source))
+  load(world.rules_text(), files.map(file => file[..]))
 }
 
 const sample_rules = """
@@ -31,12 +38,7 @@ const sample_rules = """
 
 // Reports on two sources, given their rows of serial, host and os.
 pub fn report_for(a: Str, b: Str) -> Report {
-  parsed = parser.parse(sample_rules)
-  var all = List<Record>(), coverage = List<Coverage>()
-  for source, rows in [a, b] {
-    coverage.push(records.add_source(edit all, parsed, source, "serial,host,os\n{rows}"))
-  }
-
+  (parsed, all, coverage) = load(sample_rules, ["serial,host,os\n{a}", "serial,host,os\n{b}"])
   report.build(parsed, all, coverage)
 }
 

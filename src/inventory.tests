@@ -1,7 +1,7 @@
 import ./helpers
 
 test "each entry gets its own values and history" {
-  (parsed, all) = helpers.load(
+  (parsed, all, _) = helpers.load(
     "field serial\nfield os\nsource a\nsource b\nmatch \"serial\": same serial\nkeep os: from b",
     ["serial,os\n1,DOS\n2,DOS\n3,", "serial,os\n2,BSD\n1,"],
   )

@@ -13,7 +13,7 @@ const strong_first = """
   """
 
 fn outcome(rows: [Str]) -> Outcome {
-  (parsed, all) = helpers.load(strong_first, ["serial,mac,host,owner\n{rows.join("\n")}"])
+  (parsed, all, _) = helpers.load(strong_first, ["serial,mac,host,owner\n{rows.join("\n")}"])
   merge(parsed, all)
 }
 
@@ -45,9 +45,10 @@ test "a weaker match can settle which way it goes" {
 }
 
 test "a group is tried again once the entry that held it up is ruled out" {
-  (parsed, all) = helpers.load(strong_first + "\nfield site\nveto \"two sites\": different site", [
-    "serial,mac,host,owner,site\n1,a,,,\n,a;b,,,hq\n2,b,web,ann,\n,,web,ann,lab",
-  ])
+  (parsed, all, _) = helpers.load(
+    strong_first + "\nfield site\nveto \"two sites\": different site",
+    ["serial,mac,host,owner,site\n1,a,,,\n,a;b,,,hq\n2,b,web,ann,\n,,web,ann,lab"],
+  )
 
   expect merge(parsed, all).entries == [[0, 1], [2, 3]]
 }

@@ -7,8 +7,7 @@ import ./worlds { Choice, Decision, Rule, Test, Word, World, for_worlds, shuffle
 pub type Entry = List<Size>
 
 fn run(world: World) -> Outcome {
-  files = List.filled_by(world.sources.size, source => world.file_text(source))
-  (parsed, all) = helpers.load(world.rules_text(), files.map(file => file[..]))
+  (parsed, all, _) = helpers.load_world(world)
   merging.merge(parsed, all)
 }
 

@@ -3,7 +3,7 @@ import ./helpers
 const rules_text = "field serial\nsource s\nveto \"two serials\": different serial"
 
 test "a veto stops a whole group from joining, and holds for the entries that grow" {
-  (parsed, all) = helpers.load(rules_text, ["id,serial\na,x\nb,\nc,y\nd,"])
+  (parsed, all, _) = helpers.load(rules_text, ["id,serial\na,x\nb,\nc,y\nd,"])
   var partition = Partition.new(all, parsed.vetoes, parsed.matches)
   a_and_c = Clash { veto: 0, pair: conditions.Pair { left: 0, right: 2 } }
   expect partition.join([0, 1, 2]) == a_and_c

@@ -1,6 +1,5 @@
 import random
 import ./helpers { marked }
-import ./parser
 import ./values { Kind }
 
 const fields = """
@@ -11,9 +10,8 @@ const fields = """
   """
 
 fn load(source: Str, text: Str) -> (List<Record>, Coverage) {
-  var records = List<Record>()
-  coverage = add_source(edit records, parser.parse(fields + source), 0, text)
-  (records, coverage)
+  (_, all, coverage) = helpers.load(fields + source, [text])
+  (all, coverage[0])
 }
 
 // Returns each record as its name and its values, field by field.

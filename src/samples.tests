@@ -3,7 +3,7 @@ import ./helpers
 import ./worlds { for_worlds }
 
 test "a run of records that agree in the tested fields has one sample" {
-  (parsed, all) = helpers.load(
+  (parsed, all, _) = helpers.load(
     "field serial\nfield ip\nsource s\nmatch \"m\": same ip\nveto \"v\": different serial",
     ["serial,ip\n,1\nx,2\n,3\nX,4\ny,5"],
   )
@@ -13,8 +13,7 @@ test "a run of records that agree in the tested fields has one sample" {
 
 test "the samples give the very veto and records that the whole entries do" (seed: u64) {
   for_worlds(seed, (world, _) => {
-    files = List.filled_by(world.sources.size, source => world.file_text(source))
-    (parsed, all) = helpers.load(world.rules_text(), files.map(file => file[..]))
+    (parsed, all, _) = helpers.load_world(world)
     fields = sampled_fields(parsed.vetoes, [])
     rows = List<Size>.filled_by(all.size, row => row)
     for cut in 0..all.size {

@@ -1,7 +1,7 @@
 import ./helpers
 
 test "a group follows a chain, and a refused match splits it" {
-  (parsed, all) = helpers.load("field mac: split \";\"\nsource s\nmatch \"m\": same mac", [
+  (parsed, all, _) = helpers.load("field mac: split \";\"\nsource s\nmatch \"m\": same mac", [
     "mac\na\na;b\nb;c\nc\nz\nz",
   ])
 

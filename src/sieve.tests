@@ -3,7 +3,7 @@ import ./helpers
 import ./matching { is_match }
 
 test "candidates come from the most selective field" {
-  (parsed, all) = helpers.load(
+  (parsed, all, _) = helpers.load(
     "field site\nfield mac: split \";\"\nsource s\nmatch \"m\": same site and same mac",
     ["site,mac\nhq,a;a\nhq,A;b\nhq,b\nhq,c\n,b"],
   )
@@ -41,7 +41,7 @@ fn random_row(edit rng: random.Rng) -> Text {
 test "splitting buckets loses no match, and keeps their order" (seed: u64) {
   var rng = random.new(seed)
   rows = List.filled_by(60, _ => random_row(edit rng))
-  (parsed, all) = helpers.load(four_fields, ["a,b,c,d\n{rows.join("\n")}"])
+  (parsed, all, _) = helpers.load(four_fields, ["a,b,c,d\n{rows.join("\n")}"])
   var state = Partition.new(all, parsed.vetoes, parsed.matches)
   for entry in 0..10 {
     expect state.join([entry, 20 + 3 * entry + rng.below(3)]) is none

@@ -6,7 +6,8 @@ const declarations = "field os\nfield seen: date\nfield size: number\nsource a\n
 const os = rules.first_declared_field
 
 fn load(keep: Str, a: Str, b: Str) -> (Rules, List<Record>) {
-  helpers.load(declarations + keep, ["os,seen,size\n{a}", "os,seen,size\n{b}"])
+  (parsed, all, _) = helpers.load(declarations + keep, ["os,seen,size\n{a}", "os,seen,size\n{b}"])
+  (parsed, all)
 }
 
 fn describe(verdict: Verdict, parsed: Rules, all: [Record]) -> Text {

@@ -6,10 +6,9 @@ import tasks
 import server/scenarios { run_command, write_file }
 import ../audit
 import ../formats
+import ../helpers
 import ../main { example_rules, format_names, north, south, with_command }
 import ../model
-import ../parser
-import ../records { Coverage, Record }
 import ../report { Report }
 import ../text_output
 import ../worlds { World, for_worlds, shuffled_range }
@@ -141,13 +140,8 @@ test "damaged input doesn't crash or hang the program" (file: u8, position: u16,
   index = Int(position) % damaged.size
   if new_byte is some(byte) { damaged[index] = byte } else { damaged.truncate(index) }
   _ = tasks.isolated(limits: tasks.Limits { cpu: :total(1s), memory: 1 << 28 }, () => {
-    parsed = parser.parse(files[0].utf8_lossy()) catch _ { return 0 }
-    var all = List<Record>(), coverage = List<Coverage>()
-    for source in 0..parsed.sources.size {
-      text = files[source + 1].utf8_lossy()
-      coverage.push(records.add_source(edit all, parsed, source, text) catch _ { return 0 })
-    }
-
+    texts = files.map(bytes => bytes.utf8_lossy())
+    (parsed, all, coverage) = helpers.load(texts[0], [texts[1], texts[2]]) catch _ { return 0 }
     text_output.write(report.build(parsed, all, coverage)).size
   })
 }

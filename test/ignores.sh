@@ -1,6 +1,6 @@
 #!/bin/sh
 # Ignoring many values takes no longer than ignoring a few.
-. "$(dirname "$0")/timing"
+. "$(dirname "$0")/helpers"
 
 # Writes the rules for a field with these options and 1,000 placeholders of this form.
 write_rules() {

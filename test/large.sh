@@ -1,7 +1,6 @@
 #!/bin/sh
 # Runs the built program, $PROGRAM, on a large inventory and on the shapes that cost it the most.
-set -eu
-export LC_ALL=C
+. "$(dirname "$0")/helpers"
 
 cat > rules <<'END'
 field serial: code
@@ -19,13 +18,12 @@ expect_each_record_once() {
   awk 'NR > 1 { print NR }' list.csv | cmp - listed
 }
 
-# Runs the program on the rows that an awk loop prints, and checks its entries and its last line.
-expect_summary() {
-  awk "BEGIN { print \"serial,host,owner\"; $1 }" > list.csv
-  code=0
-  "$PROGRAM" rules list.csv > out || code=$?
-  actual="$code: $(tail -n 1 out)"
-  [ "$actual" = "$2" ] || { echo "expected '$2', but got '$actual'"; exit 1; }
+# Writes the rows that an awk loop prints.
+write_rows() { awk "BEGIN { print \"serial,host,owner\"; $1 }" > list.csv; }
+
+# Runs the program, and checks its exit code, its last line and its entries.
+expect_entries() {
+  expect_summary "$1" "$2" "$PROGRAM" rules list.csv
   sed -n 's/^Entry [0-9]*: //p' out | expect_each_record_once
 }
 
@@ -37,28 +35,28 @@ expect_other_formats() {
 }
 
 # Each machine has three records, and the third only matches once the first two have merged.
-expect_summary 'for (i = 0; i < 100000; i++) printf "%d,h%d,\n%d,,u%d\n,h%d,u%d\n", i, i, i, i % 5000, i, i % 5000' \
-  '0: 300,000 records became 100,000 entries. 0 conflicts need a person.'
+write_rows 'for (i = 0; i < 100000; i++) printf "%d,h%d,\n%d,,u%d\n,h%d,u%d\n", i, i, i, i % 5000, i, i % 5000'
+expect_entries 'three records each' '0: 300,000 records became 100,000 entries. 0 conflicts need a person.'
 expect_other_formats
 [ "$(wc -l < out.csv)" -eq 100001 ]
 [ "$(tail -c 16 out.json)" = '"conflicts":[]}' ]
 
 # Each record only matches once the two before it have merged, so each takes a round.
-expect_summary 'print ",0;1,0"; for (i = 1; i < 3000; i++) printf ",%d;%d,%d;%d\n", i, i + 1, (i > 2 ? i - 2 : 0), i' \
-  '0: 3,000 records became 1 entry. 0 conflicts need a person.'
+write_rows 'print ",0;1,0"; for (i = 1; i < 3000; i++) printf ",%d;%d,%d;%d\n", i, i + 1, (i > 2 ? i - 2 : 0), i'
+expect_entries 'a round for each record' '0: 3,000 records became 1 entry. 0 conflicts need a person.'
 grep -q 'round 2998,' out
 [ "$(grep -c '^  round ' out)" -eq 2999 ]
 expect_other_formats
 
 # Every pair matches, and every pair is vetoed.
-expect_summary 'for (i = 0; i < 3000; i++) printf "%d,localhost,root\n", i' \
-  '1: 3,000 records became 3,000 entries. 2,999 conflicts need a person.'
+write_rows 'for (i = 0; i < 3000; i++) printf "%d,localhost,root\n", i'
+expect_entries 'every pair vetoed' '1: 3,000 records became 3,000 entries. 2,999 conflicts need a person.'
 
 # Each machine has three records again, which only match through a strip and 10,000 aliases.
 awk 'BEGIN { for (i = 0; i < 10000; i++) printf "alias owner \"u%d\": \"user %d\"\n", i, i }' >> rules
 echo 'strip host: prefix "CORP/", suffix ".south"' >> rules
-expect_summary 'for (i = 0; i < 100000; i++) printf "%d,corp/h%d,\n%d,,User %d\n,h%d.south,u%d\n", i, i, i, i % 10000, i, i % 10000' \
-  '0: 300,000 records became 100,000 entries. 0 conflicts need a person.'
+write_rows 'for (i = 0; i < 100000; i++) printf "%d,corp/h%d,\n%d,,User %d\n,h%d.south,u%d\n", i, i, i, i % 10000, i, i % 10000'
+expect_entries 'strips and aliases' '0: 300,000 records became 100,000 entries. 0 conflicts need a person.'
 [ "$(grep -c '^  owner  *u[0-9]*  *list:[0-9]* (written "User [0-9]*")$' out)" -eq 100000 ]
 expect_other_formats
 
@@ -79,8 +77,7 @@ awk 'BEGIN {
   for (i = 0; i < 100000; i++) printf "choose owner \"U1\" for list:%d\n", 3 * i + 2 + i % 3
   for (i = 0; i < 50000; i++) printf "choose owner \"v7\" for list:%d\n", i % 3000 + 300002
 }' >> rules
-"$PROGRAM" rules list.csv > out
-[ "$(tail -n 1 out)" = '303,000 records became 100,001 entries. 0 conflicts need a person.' ]
+expect_entries 'choices' '0: 303,000 records became 100,001 entries. 0 conflicts need a person.'
 [ "$(grep -c '^  owner  *u1  *list:' out)" -eq 100000 ]
 [ "$(grep -c 'by "choose"$' out)" -eq 102999 ]
 expect_other_formats

@@ -1,6 +1,6 @@
 #!/bin/sh
 # A match on several fields is quick, even if thousands of records share each value.
-. "$(dirname "$0")/timing"
+. "$(dirname "$0")/helpers"
 
 cat > rules <<'END'
 field site

@@ -1,6 +1,6 @@
 #!/bin/sh
 # Entries of hundreds of records, which nearly all share a value, are quick to compare.
-. "$(dirname "$0")/timing"
+. "$(dirname "$0")/helpers"
 
 # Writes 300 scans of 1,000 machines, each with a random address. The other columns are an awk
 # expression in `machine` and `day`.

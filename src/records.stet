@@ -2,7 +2,7 @@
 import csv
 import unicode
 import ./cells { read_cell }
-import ./rules { Field, Rules, Source, first_declared_field, source_field }
+import ./rules { Field, Rule, Rules, Source, first_declared_field, source_field }
 import ./values { Value }
 
 pub data Record {
@@ -54,12 +54,14 @@ fn require_column(header: [Text], name: Str, advice: Str = "") -> Size {
   found else fail DataError { line: 1, message: "no column is named \"{name}\"{advice}" }
 }
 
-// If a veto tests this field, returns the end of a message that says that its column is missing.
-fn veto_advice(rules: Rules, source: Source, field: Int) -> Text? {
-  veto = try rules.vetoes.first_where(veto => veto.tests.any(test => test.field == field))
-  name = rules.fields[field].name
-  ", but the veto \"{veto.name}\" tests {name}. In source {source.name}, "
-    + "write {name} from \"COLUMN\", or {name} absent if the file really lacks it"
+fn first_veto_on(rules: Rules, field: Int) -> read Rule? {
+  rules.vetoes.first_where(veto => veto.tests.any(test => test.field == field))
+}
+
+// Returns the end of a message that says that a column is missing, which a veto needs.
+fn veto_advice(veto: Rule, source: Source, field_name: Str) -> Text {
+  ", but the veto \"{veto.name}\" tests {field_name}. In source {source.name}, "
+    + "write {field_name} from \"COLUMN\", or {field_name} absent if the file really lacks it"
 }
 
 spec fn are_within(columns: [Size?], header: [Text]) -> Bool {
@@ -68,65 +70,91 @@ spec fn are_within(columns: [Size?], header: [Text]) -> Bool {
   }
 }
 
-fn find_layout(header: [Text], source: Source, rules: Rules) -> Layout {
-  // No veto goes without a column for one of its fields, unless the rules say that it's absent.
-  claim if succeeds {
-    every veto in rules.vetoes {
-      every test in veto.tests {
-        if first_declared_field <= test.field < rules.fields.size {
-          source.absent.has(test.field)
-            or (result.fields.get(test.field) is some(some(column)) and column < header.size)
-        }
-      }
-    }
-  }
+// Returns a column for each field that the rules give one with `from`.
+fn named_columns(header: [Text], source: Source, rules: Rules) -> List<Size?> {
+  claim if succeeds { are_within(result, header) }
 
-  fields = rules.fields
-  var columns = List<Size?>.filled(fields.size, none)
+  var columns = List<Size?>.filled(rules.fields.size, none)
   for field, name in source.columns {
     invariant are_within(columns, header)
 
-    columns[field] = require_column(header, name, veto_advice(rules, source, field) else "")
+    advice =
+      first_veto_on(rules, field).map(veto => veto_advice(veto, source, rules.fields[field].name))
+    columns[field] = require_column(header, name, advice else "")
   }
 
-  // Any other field takes the column of its own name, unless the rules gave that to another field.
+  columns
+}
+
+// Checks a field that the file does have a column for.
+fn check_not_absent(source: Source, field: Size, name: Str) {
+  if source.absent.has(field) {
+    message = "the rules say that {name} is absent, but this file has a column for it"
+    fail DataError { line: 1, message }
+  }
+}
+
+// Gives each other field the column of its own name, unless the rules gave that to another field.
+fn add_own_columns(edit columns: [Size?], header: [Text], source: Source, fields: [Field]) {
+  claim if are_within(old columns, header) { are_within(columns, header) }
+
   var unassigned = List<Str>()
   for column, name in header {
     if not columns.has(column) { unassigned.push(name) }
   }
 
   for field in first_declared_field..fields.size {
-    invariant are_within(columns, header)
+    invariant if are_within(old columns, header) { are_within(columns, header) }
 
     if columns[field] is not none { continue }
     name = fields[field].name
     if not unassigned.any(column => column_key(column) == column_key(name)) { continue }
-    if source.absent.has(field) {
-      message = "the rules say that {name} is absent, but this file has a column for it"
-      fail DataError { line: 1, message }
-    }
-
+    check_not_absent(source, field, name)
     columns[field] = find_column(header, name)
   }
+}
 
-  for field in first_declared_field..fields.size {
-    if columns[field] is not none or source.absent.has(field) { continue }
-    if veto_advice(rules, source, field) is some(advice) {
-      fail DataError { line: 1, message: "there's no column for {fields[field].name}{advice}" }
+// No veto goes without a column for one of its fields, unless the rules say that it's absent.
+spec fn serves_vetoes(columns: [Size?], source: Source, rules: Rules) -> Bool {
+  every veto in rules.vetoes {
+    every test in veto.tests {
+      if first_declared_field <= test.field < rules.fields.size {
+        source.absent.has(test.field) or columns.get(test.field) is some(some(_))
+      }
     }
   }
+}
 
+fn check_veto_columns(columns: [Size?], source: Source, rules: Rules) {
+  claim if succeeds { serves_vetoes(columns, source, rules) }
+
+  for field in first_declared_field..rules.fields.size {
+    if columns[field] is not none or source.absent.has(field) { continue }
+    veto = first_veto_on(rules, field) else continue
+    name = rules.fields[field].name
+    message = "there's no column for {name}{veto_advice(veto, source, name)}"
+    fail DataError { line: 1, message }
+  }
+}
+
+fn find_id_column(header: [Text], source: Source) -> Size? {
+  name = source.id_column else return find_column(header, "id")
+  require_column(header, name)
+}
+
+fn find_layout(header: [Text], source: Source, rules: Rules) -> Layout {
+  claim if succeeds {
+    serves_vetoes(result.fields, source, rules) and are_within(result.fields, header)
+  }
+
+  var columns = named_columns(header, source, rules)
+  add_own_columns(edit columns, header, source, rules.fields)
+  check_veto_columns(columns, source, rules)
   if columns.all(column => column is none) {
     fail DataError { line: 1, message: "none of the columns is a declared field" }
   }
 
-  id = if source.id_column is some(name) {
-    require_column(header, name)
-  } else {
-    find_column(header, "id")
-  }
-
-  Layout { id, fields: columns }
+  Layout { id: find_id_column(header, source), fields: columns }
 }
 
 fn Layout.coverage(self, header: [Text], fields: [Field], record_count: Size) -> Coverage {

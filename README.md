@@ -1,38 +1,108 @@
 # reconcile
 
-Combines overlapping CSV inventories by rules that you write. It merges the records that match, and
-tries the enriched entries again until nothing more joins. Then it prints the combined inventory,
-the evidence for every merge, and the conflicts that need a person.
+reconcile is a command that combines overlapping CSV inventories, such as two IT departments' lists
+of laptops and servers. You write rules that say when two records describe one machine, when they
+can't, and which source to trust for each field. It merges the records that match, and tries the
+merged entries again until nothing more joins. Then it prints the combined inventory, the evidence
+for every merge, and the conflicts that need a person.
 
-Build it with `stet build`, which writes tmp/main. Then run it on a rules file and a file for each
-source:
+It never loses a record, never breaks a veto, and names the source of every value.
+[Those three promises are proved](#whats-proved-and-whats-tested), but reading your rules and files
+is mostly only tested, and has some [limits](#limits).
+
+## A small example
+Build the program with `stet build`, which writes tmp/main. Then save these rules as laptops.rules:
+
+    field serial: code
+    field hostname: host
+    field owner
+
+    source north
+    source south
+
+    match "serial": same serial
+    match "name and owner": same hostname and same owner
+    veto "two serials": different serial
+
+    keep owner: from north
+
+Each *source* is a file, and each of its rows is a *record*. Save this as north.csv:
+
+    id,serial,hostname,owner
+    1,C02-XK1,,Ann Lee
+    2,PF-201,spare,IT
+
+Save this as south.csv:
+
+    id,serial,hostname,owner
+    101,c02xk1,ann-mbp,alee
+    102,,ann-mbp,Ann Lee
+    103,PF-305,spare,IT
+
+Give the program the rules, and then a file for each source, in any order:
+
+    tmp/main laptops.rules north.csv south.csv
+
+It prints this report:
+
+    Sources
+      north: 2 records
+      south: 3 records
+
+    Entry 1: north:1, south:101, south:102
+      serial    C02-XK1  north:1
+      hostname  ann-mbp  south:101
+      owner     Ann Lee  north:1
+                         over "alee" of south:101, by "from north"
+      round 1, match "serial": north:1 + south:101
+        same serial: north:1 has "C02-XK1" and south:101 has "c02xk1"
+      round 2, match "name and owner": north:1 (with 1 more) + south:102
+        same hostname: south:101 has "ann-mbp" and south:102 has "ann-mbp"
+        same owner: north:1 has "Ann Lee" and south:102 has "Ann Lee"
+
+    Entry 2: north:2
+      serial    PF-201  north:2
+      hostname  spare   north:2
+      owner     IT      north:2
+
+    Entry 3: south:103
+      serial    PF-305  south:103
+      hostname  spare   south:103
+      owner     IT      south:103
+
+    Conflict 1: entries 2 and 3 match, but a veto keeps them apart
+      match "name and owner": north:2 + south:103
+        same hostname: north:2 has "spare" and south:103 has "spare"
+        same owner: north:2 has "IT" and south:103 has "IT"
+      veto "two serials"
+        different serial: north:2 has "PF-201" and south:103 has "PF-305"
+
+    5 records became 3 entries. 1 conflict needs a person.
+
+An *entry* is a group of records that describe one machine. In entry 1, south:102 has no serial, and
+matches neither of the other records by itself. Once those two have merged on their serial, their
+entry has both its hostname and its owner, so it joins them in round 2.
+
+The two spare laptops match as well, but the *veto* keeps them apart, so they're listed as a
+*conflict*. To confirm that they're two machines, add the line `apart north:2, south:103` to the
+rules.
+
+## Running it
+The report is text, unless you add `--format json` or `--format csv`. JSON has all that the text
+has. CSV has just the inventory, with a summary on standard error. These commands run a larger
+example, and the first prints [example/report.txt](example/report.txt):
 
     tmp/main example/machines.rules example/north.csv example/south.csv
     tmp/main example/machines.rules example/*.csv --format json
     tmp/main example/machines.rules example/*.csv --format csv
 
-The first prints [example/report.txt](example/report.txt). In this part of it, south:102 matches
-neither of the other records until those two have merged:
-
-    Entry 1: north:N-1, south:101, south:102
-      ...
-      owner      Ann Lee                north:N-1
-                                        over "alee" of south:101, by "from north"
-      ...
-      round 1, match "serial": north:N-1 + south:101
-        same serial: north:N-1 has "C02-XK1" and south:101 has "c02xk1"
-      round 3, match "name and owner": north:N-1 (with 1 more) + south:102
-        same hostname: south:101 has "ann-mbp.south.example" and south:102 has "ann-mbp"
-        same owner: north:N-1 has "Ann Lee" and south:102 has "ann lee"
-
-JSON has all that the text has. CSV has just the inventory, with a summary on standard error. The
-exit code is 0 if all is settled, 1 if a conflict needs a person, 2 if the input can't be used and 3
-if output was lost. A reader that stops early, as `head` does, ends it with 141.
+The exit code is 0 if all is settled, 1 if a conflict needs a person, 2 if the input can't be used
+and 3 if output was lost. A reader that stops early, as `head` does, ends the program with 141.
 
 ## The rules
-See [example/machines.rules](example/machines.rules). A statement starts at the left margin, an
-indented line continues it, and `#` starts a comment. Declare a name before you use it. In quotes,
-write `\"`, `\\` and `\t` for a quote, a backslash and a tab.
+A statement starts at the left margin, an indented line continues it, and `#` starts a comment.
+Declare a name before you use it. In quotes, write `\"`, `\\` and `\t` for a quote, a backslash and
+a tab. [example/machines.rules](example/machines.rules) uses the commonest statements.
 
 ### Fields
 
@@ -48,7 +118,8 @@ write `\"`, `\\` and `\t` for a quote, a backslash and a tab.
 | `number` | as whole numbers |
 | `date` | as moments, written as `2026-11-30` or `2026-11-30T09:00:00Z` |
 
-`split` lets a cell list several values. A blank, or a value that's listed with `ignore`, is a gap.
+`split` lets a cell list several values, and one that it lists twice counts once. `ignore` names a
+*placeholder*. A blank or a placeholder is a *gap*, which means that the record has no value there.
 
 A space in a separator fits any one space in the cell, in every kind of field. That includes a tab,
 a no-break space and a line break, and CR LF counts as one. So `split " "` also reads a list that
@@ -99,9 +170,10 @@ read under the statements that apply to its source:
    stripped value also loses its invisible characters and the space at either end.
 3. What's left is a gap if it's blank or ignored. Otherwise step 1 is tried once more.
 
-The space that ends a prefix, or starts a suffix, needn't be there if nothing else of the value is
-left. So under `prefix "SN: "` and `suffix " (south)"`, the values `SN:`, `(south)` and
-`SN: (south)` are gaps, while `SN:7` and `7(south)` stay as they are.
+A *label* is a prefix without the space that ends it, or a suffix without the space that starts it.
+That space needn't be there if nothing else of the value is left. So under `prefix "SN: "` and
+`suffix " (south)"`, the values `SN:`, `(south)` and `SN: (south)` are gaps, while `SN:7` and
+`7(south)` stay as they are.
 
 Only then can a bad number or date stop the run, so `suffix "GB"` lets `16 GB` be a number. Matches,
 vetoes and preferences see only the result. Items of one cell that become one value count once, as
@@ -169,7 +241,7 @@ If different values remain, the field is disputed and gets none of them. To keep
 | no rule decides a field | `choose` the value, add a preference, or correct the record |
 
 Decisions go in the rules file and name records by id. They never overrule a veto. These settle the
-example's four conflicts:
+larger example's four conflicts:
 
     together north:N-3, south:104
     apart north:N-3, north:N-4
@@ -179,10 +251,11 @@ example's four conflicts:
 Put an id in quotes if it has anything but ASCII letters, digits, `_`, `-` and `.`, as in
 `north:"PC #2"`.
 
-With `choose`, the entry that ends up with that record keeps that value in that field, whatever the
-preferences say. Any record of the entry may be named. Write the value as the inventory shows it,
-since strips and aliases don't apply to it. Its field's kind says what's the same value. It's
-printed as the first record with that value has it, and each other value is listed as having lost:
+A `choose` statement is a *choice*. The entry that ends up with that record keeps that value in that
+field, whatever the preferences say. Any record of the entry may be named. Write the value as the
+inventory shows it, since strips and aliases don't apply to it. Its field's kind says what's the
+same value. It's printed as the first record with that value has it, and each other value is listed
+as having lost:
 
       os        Ubuntu 24.04       south:105
                                    over "Ubuntu 22.04" of north:N-5, by "choose"

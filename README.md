@@ -6,7 +6,7 @@ can't, and which source to trust for each field. It merges the records that matc
 merged entries again until nothing more joins. Then it prints the combined inventory, the evidence
 for every merge, and the conflicts that need a person.
 
-It never loses a record, never breaks a veto, and names the source of every value.
+It never loses a record, never breaks a veto, and names the source of every value that it keeps.
 [Those three promises are proved](#whats-proved-and-whats-tested), but reading your rules and files
 is mostly only tested, and has some [limits](#limits).
 
@@ -307,51 +307,57 @@ These can give a wrong answer without a warning.
   `either serial is "SN123"` is accepted, and misses a record that has `SN-123`.
 
 ## What's proved, and what's tested
-### Proved
-These hold for any rules and records, once they've been read. They're proved of the report that all
-three formats are printed from. The first two rely on ids being unique, which every run checks.
-- Every record is listed in exactly one entry, and nothing else is listed.
-- No entry lists two records that a veto covers, whatever chain of matches links them.
-- Every kept or disputed value names a record of its entry that has that value in that field, and
-  names that record's source. If a strip or an alias changed it, the "written" note stays with it.
+### The three promises
+[SPEC.md](SPEC.md) makes three promises, and each is proved for any rules and any records:
+1. **Every record is in exactly one entry,** and no entry lists anything else.
+2. **Records that a veto covers never end up together,** whatever chain of matches links them.
+3. **Every kept value names its source,** and a record of its entry that really has that value in
+   that field. So does every disputed value. Any note of what the record wrote stays with it.
+
+The proofs start once the rules and the files have been read, and end at the report that all three
+formats are printed from. So a veto can't act on a value that was misread. The first two promises
+also rely on ids being unique, which every run checks.
+
+No proof says that the records of an entry really match, that a file's values were read correctly,
+that the right spellings count as the same value, or that the report is printed correctly. Nor does
+any say that good input is accepted, or that a run finishes without crashing. Those are only tested.
+
+### Also proved of the report
 - If any record of an entry has a value in a field, that field has a kept or a disputed value.
-- After `choose`, the entry with that record keeps just the chosen value in that field, with no
+- After a choice, the entry with that record keeps just the chosen value in that field, with no
   dispute.
 - Everywhere else, the values that survive are exactly those that the field's preferences leave,
   taken in order, each shown once. They're disputed just when there are several and the field
   doesn't keep them all. Counting a value's characters for `longest` is only tested.
 
-The rest are each proved of one stage of a run. Passing one stage's result to the next is only
-tested. So is that good rules and files are accepted, apart from what's said here about choices.
-- **Reading the rules** drops no match, veto, `together`, `apart` or `choose`, and keeps the matches
-  and the vetoes in order. A `together` or an `apart` adds the match or the veto that enforces it.
-  Finding where each statement starts, and reading what it says, are only tested.
-- **A file's header** is only accepted if each declared field that a veto tests has a column, or is
-  `absent`. That it's the right column is only tested.
-- **An alias** adds its spellings in just its own sources, and removes no other alias's. No spelling
-  ever has two names in one source. Looking a value up among the aliases is only tested.
-- **A strip** finds the longest of its source's prefixes that fits, and then the longest suffix that
-  fits the rest, unless it takes the value for a label by itself. When it does that is only tested.
-  So are leaving out case and invisible characters, reading CR LF as one space, and removing what
-  was found.
-- **A cell** never gives the same value twice, and a value that was changed has a note of what was
+### Proved of one step
+Each of these is proved of one step of a run. That the steps are put together correctly is only
+tested.
+- **No match goes unnoticed.** If two final entries still match and no veto separates them, one
+  conflict lists them both. If a veto does, each is in some conflict, not always the same one,
+  unless they've been set `apart`. The report has as many conflicts as merging found, plus one for
+  each disputed field. What it says in them is only tested.
+- **No match, veto, `together`, `apart` or `choose` is dropped from the rules,** and the matches and
+  the vetoes keep their order. Finding where each statement starts, and reading what it says, are
+  only tested.
+- **A missing column can't turn off a veto.** A file is only accepted if each declared field that a
+  veto tests has a column, or is `absent`. That it's the right column is only tested.
+- **A cell never gives the same value twice,** and a value that was changed has a note of what was
   written. Splitting a list, losing none of its values, and changing them in the right way are only
   tested.
-- **A `together` or an `apart`** acts as a match or a veto on exactly the pairs of records that it
-  names, and changes none of their values. That relies on unique ids, on each decision having a line
-  of its own, and on reading a file adding no decision. That a `together` is reported when an
+- **No spelling has two names in one source.** An alias adds its spellings in just its own sources,
+  and removes no other alias's. Looking a value up among the aliases is only tested.
+- **A strip finds the longest prefix that fits,** and then the longest suffix that fits the rest,
+  unless it finds that the value is nothing but labels. Recognizing such a value is only tested. So
+  are leaving out case and invisible characters, reading CR LF as one space, and removing what was
+  found.
+- **A `together` acts as a match, and an `apart` as a veto, on exactly the pairs that it names,**
+  and neither changes a record's values. That assumes that ids are unique, that each decision has a
+  line of its own, and that only the rules can make one. That a `together` is reported when an
   `apart` contradicts it is only tested.
-- **A choice** is only accepted if its record exists. After merging, a choice only stops the run if
-  no record of its entry has the value, or if another chooses a different one for that field. Which
+- **A choice is only accepted if its record exists.** After merging, it only stops the run if no
+  record of its entry has the value, or if another choice gives that field a different one. Which
   line is reported, and that choices change no merge, are only tested.
-- **Merging** leaves no match unnoticed. If two final entries still match and no veto separates
-  them, one conflict lists them both. If a veto does, each is in some conflict, not always the same
-  one, unless they've been set `apart`. The report has as many conflicts as merging found, plus one
-  for each disputed field. What it says in them is only tested.
-
-No proof says that the records of an entry really match, that a file's values were read correctly,
-or that the right spellings count as the same value. A veto can't act on a value that was misread.
-Nor does any proof say that a run finishes, or that it doesn't crash.
 
 ### Checked on every run
 - Merging has gone on until nothing more joins. A last search, which is proved to miss no match,
@@ -384,7 +390,8 @@ against the JSON. Beyond what's proved, that and the other generated tests cover
 Examples test the error messages, exit codes 2 and 3, the layout and the escaping. A script checks
 that each format lists every record once, for 300,000 records, with and without 10,000 aliases, and
 for one entry of 3,000. It also runs 150,000 choices. Three more limit the time of runs with many
-`ignore`s, with repeated scans, and with matches on several fields.
+`ignore`s, with repeated scans, and with matches on several fields. Another runs the small example
+from this page.
 
 ## Speed
 300,000 records take about 2 seconds and 800 MB. These take a few seconds too:
@@ -412,3 +419,20 @@ These are still slow:
   `apart` that names them all is quick.
 - **Many prefixes and suffixes,** since each is tried on every value of its field. 1,000 of them add
   1 or 2 seconds to 300,000 records.
+
+## Working on the code
+`stet prove` checks the proofs, and `stet test --scripts` runs the tests. [NOTES.md](NOTES.md) has
+the rules that must always hold, and the finer points that this page leaves out. A run goes through
+the modules of src/ in this order, starting from main.stet:
+
+| Step | Start at | It's helped by |
+|-|-|-|
+| Read the rules | parser.stet | tokens, rules |
+| Read each file | records.stet | decisions |
+| Read each cell | cells.stet | placeholders, spellings, values |
+| Merge | merging.stet | search, whose header explains the rest |
+| Settle each field | inventory.stet | survival |
+| Print | report.stet | text_output, csv_output |
+
+A module's tests are beside it. Those of the whole command are in src/main.tests and src/command/,
+where generated.tests has the generated ones. The scripts in test/ run the built program.

@@ -76,8 +76,6 @@ fn named_columns(header: [Text], source: Source, rules: Rules) -> List<Size?> {
 
   var columns = List<Size?>.filled(rules.fields.size, none)
   for field, name in source.columns {
-    invariant are_within(columns, header)
-
     advice =
       first_veto_on(rules, field).map(veto => veto_advice(veto, source, rules.fields[field].name))
     columns[field] = require_column(header, name, advice else "")
@@ -104,8 +102,6 @@ fn add_own_columns(edit columns: [Size?], header: [Text], source: Source, fields
   }
 
   for field in first_declared_field..fields.size {
-    invariant if are_within(old columns, header) { are_within(columns, header) }
-
     if columns[field] is not none { continue }
     name = fields[field].name
     if not unassigned.any(column => column_key(column) == column_key(name)) { continue }

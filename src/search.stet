@@ -152,9 +152,6 @@ fn Search.grow(
       @visited.holds(each) == ((old self).visited.holds(each) or entries.has(each))
     }
 
-    invariant every each in entries { each == start or not (old self).visited.holds(each) }
-    invariant every each in entries { entries.size == 1 or has_link_to(links, each) }
-
     // Every link from an entry before `next` has been followed.
     invariant every done in 0..next {
       every each: Size {
@@ -162,15 +159,9 @@ fn Search.grow(
       }
     }
 
-    invariant every each in (old queue).items() { queue.items().has(each) }
-
     entry = entries[next]
     matches = @unvisited_matches(edit sieve, entry)
     for at, other in matches {
-      invariant every each: Size {
-        @visited.holds(each) == ((old self).visited.holds(each) or entries.has(each))
-      }
-
       invariant every each in entries { each == start or not (old self).visited.holds(each) }
       invariant every each in entries { entries.size == 1 or has_link_to(links, each) }
 
